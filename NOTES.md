@@ -1,0 +1,18 @@
+# Notes
+
+## Open questions
+- **Should a held-out sample count if a training sample has the very same bytes?** It does today.
+  Samples are held out by position, since real traffic repeats itself and those savings are real.
+  A list that was duplicated by accident will report more than new messages would save.
+- **Should a damaged message, or the wrong dictionary, always be noticed?** It isn't today. A
+  checksum would be a large share of a tiny message, so that's left to whatever carries it.
+
+## Rules that must always hold
+1. My dictionary is never larger than the budget that I gave.
+2. My budget goes to the best stretch each time, and a substring that the dictionary already has
+   earns nothing more.
+3. The savings that I'm told were measured on samples that had no part in training.
+4. Every message comes back exactly, from its encoded bytes and the dictionary's bytes alone.
+5. No input crashes the decoder or makes it write more than I allowed, and a message that was cut
+   short is refused.
+6. A message that resembles nothing grows by only a few bytes.
