@@ -1,0 +1,132 @@
+// Writes and reads the encoded form of a message, which is a series of steps. Each step adds some
+// leftover bytes to the message, and then a copy from the dictionary:
+//
+//   1 byte     the leftover code in the low 3 bits, and the copy code in the high 5
+//   varint     only if the leftover code is 7: a number to add to it
+//   leftovers  as many bytes as the leftover code says
+//   varint     only if the copy code is 31: a number to add to it
+//   address    where the copy starts in the dictionary, lowest byte first. See address_size
+//
+// A copy is 3 bytes longer than its code. The last step has the copy code 0, and ends after its
+// leftovers, so no encoded message is the start of another. A varint is unsigned LEB128.
+
+import leb128
+
+pub const min_copy = 4
+
+const leftover_bits = 3
+const long_leftovers = 7
+const long_copy = 31
+const copy_bias = min_copy - 1
+
+// A range of the dictionary's bytes.
+pub data Span { start: Size, size: Size }
+
+pub type DecodeError = truncated | outside_dictionary | trailing_bytes | over_limit
+
+pub DecodeError is Shown {
+  fn text(self) -> Text {
+    match self {
+      :truncated => "the encoded message is incomplete"
+      :outside_dictionary => "the encoded message copies from outside this dictionary"
+      :trailing_bytes => "there's more data after the encoded message"
+      :over_limit => "the message is longer than max_bytes"
+    }
+  }
+}
+
+// Returns the fewest bytes that can hold every position in a dictionary.
+pub table address_size(dictionary_size: Size) -> Size {
+  0..=0x100      => 1
+  0..=0x1_0000   => 2
+  0..=0x100_0000 => 3
+  else           => 4
+}
+
+// Returns how many bytes a step with a copy takes, apart from the leftovers themselves.
+pub fn step_cost(leftover_count: Size, copy_size: Size, dictionary_size: Size) -> Int {
+  1
+    + varint_size(leftover_count - long_leftovers)
+    + varint_size(copy_size - copy_bias - long_copy)
+    + address_size(dictionary_size)
+}
+
+// A negative excess means that the code fits in its bits, and has no varint.
+fn varint_size(excess: Int) -> Int {
+  if excess < 0x80 { Int(excess >= 0) } else { (u64(excess).bit_width() + 6) / 7 }
+}
+
+pub inline fn put_step(edit output: List<u8>, leftovers: [u8], span: Span, dictionary_size: Size) {
+  require span.size >= min_copy
+
+  copy_code = span.size - copy_bias
+  put_leftovers(edit output, leftovers, min(copy_code, long_copy))
+  if copy_code >= long_copy { leb128.put(edit output, u64(copy_code - long_copy)) }
+  output.put_le32(u32(span.start))
+  output.truncate(output.size - 4 + address_size(dictionary_size))
+}
+
+pub fn put_last_step(edit output: List<u8>, leftovers: [u8]) {
+  put_leftovers(edit output, leftovers, 0)
+}
+
+inline fn put_leftovers(edit output: List<u8>, leftovers: [u8], copy_code: Int) {
+  require 0 <= copy_code <= long_copy
+
+  output.push(u8((copy_code << leftover_bits) + min(leftovers.size, long_leftovers)))
+  if leftovers.size >= long_leftovers {
+    leb128.put(edit output, u64(leftovers.size - long_leftovers))
+  }
+
+  output.extend(leftovers)
+}
+
+// Appends the message to output. If it fails, a part of the message may have been appended.
+pub fn decode(dictionary: [u8], encoded: [u8], edit output: List<u8>, max_bytes: Size)
+    fails DecodeError {
+  claim never panics
+  claim terminates
+  claim old output.size <= output.size <= old output.size + max_bytes
+
+  width = address_size(dictionary.size)
+  var at = 0, room = max_bytes
+  loop {
+    decreases encoded.size - at
+
+    codes = Int(encoded.get(at) else fail :truncated)
+    at += 1
+
+    leftover_count = read_count(encoded, edit at, codes & long_leftovers, long_leftovers)
+    if leftover_count > encoded.size - at { fail :truncated }
+    if leftover_count > room { fail :over_limit }
+    output.extend(encoded[at..at + Int(leftover_count)])
+    at += Int(leftover_count)
+    room -= Int(leftover_count)
+
+    copy_code = codes >> leftover_bits
+    if copy_code == 0 { break }
+    size = read_count(encoded, edit at, copy_code, long_copy) + copy_bias
+    if width > encoded.size - at { fail :truncated }
+    start = read_address(encoded[at..at + width])
+    at += width
+    if size > dictionary.size - start { fail :outside_dictionary }
+    if size > room { fail :over_limit }
+    output.extend(dictionary[start..start + Int(size)])
+    room -= Int(size)
+  }
+
+  if at < encoded.size { fail :trailing_bytes }
+}
+
+// Returns a code plus its varint, if it has one. The sum can be too large for an Int.
+inline fn read_count(encoded: [u8], edit at: Int, code: Size, long: Size) -> i128
+    fails DecodeError {
+  if code < long { return code }
+  i128(leb128.read(encoded, edit at) else fail :truncated) + code
+}
+
+inline fn read_address(bytes: [u8]) -> Size {
+  require bytes.size <= 4
+
+  if bytes.size == 2 { bytes.load_le16(0) } else { u32.wrap(bytes.load_le64_padded()) }
+}

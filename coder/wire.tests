@@ -1,0 +1,75 @@
+const letters = "abcdefghijklmnopqrstuvwxyzABCDEFGHIJKLMNOPQRSTUVWXYZ"
+
+fn decoded(dictionary: [u8], encoded: [u8], max_bytes: Size = 1 << 20) -> List<u8> {
+  var output = List<u8>()
+  decode(dictionary, encoded, edit output, max_bytes)
+  output
+}
+
+// This has every part of the format.
+fn sample() -> List<u8> {
+  var output = List<u8>()
+  put_step(edit output, "12", Span { start: 2, size: 4 }, letters.size)
+  put_step(edit output, "34567890", Span { start: 1, size: 36 }, letters.size)
+  put_last_step(edit output, "!")
+  output
+}
+
+test "the format, worked by hand" {
+  expect sample()
+    == concat([[0b00001_010], "12", [2], [0b11111_111, 1], "34567890", [2, 1], [1], "!"])
+  expect decoded(letters, sample()) == "12cdef34567890bcdefghijklmnopqrstuvwxyzABCDEFGHIJK!".bytes
+  expect decoded("", [0]) == []
+}
+
+test "a step reads back and has its stated cost, on each side of every change of form" {
+  dictionary = List.filled_by(17_000, i => u8(i % 251))
+  leftovers = List.filled(each(0, 6, 7, 134, 135, 16_390, 16_391), u8(255))
+  size = each(4, 33, 34, 161, 162, 16_417, 16_418)
+  var encoded = List<u8>()
+  put_step(edit encoded, leftovers, Span { start: 300, size }, dictionary.size)
+  expect encoded.size == leftovers.size + step_cost(leftovers.size, size, dictionary.size)
+  put_last_step(edit encoded, "")
+  expect decoded(dictionary, encoded) == concat([leftovers, dictionary[300..300 + size]])
+}
+
+test "an address reaches the end of a dictionary of any size" {
+  (size, width) = each(
+    (256, 1),
+    (257, 2),
+    (65_536, 2),
+    (65_537, 3),
+    (70_000, 3),
+    (1 << 24, 3),
+    ((1 << 24) + 9, 4),
+  )
+  var dictionary = List.filled(size - 4, u8(0)), encoded = List<u8>()
+  dictionary.extend("last")
+  put_step(edit encoded, "", Span { start: size - 4, size: 4 }, size)
+  put_last_step(edit encoded, "")
+  expect encoded.size == width + 2
+  expect decoded(dictionary, encoded) == "last".bytes
+}
+
+test "a message that's cut short anywhere, or has more after it, is refused" {
+  encoded = sample()
+  for size in 0..encoded.size { expect decoded(letters, encoded[..size]) fails :truncated }
+  expect decoded(letters, encoded + [0]) fails :trailing_bytes
+}
+
+test "a copy has to end inside the dictionary" {
+  expect decoded("abcde", [0b00001_000, 1, 0]) == "bcde".bytes
+  expect decoded("abcde", [0b00001_000, 2, 0]) fails :outside_dictionary
+  expect decoded("", [0b00001_000, 0, 0]) fails :outside_dictionary
+}
+
+test "the largest counts are refused" {
+  largest: [u8] = [255, 255, 255, 255, 255, 255, 255, 255, 255, 1]
+  expect decoded(letters, concat([[0b00000_111], largest])) fails :truncated
+  expect decoded(letters, concat([[0b11111_000], largest, [0, 0]])) fails :outside_dictionary
+}
+
+test "a message may be as long as the limit, and no longer" {
+  expect decoded(letters, sample(), 51).size == 51
+  for limit in 0..51 { expect decoded(letters, sample(), limit) fails :over_limit }
+}
