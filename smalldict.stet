@@ -2,6 +2,9 @@
 
 pub module
 
+import ./coder/dictionary as coder
 import ./coder/wire
 
+pub type Dictionary = coder.Dictionary
 pub type DecodeError = wire.DecodeError
+pub type TooLarge = coder.TooLarge

@@ -1,0 +1,71 @@
+import random
+
+// Few letters give many overlapping matches, and full buckets.
+type Letter = u8 where 0 <= it <= 2
+
+test "a message is written as copies and leftover bytes" {
+  dictionary = Dictionary.new("temperature=;humidity=")
+  encoded = dictionary.encode("temperature=21;humidity=40")
+  expect encoded == concat([[0b01001_000, 0, 0b00111_010], "21", [12, 2], "40"])
+  expect dictionary.decode(encoded) == "temperature=21;humidity=40".bytes
+}
+
+test "the longest of several matches is copied" {
+  dictionary = Dictionary.new("GET /api/users GET /api/orders/recent GET /api/items")
+  expect dictionary.encode("GET /api/orders/recent") == [0b10011_000, 15, 0]
+}
+
+test "any message comes back from the dictionary's bytes alone" (
+  bytes: List<u8>,
+  message: List<u8>,
+) {
+  encoded = Dictionary.new(bytes).encode(message)
+  expect Dictionary.new(bytes).decode(encoded) == message
+}
+
+test "so does one with many matches" (bytes: List<Letter>, letters: List<Letter>) {
+  dictionary = Dictionary.new(bytes.map(letter => u8(letter)))
+  message = letters.map(letter => u8(letter))
+  expect dictionary.decode(dictionary.encode(message)) == message
+}
+
+test "so does one made of pieces of the dictionary and noise" (seed: u32, size: u16) {
+  var rng = random.new(seed), message = List<u8>()
+  dictionary = Dictionary.new(rng.bytes(2 * Int(size)))
+  for _ in 0..rng.below(12) {
+    message.extend(rng.bytes(rng.below(1 << rng.below(9))))
+    start = rng.below(dictionary.bytes.size + 1)
+    message.extend(dictionary.bytes[start..].first_items(rng.below(1 << rng.below(10))))
+  }
+
+  encoded = dictionary.encode(message)
+  expect dictionary.decode(encoded, message.size) == message
+  expect encoded.size <= message.size + 3
+  expect dictionary.decode(encoded[..rng.below(encoded.size)]) fails :truncated
+}
+
+test "short matches between long runs of noise don't make a message grow" {
+  var rng = random.new(1), message = List<u8>()
+  dictionary = Dictionary.new(rng.bytes(70_000))
+  for piece in 0..40 {
+    message.extend(rng.bytes(200))
+    message.extend(dictionary.bytes[10 * piece..10 * piece + 4])
+  }
+
+  expect dictionary.encode(message).size <= message.size + 3
+}
+
+test "a message with nothing to copy grows by a few bytes" {
+  (size, growth) = each((0, 1), (6, 1), (7, 2), (134, 2), (135, 3), (16_390, 3), (16_391, 4))
+  expect Dictionary.new("").encode(List.filled(size, u8(0))).size == size + growth
+}
+
+test "a buffer keeps what it had, and a failure adds nothing to it" {
+  dictionary = Dictionary.new("hello, world")
+  var encoded = copy "> ".bytes, decoded = copy "< ".bytes
+  dictionary.encode_into("hello, you", edit encoded)
+  dictionary.decode_into(encoded[2..], edit decoded, max_bytes: 10)
+  expect encoded.starts_with("> ") and decoded == "< hello, you".bytes
+  expect dictionary.decode_into(encoded[2..], edit decoded, max_bytes: 9) fails :over_limit
+  expect decoded == "< hello, you".bytes
+}
