@@ -48,6 +48,8 @@ pub fn Substrings.count(samples: [[u8]], size: SubstringSize) -> Substrings {
   Substrings { size, occurrences, worth, ids }
 }
 
+pub fn Substrings.worth_at(self, position: Size) -> u32 { @worth[@occurrences[position].id] }
+
 // Makes every substring of these bytes worth nothing from now on.
 pub fn Substrings.cover(edit self, bytes: [u8]) {
   for at in 0..=bytes.size - @size {
