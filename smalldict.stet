@@ -1,10 +1,103 @@
 // Trains a shared dictionary on sample messages, and encodes small messages as copies from it.
+//
+//     trained = smalldict.train(samples, budget: 4096)
+//     encoded = trained.dictionary.encode(message)
+//
+//     receiver = smalldict.Dictionary.new(trained.dictionary.bytes)
+//     decoded = receiver.decode(encoded, max_bytes: 10_000)
 
 pub module
 
 import ./coder/dictionary as coder
 import ./coder/wire
+import ./trainer/greedy
+import ./trainer/holdout
+import ./trainer/substrings
 
 pub type Dictionary = coder.Dictionary
 pub type DecodeError = wire.DecodeError
 pub type TooLarge = coder.TooLarge
+pub type Percent = holdout.Percent
+pub type SubstringSize = substrings.SubstringSize
+
+pub data Options {
+  // The most bytes that are gathered in one piece.
+  stretch_size: Size = 64,
+
+  // The length of the substrings that stretches are scored by.
+  substring_size: SubstringSize = 6,
+
+  // The share of the samples that's kept out of training, to measure the savings on.
+  held_out_percent: Percent = 10,
+
+  // Decides which samples those are.
+  seed: Int = 0,
+} where stretch_size >= substring_size
+
+pub data Trained {
+  dictionary: Dictionary,
+
+  // The indexes of the samples that had no part in training, in rising order.
+  held_out: List<Size>,
+
+  // What the dictionary saves on those samples.
+  savings: Savings,
+}
+
+pub data TooFewSamples {}
+
+pub TooFewSamples is Shown {
+  fn text(self) -> Text {
+    "training needs at least two samples, since one has to be held out"
+  }
+}
+
+// Builds a dictionary of at most `budget` bytes. It's smaller if the samples run out of shared
+// substrings first. The same arguments always give the same result.
+pub fn train(samples: [[u8]], budget: Size, options: Options = Options {}) -> Trained
+    fails TooFewSamples | TooLarge {
+  claim if succeeds { result.dictionary.bytes.size <= budget }
+  claim if succeeds {
+    result.savings == measure(result.dictionary, chosen(samples, result.held_out))
+  }
+
+  if samples.size < 2 { fail TooFewSamples {} }
+  sides = holdout.split(samples.size, options.held_out_percent, options.seed)
+  training = chosen(samples, sides.training)
+  if training.sum(sample => sample.size) > coder.max_size { fail TooLarge {} }
+
+  dictionary =
+    Dictionary.new(greedy.gather(training, budget, options.stretch_size, options.substring_size))
+  savings = measure(dictionary, chosen(samples, sides.held_out))
+  Trained { dictionary, held_out: sides.held_out, savings }
+}
+
+fn chosen(samples: [[u8]], indexes: [Size]) -> List<[u8]> { indexes.map(index => samples[index]) }
+
+// The total size of some messages, before and after each was encoded on its own. It doesn't count
+// the dictionary.
+pub data Savings { messages: Size, original_bytes: Size, encoded_bytes: Size }
+
+// Returns the share of the bytes that's saved, which is negative if the messages grew. Returns none
+// if there were no bytes to save.
+pub fn Savings.percent(self) -> F64? {
+  if @original_bytes == 0 { return none }
+  100.0 * F64(@original_bytes - @encoded_bytes) / F64(@original_bytes)
+}
+
+pub Savings is Shown {
+  fn text(self) -> Text {
+    sizes =
+      "{@messages.with_noun("message", "messages")}, {@original_bytes} -> {@encoded_bytes} bytes"
+    if @percent() is some(percent) { "{sizes} ({percent.to_fixed(1)}% saved)" } else { sizes }
+  }
+}
+
+// Measures a dictionary on any messages, as when you want to know whether it has gone stale.
+pub fn measure(dictionary: Dictionary, messages: [[u8]]) -> Savings {
+  Savings {
+    messages: messages.size,
+    original_bytes: messages.sum(message => message.size),
+    encoded_bytes: messages.sum(message => dictionary.encode(message).size),
+  }
+}
