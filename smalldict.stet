@@ -22,7 +22,7 @@ pub type SubstringSize = substrings.SubstringSize
 
 pub data Options {
   // The most bytes that are gathered in one piece.
-  stretch_size: Size = 64,
+  stretch_size: Size = 128,
 
   // The length of the substrings that stretches are scored by.
   substring_size: SubstringSize = 6,
