@@ -36,7 +36,8 @@ pub fn Dictionary.encode(self, message: [u8]) -> List<u8> {
 // Appends the encoded message to output, so that one buffer can serve many calls.
 pub fn Dictionary.encode_into(self, message: [u8], edit output: List<u8>) {
   var written = 0, at = 0
-  while at + wire.min_copy <= message.size {
+  loop {
+    at = @index.next_candidate(message, at) else break
     found = @index.find(@bytes, message[at..])
     if found.size < wire.min_copy {
       at += 1
@@ -44,7 +45,12 @@ pub fn Dictionary.encode_into(self, message: [u8], edit output: List<u8>) {
     }
 
     // The index can miss the first bytes of a match, so the copy may start earlier.
-    back = message[written..at].common_suffix(@bytes[..found.start]).size
+    var back = 0
+    while back < min(at - written, found.start)
+        and message[at - back - 1] == @bytes[found.start - back - 1] {
+      back += 1
+    }
+
     span = Span { start: found.start - back, size: found.size + back }
     leftovers = message[written..at - back]
 

@@ -1,4 +1,6 @@
 import random
+import /demo/events { events }
+import /trainer/greedy { gather }
 
 // Few letters give many overlapping matches, and full buckets.
 type Letter = u8 where 0 <= it <= 2
@@ -68,4 +70,37 @@ test "a buffer keeps what it had, and a failure adds nothing to it" {
   expect encoded.starts_with("> ") and decoded == "< hello, you".bytes
   expect dictionary.decode_into(encoded[2..], edit decoded, max_bytes: 9) fails :over_limit
   expect decoded == "< hello, you".bytes
+}
+
+// The plain version searches the whole dictionary for the longest match at each position.
+fn plain_encode(dictionary: [u8], message: [u8]) -> List<u8> {
+  var output = List<u8>(), written = 0, at = 0
+  while at < message.size {
+    var best = Span { start: 0, size: 0 }
+    for start in 0..dictionary.size {
+      size = message[at..].common_prefix(dictionary[start..]).size
+      if size > best.size { best = Span { start, size } }
+    }
+
+    if best.size < 4 {
+      at += 1
+      continue
+    }
+
+    wire.put_step(edit output, message[written..at], best, dictionary.size)
+    at += best.size
+    written = at
+  }
+
+  wire.put_last_step(edit output, message[written..])
+  output
+}
+
+test "the index comes within 5% of a full search, on a trained dictionary" {
+  samples = events(500, 1)
+  dictionary = Dictionary.new(gather(samples.map(sample => sample.bytes), each(512, 4096), 128, 6))
+  messages = events(50, 2)
+  indexed = messages.sum(message => dictionary.encode(message).size)
+  searched = messages.sum(message => plain_encode(dictionary.bytes, message).size)
+  expect 100 * indexed <= 105 * searched
 }
