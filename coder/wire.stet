@@ -22,12 +22,13 @@ const copy_bias = min_copy - 1
 // A range of the dictionary's bytes.
 pub data Span { start: Size, size: Size }
 
-pub type DecodeError = truncated | outside_dictionary | trailing_bytes | over_limit
+pub type DecodeError = truncated | bad_count | outside_dictionary | trailing_bytes | over_limit
 
 pub DecodeError is Shown {
   fn text(self) -> Text {
     match self {
       :truncated => "the encoded message is incomplete"
+      :bad_count => "the encoded message has an impossibly large count"
       :outside_dictionary => "the encoded message copies from outside this dictionary"
       :trailing_bytes => "there's more data after the encoded message"
       :over_limit => "the message is longer than max_bytes"
@@ -99,9 +100,9 @@ pub fn decode(dictionary: [u8], encoded: [u8], edit output: List<u8>, max_bytes:
     leftover_count = read_count(encoded, edit at, codes & long_leftovers, long_leftovers)
     if leftover_count > encoded.size - at { fail :truncated }
     if leftover_count > room { fail :over_limit }
-    output.extend(encoded[at..at + Int(leftover_count)])
-    at += Int(leftover_count)
-    room -= Int(leftover_count)
+    append(edit output, encoded[at..], leftover_count, 8)
+    at += leftover_count
+    room -= leftover_count
 
     copy_code = codes >> leftover_bits
     if copy_code == 0 { break }
@@ -111,18 +112,33 @@ pub fn decode(dictionary: [u8], encoded: [u8], edit output: List<u8>, max_bytes:
     at += width
     if size > dictionary.size - start { fail :outside_dictionary }
     if size > room { fail :over_limit }
-    output.extend(dictionary[start..start + Int(size)])
-    room -= Int(size)
+    append(edit output, dictionary[start..], size, 64)
+    room -= size
   }
 
   if at < encoded.size { fail :trailing_bytes }
 }
 
-// Returns a code plus its varint, if it has one. The sum can be too large for an Int.
-inline fn read_count(encoded: [u8], edit at: Int, code: Size, long: Size) -> i128
+// Appends the first `size` bytes of source. It's faster to copy a fixed number and drop the excess
+// than to branch on a size that the processor can't predict.
+inline fn append(edit output: List<u8>, source: [u8], size: Size, fixed: Size) {
+  require size <= source.size
+
+  if size <= fixed <= source.size {
+    output.extend(source[..fixed])
+    output.truncate(output.size - fixed + size)
+  } else {
+    output.extend(source[..size])
+  }
+}
+
+// Returns a code plus its varint, if it has one.
+inline fn read_count(encoded: [u8], edit at: Int, code: Size, long: Size) -> Size
     fails DecodeError {
   if code < long { return code }
-  i128(leb128.read(encoded, edit at) else fail :truncated) + code
+  is_near_end = encoded.size - at < leb128.max_size
+  excess = leb128.read(encoded, edit at) else fail if is_near_end { :truncated } else { :bad_count }
+  Size.of(i128(excess) + code) else fail :bad_count
 }
 
 inline fn read_address(bytes: [u8]) -> Size {

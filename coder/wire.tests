@@ -65,8 +65,11 @@ test "a copy has to end inside the dictionary" {
 
 test "the largest counts are refused" {
   largest: [u8] = [255, 255, 255, 255, 255, 255, 255, 255, 255, 1]
-  expect decoded(letters, concat([[0b00000_111], largest])) fails :truncated
-  expect decoded(letters, concat([[0b11111_000], largest, [0, 0]])) fails :outside_dictionary
+  expect decoded(letters, concat([[0b00000_111], largest])) fails :bad_count
+  expect decoded(letters, concat([[0b11111_000], largest, [0, 0]])) fails :bad_count
+  expect decoded(letters, List.filled(20, u8(255))) fails :bad_count
+  expect decoded(letters, concat([[0b00000_111], largest[3..]])) fails :truncated
+  expect decoded(letters, concat([[0b11111_000], largest[3..], [0, 0]])) fails :outside_dictionary
 }
 
 test "a message may be as long as the limit, and no longer" {
