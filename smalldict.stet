@@ -57,6 +57,19 @@ pub TooFewSamples is Shown {
 pub fn train(samples: [[u8]], budget: Size, options: Options = Options {}) -> Trained
     fails TooFewSamples | TooLarge {
   claim if succeeds { result.dictionary.bytes.size <= budget }
+
+  // The dictionary comes from one side of the split, and the savings from the other.
+  claim if succeeds {
+    spec split = holdout.split(samples.size, options.held_out_percent, options.seed)
+    result.held_out == split.held_out
+      and result.dictionary.bytes == greedy.gather(
+        chosen(samples, split.training),
+        budget,
+        options.stretch_size,
+        options.substring_size,
+      )
+  }
+
   claim if succeeds {
     result.savings == measure(result.dictionary, chosen(samples, result.held_out))
   }
@@ -72,7 +85,12 @@ pub fn train(samples: [[u8]], budget: Size, options: Options = Options {}) -> Tr
   Trained { dictionary, held_out: sides.held_out, savings }
 }
 
-fn chosen(samples: [[u8]], indexes: [Size]) -> List<[u8]> { indexes.map(index => samples[index]) }
+fn chosen(samples: [[u8]], indexes: [Size]) -> List<[u8]> {
+  claim result.size == indexes.size
+  claim every at, index in indexes { result[at] == samples[index] }
+
+  indexes.map(index => samples[index])
+}
 
 // The total size of some messages, before and after each was encoded on its own. It doesn't count
 // the dictionary.

@@ -28,9 +28,19 @@ pub fn Dictionary.new(bytes: [u8]) -> Dictionary fails TooLarge {
 }
 
 pub fn Dictionary.encode(self, message: [u8]) -> List<u8> {
+  tested claim decodes_to(@bytes, result, message)
+  tested claim result.size <= message.size + if message.size <= 16_384 { 3 } else { 10 }
+
   var output = List<u8>()
   @encode_into(message, edit output)
   output
+}
+
+// Whether a receiver that has only the dictionary's bytes gets the message back.
+fn decodes_to(bytes: [u8], encoded: [u8], message: [u8]) -> Bool {
+  var decoded = List<u8>()
+  wire.decode(bytes, encoded, edit decoded, message.size) catch _ { return false }
+  decoded == message
 }
 
 // Appends the encoded message to output, so that one buffer can serve many calls.
@@ -94,6 +104,7 @@ pub fn Dictionary.decode_into(
   claim never panics
   claim terminates
   claim output.size <= old output.size + max_bytes
+  claim if fails { output == old output }
 
   size_before = output.size
   wire.decode(@bytes, encoded, edit output, max_bytes) catch problem {

@@ -22,6 +22,9 @@ const filter_extra_bits = 5
 type Shift = Int where 32 <= it < 64
 
 pub type Index { long: List<[u32; ways]>, short: List<u32>, filter: List<u32>, shift: Shift }
+  where long.size == 1 << (64 - shift)
+    and short.size == long.size << short_extra_bits
+    and filter.size == long.size
 
 pub fn Index.new(dictionary: [u8]) -> Index {
   require dictionary.size < 1 << 32

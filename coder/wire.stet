@@ -88,6 +88,7 @@ pub fn decode(dictionary: [u8], encoded: [u8], edit output: List<u8>, max_bytes:
   claim never panics
   claim terminates
   claim old output.size <= output.size <= old output.size + max_bytes
+  claim output[..old output.size] == old output
 
   width = address_size(dictionary.size)
   var at = 0, room = max_bytes
