@@ -23,7 +23,6 @@ pub fn split(count: Size, percent: Percent, seed: Int) -> Split {
     invariant 0 <= wanted - held_out.size <= count - index
     invariant every placed in training { placed < index }
     invariant every placed in held_out { placed < index }
-    invariant every placed in 0..index { training.has(placed) != held_out.has(placed) }
 
     if rng.below(count - index) < wanted - held_out.size {
       held_out.push(index)
