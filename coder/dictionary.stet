@@ -2,7 +2,7 @@
 
 import system
 import ./index { Index }
-import ./wire { DecodeError, Span }
+import ./wire { Addressing, DecodeError, Span }
 
 // Positions are kept in 32 bits, both in an address and in the index.
 pub const max_size = (1 << 32) - 1
@@ -16,7 +16,7 @@ pub TooLarge is Shown {
 }
 
 // The index is built once and never changes, so a call has nothing to set up or clear.
-pub type Dictionary { pub readonly bytes: List<u8>, index: Index }
+pub type Dictionary { pub readonly bytes: List<u8>, index: Index } where bytes.size <= max_size
 
 // Indexes a dictionary's bytes, which may be any bytes at all.
 pub fn Dictionary.new(bytes: [u8]) -> Dictionary fails TooLarge {
@@ -45,6 +45,7 @@ fn decodes_to(bytes: [u8], encoded: [u8], message: [u8]) -> Bool {
 
 // Appends the encoded message to output, so that one buffer can serve many calls.
 pub fn Dictionary.encode_into(self, message: [u8], edit output: List<u8>) {
+  addressing = Addressing.new(u32(@bytes.size))
   var written = 0, at = 0
   loop {
     at = @index.next_candidate(message, at) else break
@@ -65,12 +66,12 @@ pub fn Dictionary.encode_into(self, message: [u8], edit output: List<u8>) {
     leftovers = message[written..at - back]
 
     // Each copy pays for its own step, so only the last step can make a message longer.
-    if span.size < wire.step_cost(leftovers.size, span.size, @bytes.size) {
+    if span.size < wire.step_cost(leftovers.size, span, addressing) {
       at += 1
       continue
     }
 
-    wire.put_step(edit output, leftovers, span, @bytes.size)
+    wire.put_step(edit output, leftovers, span, addressing)
     at += found.size
     written = at
   }

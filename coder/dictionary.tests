@@ -87,7 +87,7 @@ fn plain_encode(dictionary: [u8], message: [u8]) -> List<u8> {
       continue
     }
 
-    wire.put_step(edit output, message[written..at], best, dictionary.size)
+    wire.put_step(edit output, message[written..at], best, Addressing.new(u32(dictionary.size)))
     at += best.size
     written = at
   }

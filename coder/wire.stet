@@ -5,7 +5,7 @@
 //   varint     only if the leftover code is 7: a number to add to it
 //   leftovers  as many bytes as the leftover code says
 //   varint     only if the copy code is 31: a number to add to it
-//   address    where the copy starts in the dictionary, lowest byte first. See address_size
+//   address    where the copy starts in the dictionary. See Addressing
 //
 // A copy is 3 bytes longer than its code. The last step has the copy code 0, and ends after its
 // leftovers, so no encoded message is the start of another. A varint is unsigned LEB128.
@@ -36,20 +36,55 @@ pub DecodeError is Shown {
   }
 }
 
-// Returns the fewest bytes that can hold every position in a dictionary.
-pub table address_size(dictionary_size: Size) -> Size {
-  0..=0x100      => 1
-  0..=0x1_0000   => 2
-  0..=0x100_0000 => 3
-  else           => 4
+// How a dictionary's positions are written. One below `near` is just a prefix, lowest byte first.
+// Each larger prefix stands for a page of 256 positions, and one more byte chooses among them.
+//
+// With a single width, one byte past 64 KiB would make every copy longer. This way `near` falls
+// gradually as a dictionary grows, and the best stretches, which come first, stay the cheapest.
+pub type Addressing { prefix_size: PrefixSize, near: u32 }
+
+type PrefixSize = Int where 0 <= it <= 3
+
+pub fn Addressing.new(dictionary_size: u32) -> Addressing {
+  prefix_size = match dictionary_size {
+    0..=0x100 => 0
+    0x101..=0x1_0000 => 1
+    0x1_0001..=0x100_0000 => 2
+    else => 3
+  }
+
+  // Each prefix that's a whole address, and not a page, gives up 255 of the spare positions.
+  spare = (256 << (8 * prefix_size)) - Int(dictionary_size)
+  Addressing { prefix_size, near: u32(spare / 255) }
+}
+
+fn Addressing.size_of(self, start: Size) -> Size { @prefix_size + Int(start >= @near) }
+
+inline fn Addressing.put(self, edit output: List<u8>, start: Size) {
+  beyond = max(start - @near, 0)
+  prefix = start - beyond + beyond / 256
+  output.put_le32(u32(prefix + ((beyond % 256) << (8 * @prefix_size))))
+  output.truncate(output.size - 4 + @size_of(start))
+}
+
+// Returns the address that these bytes start with, and its size, which the caller has to check.
+inline fn Addressing.peek(self, bytes: [u8]) -> (Size, Size) {
+  word = bytes.le32(0) else u32.wrap(bytes.load_le64_padded())
+  prefix = Int(word & ((u32(1) << (8 * @prefix_size)) - 1))
+  in_page = Int(u8.wrap(word >> (8 * @prefix_size)))
+
+  // This is 1 for a page, and otherwise 0. A comparison would become a branch that's hard to
+  // predict.
+  is_far = Int(u64.wrap(@near - prefix - 1) >> 63)
+  (prefix + is_far * (255 * (prefix - @near) + in_page), @prefix_size + is_far)
 }
 
 // Returns how many bytes a step with a copy takes, apart from the leftovers themselves.
-pub fn step_cost(leftover_count: Size, copy_size: Size, dictionary_size: Size) -> Int {
+pub fn step_cost(leftover_count: Size, span: Span, addressing: Addressing) -> Int {
   1
     + varint_size(leftover_count - long_leftovers)
-    + varint_size(copy_size - copy_bias - long_copy)
-    + address_size(dictionary_size)
+    + varint_size(span.size - copy_bias - long_copy)
+    + addressing.size_of(span.start)
 }
 
 // A negative excess means that the code fits in its bits, and has no varint.
@@ -57,14 +92,13 @@ fn varint_size(excess: Int) -> Int {
   if excess < 0x80 { Int(excess >= 0) } else { (u64(excess).bit_width() + 6) / 7 }
 }
 
-pub inline fn put_step(edit output: List<u8>, leftovers: [u8], span: Span, dictionary_size: Size) {
+pub inline fn put_step(edit output: List<u8>, leftovers: [u8], span: Span, addressing: Addressing) {
   require span.size >= min_copy
 
   copy_code = span.size - copy_bias
   put_leftovers(edit output, leftovers, min(copy_code, long_copy))
   if copy_code >= long_copy { leb128.put(edit output, u64(copy_code - long_copy)) }
-  output.put_le32(u32(span.start))
-  output.truncate(output.size - 4 + address_size(dictionary_size))
+  addressing.put(edit output, span.start)
 }
 
 pub fn put_last_step(edit output: List<u8>, leftovers: [u8]) {
@@ -85,12 +119,14 @@ inline fn put_leftovers(edit output: List<u8>, leftovers: [u8], copy_code: Int) 
 // Appends the message to output. If it fails, a part of the message may have been appended.
 pub fn decode(dictionary: [u8], encoded: [u8], edit output: List<u8>, max_bytes: Size)
     fails DecodeError {
+  require dictionary.size < 1 << 32
+
   claim never panics
   claim terminates
   claim old output.size <= output.size <= old output.size + max_bytes
   claim output[..old output.size] == old output
 
-  width = address_size(dictionary.size)
+  addressing = Addressing.new(u32(dictionary.size))
   var at = 0, room = max_bytes
   loop {
     decreases encoded.size - at
@@ -108,9 +144,9 @@ pub fn decode(dictionary: [u8], encoded: [u8], edit output: List<u8>, max_bytes:
     copy_code = codes >> leftover_bits
     if copy_code == 0 { break }
     size = read_count(encoded, edit at, copy_code, long_copy) + copy_bias
-    if width > encoded.size - at { fail :truncated }
-    start = read_address(encoded[at..at + width])
-    at += width
+    (start, address_size) = addressing.peek(encoded[at..])
+    at += address_size
+    if at > encoded.size { fail :truncated }
     if size > dictionary.size - start { fail :outside_dictionary }
     if size > room { fail :over_limit }
     append(edit output, dictionary[start..], size, 64)
@@ -140,10 +176,4 @@ inline fn read_count(encoded: [u8], edit at: Int, code: Size, long: Size) -> Siz
   is_near_end = encoded.size - at < leb128.max_size
   excess = leb128.read(encoded, edit at) else fail if is_near_end { :truncated } else { :bad_count }
   Size.of(i128(excess) + code) else fail :bad_count
-}
-
-inline fn read_address(bytes: [u8]) -> Size {
-  require bytes.size <= 4
-
-  if bytes.size == 2 { bytes.load_le16(0) } else { u32.wrap(bytes.load_le64_padded()) }
 }

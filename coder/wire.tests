@@ -9,8 +9,8 @@ fn decoded(dictionary: [u8], encoded: [u8], max_bytes: Size = 1 << 20) -> List<u
 // This has every part of the format.
 fn sample() -> List<u8> {
   var output = List<u8>()
-  put_step(edit output, "12", Span { start: 2, size: 4 }, letters.size)
-  put_step(edit output, "34567890", Span { start: 1, size: 36 }, letters.size)
+  put_step(edit output, "12", Span { start: 2, size: 4 }, Addressing.new(u32(letters.size)))
+  put_step(edit output, "34567890", Span { start: 1, size: 36 }, Addressing.new(u32(letters.size)))
   put_last_step(edit output, "!")
   output
 }
@@ -27,8 +27,9 @@ test "a step reads back and has its stated cost, on each side of every change of
   leftovers = List.filled(each(0, 6, 7, 134, 135, 16_390, 16_391), u8(255))
   size = each(4, 33, 34, 161, 162, 16_417, 16_418)
   var encoded = List<u8>()
-  put_step(edit encoded, leftovers, Span { start: 300, size }, dictionary.size)
-  expect encoded.size == leftovers.size + step_cost(leftovers.size, size, dictionary.size)
+  (span, addressing) = (Span { start: 300, size }, Addressing.new(u32(dictionary.size)))
+  put_step(edit encoded, leftovers, span, addressing)
+  expect encoded.size == leftovers.size + step_cost(leftovers.size, span, addressing)
   put_last_step(edit encoded, "")
   expect decoded(dictionary, encoded) == concat([leftovers, dictionary[300..300 + size]])
 }
@@ -36,19 +37,47 @@ test "a step reads back and has its stated cost, on each side of every change of
 test "an address reaches the end of a dictionary of any size" {
   (size, width) = each(
     (256, 1),
-    (257, 2),
+    (257, 1),
+    (259, 2),
     (65_536, 2),
-    (65_537, 3),
+    (65_537, 2),
+    (65_539, 3),
     (70_000, 3),
     (1 << 24, 3),
     ((1 << 24) + 9, 4),
   )
   var dictionary = List.filled(size - 4, u8(0)), encoded = List<u8>()
   dictionary.extend("last")
-  put_step(edit encoded, "", Span { start: size - 4, size: 4 }, size)
+  put_step(edit encoded, "", Span { start: size - 4, size: 4 }, Addressing.new(u32(size)))
   put_last_step(edit encoded, "")
   expect encoded.size == width + 2
   expect decoded(dictionary, encoded) == "last".bytes
+}
+
+fn address(dictionary_size: u32, start: Size) -> List<u8> {
+  var output = List<u8>()
+  Addressing.new(dictionary_size).put(edit output, start)
+  output
+}
+
+test address {
+  256, 255                 => [255]
+  257, 254                 => [254]
+  257, 256                 => [255, 1]
+  4096, 239                => [239]
+  4096, 240                => [240, 0]
+  4096, 4095               => [255, 15]
+  65_536, 0x1234           => [0x12, 0x34]
+  65_537, 0x1234           => [0x34, 0x12]
+  65_537, 65_536           => [255, 255, 1]
+  0xffff_ffff, 0xffff_fffe => [255, 255, 255, 254]
+}
+
+test "any address reads back, whatever follows it" (size: u32, position: u32, after: List<u8>) {
+  if size == 0 { return }
+  start = Int(each(position % size, size - 1))
+  bytes = address(size, start)
+  expect Addressing.new(size).peek(bytes + after) == (start, bytes.size)
 }
 
 test "a message that's cut short anywhere, or has more after it, is refused" {
