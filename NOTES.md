@@ -16,3 +16,12 @@
 5. No input crashes the decoder or makes it write more than I allowed, and a message that was cut
    short is refused.
 6. A message that resembles nothing grows by only a few bytes.
+
+## Other rules
+- A substring counts once for each sample that has it, and is worth nothing if only one does.
+- A substring that's formed where two stretches join in the dictionary counts as covered.
+- A stretch lies inside one sample, and the earliest wins a tie.
+- A stretch loses the ends that earn nothing, so a long run of one byte at an end is cut short.
+- Copies come only from the dictionary, and never from earlier in the message.
+- The held-out share is rounded down, but is at least one sample, so training needs two.
+- A dictionary, and the total of its training samples, must each be under 4 GiB.
