@@ -68,6 +68,7 @@ dictionary.
   refused.
 - Each stretch is the best one left, and a covered substring earns nothing. The trainer is compared,
   byte for byte, with a plain version that scores every stretch afresh.
+- `train` succeeds on any two or more samples, if those that it trains on total under 4 GiB.
 - `measure` adds up the right sizes, and the reported savings are close to what new events save.
 - A message of up to 16 KiB grows by at most 3 bytes.
 - On the demo's events, the encoder's output is within 5% of that from a full search.
