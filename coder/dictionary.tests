@@ -1,6 +1,8 @@
 import random
 import /demo/events { events }
+import /demo/traffic { Traffic }
 import /trainer/greedy { gather }
+import ./plain { PlainEncoder }
 
 // Few letters give many overlapping matches, and full buckets.
 type Letter = u8 where 0 <= it <= 2
@@ -72,8 +74,8 @@ test "a buffer keeps what it had, and a failure adds nothing to it" {
   expect decoded == "< hello, you".bytes
 }
 
-// The plain version searches the whole dictionary for the longest match at each position.
-fn plain_encode(dictionary: [u8], message: [u8]) -> List<u8> {
+// This searches the whole dictionary for the longest match at each position.
+fn full_search_encode(dictionary: [u8], message: [u8]) -> List<u8> {
   var output = List<u8>(), written = 0, at = 0
   while at < message.size {
     var best = Span { start: 0, size: 0 }
@@ -101,6 +103,43 @@ test "the index comes within 5% of a full search, on a trained dictionary" {
   dictionary = Dictionary.new(gather(samples.map(sample => sample.bytes), each(512, 4096), 128, 6))
   messages = events(50, 2)
   indexed = messages.sum(message => dictionary.encode(message).size)
-  searched = messages.sum(message => plain_encode(dictionary.bytes, message).size)
+  searched = messages.sum(message => full_search_encode(dictionary.bytes, message).size)
   expect 100 * indexed <= 105 * searched
+}
+
+fn expect_plain_bytes(bytes: [u8], messages: [[u8]]) {
+  (dictionary, plain) = (Dictionary.new(bytes), PlainEncoder.new(bytes))
+  for message in messages {
+    encoded = dictionary.encode(message)
+    expect encoded == plain.encode(message)
+    expect dictionary.decode(encoded, message.size) == message
+  }
+}
+
+test "traffic is encoded as the plain encoder does it, singly and joined" {
+  var traffic = Traffic.new(1)
+  bytes = traffic.messages(400).join("").first_bytes(each(20, 256, 4000, 65_536, 70_000))
+  texts = traffic.messages(100)
+  joined = texts.join("\n")
+  expect_plain_bytes(bytes, texts.map(text => text.bytes) + [joined.bytes])
+}
+
+test "so is a message that ends anywhere" {
+  var traffic = Traffic.new(2)
+  bytes = traffic.messages(100).join("")
+  message = traffic.messages(4).join("")
+  expect_plain_bytes(bytes, List.filled_by(message.size, size => message.bytes[..size]))
+}
+
+// Few letters give ties and full buckets, and zeros look like the padding after a message.
+test "so are pieces of the dictionary and noise, in any alphabet" (seed: u32) {
+  var rng = random.new(seed), message = List<u8>()
+  letters = [2, 3, 6, 16, 256][rng.below(5)]
+  bytes = List.filled_by(rng.below(1 << rng.below(14)), _ => u8(rng.below(letters)))
+  for _ in 0..rng.below(40) {
+    for _ in 0..rng.below(1 << rng.below(9)) { message.push(u8(rng.below(letters))) }
+    message.extend(bytes[rng.below(bytes.size + 1)..].first_items(rng.below(1 << rng.below(9))))
+  }
+
+  expect_plain_bytes(bytes, [message[..]])
 }
