@@ -1,8 +1,9 @@
-// A dictionary with its index, and the encoder that searches it.
+// A dictionary with its index.
 
 import system
+import ./encoder
 import ./index { Index }
-import ./wire { Addressing, DecodeError, Span }
+import ./wire { Addressing, DecodeError }
 
 // Positions are kept in 32 bits, both in an address and in the index.
 pub const max_size = (1 << 32) - 1
@@ -15,8 +16,11 @@ pub TooLarge is Shown {
   }
 }
 
+type AnyIndex = narrow(Index<u16>) | wide(Index<u32>)
+
 // The index is built once and never changes, so a call has nothing to set up or clear.
-pub type Dictionary { pub readonly bytes: List<u8>, index: Index } where bytes.size <= max_size
+pub type Dictionary { pub readonly bytes: List<u8>, addressing: Addressing, index: AnyIndex }
+  where bytes.size <= max_size
 
 // Indexes a dictionary's bytes, which may be any bytes at all.
 pub fn Dictionary.new(bytes: [u8]) -> Dictionary fails TooLarge {
@@ -24,7 +28,13 @@ pub fn Dictionary.new(bytes: [u8]) -> Dictionary fails TooLarge {
   claim if succeeds { result.bytes == bytes }
 
   if bytes.size > max_size { fail TooLarge {} }
-  Dictionary { bytes, index: Index.new(bytes) }
+  index: AnyIndex = if bytes.size <= 1 << 16 {
+    :narrow(Index.new(bytes))
+  } else {
+    :wide(Index.new(bytes))
+  }
+
+  Dictionary { bytes, addressing: Addressing.new(u32(bytes.size)), index }
 }
 
 pub fn Dictionary.encode(self, message: [u8]) -> List<u8> {
@@ -45,38 +55,10 @@ fn decodes_to(bytes: [u8], encoded: [u8], message: [u8]) -> Bool {
 
 // Appends the encoded message to output, so that one buffer can serve many calls.
 pub fn Dictionary.encode_into(self, message: [u8], edit output: List<u8>) {
-  addressing = Addressing.new(u32(@bytes.size))
-  var written = 0, at = 0
-  loop {
-    at = @index.next_candidate(message, at) else break
-    found = @index.find(@bytes, message[at..])
-    if found.size < wire.min_copy {
-      at += 1
-      continue
-    }
-
-    // The index can miss the first bytes of a match, so the copy may start earlier.
-    var back = 0
-    while back < min(at - written, found.start)
-        and message[at - back - 1] == @bytes[found.start - back - 1] {
-      back += 1
-    }
-
-    span = Span { start: found.start - back, size: found.size + back }
-    leftovers = message[written..at - back]
-
-    // Each copy pays for its own step, so only the last step can make a message longer.
-    if span.size < wire.step_cost(leftovers.size, span, addressing) {
-      at += 1
-      continue
-    }
-
-    wire.put_step(edit output, leftovers, span, addressing)
-    at += found.size
-    written = at
+  match @index {
+    :narrow(index) => encoder.encode(index, @bytes, @addressing, message, edit output)
+    :wide(index) => encoder.encode(index, @bytes, @addressing, message, edit output)
   }
-
-  wire.put_last_step(edit output, message[written..])
 }
 
 // A few encoded bytes can copy the whole dictionary, so pass max_bytes for input that you don't

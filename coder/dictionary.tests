@@ -3,6 +3,7 @@ import /demo/events { events }
 import /demo/traffic { Traffic }
 import /trainer/greedy { gather }
 import ./plain { PlainEncoder }
+import ./wire { Span }
 
 // Few letters give many overlapping matches, and full buckets.
 type Letter = u8 where 0 <= it <= 2

@@ -4,75 +4,80 @@
 // several positions in each bucket, since structured messages have many stretches that begin alike.
 // The other is keyed by 4 bytes, and finds the short matches. Each position is only a guess that's
 // compared with the message, so an empty slot can simply hold 0.
-//
-// In front of both is a filter with a bit for each hash of 4 bytes. It's small enough to stay in
-// the processor's cache, and passes over most leftover bytes without a look at either table.
 
+import masks
+import ./filter { Filter }
 import ./wire { Span }
 
 const long_key = 8
 const short_key = 4
 const ways = 4
 
-// These are logarithms: for each bucket there are 4 short slots, and 32 bits of the filter.
+// This is a logarithm: for each bucket there are 4 short slots.
 const short_extra_bits = 2
-const filter_extra_bits = 5
+
+// How many bytes of a message `glance` compares.
+pub const row_size = 32
 
 // Shifting a hash right by this much gives its bucket.
 type Shift = Int where 32 <= it < 64
 
-pub type Index { long: List<[u32; ways]>, short: List<u32>, filter: List<u32>, shift: Shift }
-  where long.size == 1 << (64 - shift)
-    and short.size == long.size << short_extra_bits
-    and filter.size == long.size
+// The type that a table keeps a position in. A narrow one halves the tables.
+pub trait Position: Plain {
+  from_offset(offset: Size) -> Self
+  offset(self) -> u32
+}
 
-pub fn Index.new(dictionary: [u8]) -> Index {
+pub u16 is Position {
+  fn from_offset(offset: Size) -> u16 { u16(offset) }
+  fn offset(self) -> u32 { self }
+}
+
+pub u32 is Position {
+  fn from_offset(offset: Size) -> u32 { u32(offset) }
+  fn offset(self) -> u32 { self }
+}
+
+pub type Index<P: Position> {
+  pub readonly filter: Filter,
+  long: List<[P; ways]>,
+  short: List<P>,
+  shift: Shift,
+} where long.size == 1 << (64 - shift) and short.size == long.size << short_extra_bits
+
+pub fn Index.new(dictionary: [u8]) -> Index<P> {
   require dictionary.size < 1 << 32
 
   bits = u64(max((dictionary.size - 1) / 2, 1)).bit_width()
-  var index = Index {
-    long: List.filled(1 << bits, [u32(0); ways]),
-    short: List.filled(1 << (bits + short_extra_bits), u32(0)),
-    filter: List.filled(1 << bits, u32(0)),
-    shift: 64 - bits,
-  }
+  shift = 64 - bits
+  var long = List.filled(1 << bits, [P.from_offset(0); ways])
+  var short = List.filled(1 << (bits + short_extra_bits), P.from_offset(0))
 
   // The trainer puts its best stretches first. They're added last, so a full bucket keeps them.
-  for at in reverse 0..dictionary.size {
-    if dictionary.le32(at) is some(key) {
-      index.short[index.short_slot(key)] = u32(at)
-      index.filter[index.slot(key)] |= index.filter_bit(key)
-    }
-
-    if dictionary.le64(at) is some(key) {
-      edit bucket = index.long[index.slot(key)]
-      for way in reverse 1..ways { bucket[way] = bucket[way - 1] }
-      bucket[0] = u32(at)
-    }
+  for at in reverse 0..dictionary.size - short_key + 1 {
+    short[short_slot(dictionary.load_le32(at), shift)] = P.from_offset(at)
   }
 
-  index
-}
-
-// Returns the first position in the message, at `from` or later, where a match may start.
-pub inline fn Index.next_candidate(self, message: [u8], from: Size) -> Size? {
-  for at in from..message.size - short_key + 1 {
-    key = message.load_le32(at)
-    if @filter[@slot(key)] & @filter_bit(key) != 0 { return at }
+  for at in reverse 0..dictionary.size - long_key + 1 {
+    edit bucket = long[long_slot(dictionary.load_le64(at), shift)]
+    for way in reverse 1..ways { bucket[way] = bucket[way - 1] }
+    bucket[0] = P.from_offset(at)
   }
 
-  none
+  distinct = u32(short.count(position => position.offset() != 0))
+  Index { filter: Filter.new(dictionary, distinct), long, short, shift }
 }
 
 // Returns a span of the dictionary that `rest` starts with, which may be empty. It's usually the
 // longest.
-pub inline fn Index.find(self, dictionary: [u8], rest: [u8]) -> Span {
+pub fn Index.find(self, dictionary: [u8], rest: [u8]) -> Span {
   require rest.size >= short_key
 
   var best = Span { start: 0, size: 0 }
   if rest.le64(0) is some(key) {
-    for start in @long[@slot(key)] {
+    for position in @long[long_slot(key, @shift)] {
       // A longer match has to agree on the 8 bytes that end one past the best so far.
+      start = Int(position.offset())
       probe = max(best.size - long_key + 1, 0)
       wanted = rest.le64(probe) else break
       if dictionary.le64(start + probe) != wanted { continue }
@@ -82,16 +87,78 @@ pub inline fn Index.find(self, dictionary: [u8], rest: [u8]) -> Span {
   }
 
   if best.size >= long_key { return best }
-  start = @short[@short_slot(rest.load_le32(0))]
+  start = @short[short_slot(rest.load_le32(0), @shift)].offset()
   Span { start, size: rest.common_prefix(dictionary[start..]).size }
 }
 
-fn Index.slot(self, key: u64) -> Int { Int(hash(key) >> @shift) }
+// The longest match among a row's guesses. `run` has a low bit set for each byte of it.
+//
+// It's what `find` returns, if it has at least `min_size` bytes and ends before the row does. If
+// it's shorter than a key, so is what `find` returns.
+pub data Glance { start: u32, run: u32, min_size: Size }
 
-fn Index.short_slot(self, key: u32) -> Int { Int(hash(key) >> (@shift - short_extra_bits)) }
+// Compares all five guesses with a row of the message, with no branch that depends on their bytes.
+// Returns none if one is too near the end of the dictionary.
+pub inline fn Index.glance(self, dictionary: [u8], row: [u8]) -> Glance? {
+  require row.size == row_size
 
-fn Index.filter_bit(self, key: u32) -> u32 {
-  u32(1) << Int((hash(key) >> (@shift - filter_extra_bits)) & 31)
+  bucket = @long[long_slot(row.load_le64(0), @shift)]
+  short = @short[short_slot(row.load_le32(0), @shift)].offset()
+  first = try run_at(dictionary, bucket[0].offset(), row)
+  second = try run_at(dictionary, bucket[1].offset(), row)
+  third = try run_at(dictionary, bucket[2].offset(), row)
+  fourth = try run_at(dictionary, bucket[3].offset(), row)
+  short_run = try run_at(dictionary, short, row)
+  run = (first | second) | (third | fourth) | short_run
+
+  // The earliest position wins a tie, and that's the short guess if it matches at all.
+  var start = bucket[3].offset()
+  if third == run { start = bucket[2].offset() }
+  if second == run { start = bucket[1].offset() }
+  if first == run { start = bucket[0].offset() }
+  if short_run == run { start = short }
+  Glance { start, run, min_size: if short_run == run { short_key } else { long_key } }
 }
 
-fn hash(key: u64) -> u64 { key *% 0x9e37_79b9_7f4a_7c15 }
+// Returns the longest match in the bucket for `rest`, however many rows it takes. It's what `find`
+// returns, if it's as long as a key. Returns none if a row would pass the end of either text.
+pub inline fn Index.follow(self, dictionary: [u8], rest: [u8]) -> Span? {
+  bucket = @long[long_slot(try rest.le64(0), @shift)]
+  var a = bucket[0].offset(), b = bucket[1].offset(), c = bucket[2].offset(), d = bucket[3].offset()
+  for done in 0..=rest.size - row_size by row_size {
+    row = rest[done..done + row_size]
+    first = try run_at(dictionary, done + a, row)
+    second = try run_at(dictionary, done + b, row)
+    third = try run_at(dictionary, done + c, row)
+    fourth = try run_at(dictionary, done + d, row)
+    run = (first | second) | (third | fourth)
+    var start = d
+    if third == run { start = c }
+    if second == run { start = b }
+    if first == run { start = a }
+    if run != u32.max_value() { return Span { start, size: done + run.count_ones() } }
+
+    // A guess that has dropped out becomes a second copy of the leader.
+    a = start
+    if second != run { b = start }
+    if third != run { c = start }
+    if fourth != run { d = start }
+  }
+
+  none
+}
+
+// Returns a low bit for each leading byte that the row shares with the dictionary at `start`.
+inline fn run_at(dictionary: [u8], start: Size, row: [u8]) -> u32? {
+  require row.size == row_size
+
+  if start > dictionary.size - row_size { return none }
+  same = masks.bitmask_x32(k => dictionary[start + k] == row[k])
+  same & ~(same +% 1)
+}
+
+inline fn long_slot(key: u64, shift: Shift) -> Int { Int(hash(key) >> shift) }
+
+inline fn short_slot(key: u32, shift: Shift) -> Int { Int(hash(key) >> (shift - short_extra_bits)) }
+
+inline fn hash(key: u64) -> u64 { key *% 0x9e37_79b9_7f4a_7c15 }

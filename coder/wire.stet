@@ -61,10 +61,20 @@ pub fn Addressing.new(dictionary_size: u32) -> Addressing {
 fn Addressing.size_of(self, start: Size) -> Size { @prefix_size + Int(start >= @near) }
 
 inline fn Addressing.put(self, edit output: List<u8>, start: Size) {
-  beyond = max(start - @near, 0)
-  prefix = start - beyond + beyond / 256
-  output.put_le32(u32(prefix + ((beyond % 256) << (8 * @prefix_size))))
-  output.truncate(output.size - 4 + @size_of(start))
+  var bytes = [u8(0); 4]
+  size = @store(edit bytes, start)
+  output.extend(bytes[..size])
+}
+
+// Writes an address over the first of these bytes, and returns its size.
+inline fn Addressing.store(self, edit bytes: [u8], start: Size) -> Size {
+  require bytes.size >= 4
+
+  // This is the prefix, and below it the byte that chooses within a page.
+  both = min(start * 256, start + 255 * Int(@near))
+  bytes.store_le32(0, u32(both >> 8))
+  bytes[@prefix_size] = u8(both % 256)
+  @size_of(start)
 }
 
 // Returns the address that these bytes start with, and its size, which the caller has to check.
@@ -114,6 +124,66 @@ inline fn put_leftovers(edit output: List<u8>, leftovers: [u8], copy_code: Int) 
   }
 
   output.extend(leftovers)
+}
+
+// Steps that wait on the stack, so that the output usually grows just once, and each step can be
+// written in fixed sizes and with no branch.
+pub type Pending {
+  pub readonly addressing: Addressing,
+  bytes: [u8; pending_size + step_room],
+  size: Int where 0 <= it <= pending_size + step_room,
+}
+
+const pending_size = 256
+const few_leftovers = 32
+const step_room = few_leftovers + 8
+
+pub inline fn Pending.new(addressing: Addressing) -> Pending {
+  Pending { addressing, bytes: [0; pending_size + step_room], size: 0 }
+}
+
+// Adds a step whose leftovers are the first `count` bytes of source, if it's a small one that pays
+// for itself and there's room. Otherwise returns false.
+pub inline fn Pending.try_add(edit self, source: [u8], count: Size, span: Span) -> Bool {
+  require span.size >= min_copy
+
+  copy_code = span.size - copy_bias
+  if count > few_leftovers or source.size < few_leftovers { return false }
+  if copy_code - long_copy >= 0x80 or @size > pending_size { return false }
+
+  // Each varint is written whether or not it's needed, and what follows may overwrite it.
+  edit step = @bytes[@size..@size + step_room]
+  step[0] = u8((min(copy_code, long_copy) << leftover_bits) + min(count, long_leftovers))
+  step[1] = u8.wrap(count - long_leftovers)
+  var cost = 1 + Int(count >= long_leftovers)
+  step[cost..cost + few_leftovers].copy_from(source[..few_leftovers])
+  step[count + cost] = u8.wrap(copy_code - long_copy)
+  cost += Int(copy_code >= long_copy)
+  cost += @addressing.store(edit step[count + cost..], span.start)
+  if span.size < cost { return false }
+  @size += count + cost
+  true
+}
+
+// Adds any step.
+pub fn Pending.add(edit self, source: [u8], count: Size, span: Span, edit output: List<u8>) {
+  if @try_add(source, count, span) { return }
+  output.extend(@bytes[..@size])
+  @size = 0
+  put_step(edit output, source[..count], span, @addressing)
+}
+
+// Adds the last step, and appends all that's pending to output.
+pub inline fn Pending.finish(edit self, leftovers: [u8], edit output: List<u8>) {
+  if leftovers.size < long_leftovers and @size <= pending_size {
+    @bytes[@size] = u8(leftovers.size)
+    @bytes[@size + 1..@size + 1 + leftovers.size].copy_from(leftovers)
+    output.extend(@bytes[..@size + 1 + leftovers.size])
+  } else {
+    output.reserve(@size + 1 + varint_size(leftovers.size - long_leftovers) + leftovers.size)
+    output.extend(@bytes[..@size])
+    put_last_step(edit output, leftovers)
+  }
 }
 
 // Appends the message to output. If it fails, a part of the message may have been appended.

@@ -34,6 +34,25 @@ test "a step reads back and has its stated cost, on each side of every change of
   expect decoded(dictionary, encoded) == concat([leftovers, dictionary[300..300 + size]])
 }
 
+test "pending steps come out as the same bytes" (
+  size: u32,
+  steps: List<(u8, u8, u32)>,
+  last: List<u8>,
+) {
+  if size == 0 { return }
+  (addressing, source) = (Addressing.new(size), List.filled_by(256, i => u8(i)))
+  var pending = Pending.new(addressing), output = List<u8>(), expected = List<u8>()
+  for (count, extra, position) in steps {
+    span = Span { start: position % size, size: min_copy + Int(extra) }
+    pending.add(source, count, span, edit output)
+    put_step(edit expected, source[..count], span, addressing)
+  }
+
+  pending.finish(last, edit output)
+  put_last_step(edit expected, last)
+  expect output == expected
+}
+
 test "an address reaches the end of a dictionary of any size" {
   (size, width) = each(
     (256, 1),
