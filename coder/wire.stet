@@ -10,6 +10,8 @@
 // A copy is 3 bytes longer than its code. The last step has the copy code 0, and ends after its
 // leftovers, so no encoded message is the start of another. A varint is unsigned LEB128.
 
+part batch
+
 import leb128
 
 pub const min_copy = 4
@@ -45,6 +47,9 @@ pub type Addressing { prefix_size: PrefixSize, near: u32 }
 
 type PrefixSize = Int where 0 <= it <= 3
 
+// A dictionary of 64 KiB, or a little less, has no near addresses.
+const two_bytes = Addressing { prefix_size: 1, near: 0 }
+
 pub fn Addressing.new(dictionary_size: u32) -> Addressing {
   prefix_size = match dictionary_size {
     0..=0x100 => 0
@@ -79,6 +84,7 @@ inline fn Addressing.store(self, edit bytes: [u8], start: Size) -> Size {
 
 // Returns the address that these bytes start with, and its size, which the caller has to check.
 inline fn Addressing.peek(self, bytes: [u8]) -> (Size, Size) {
+  if self == two_bytes and bytes.be16(0) is some(start) { return (start, 2) }
   word = bytes.le32(0) else u32.wrap(bytes.load_le64_padded())
   prefix = Int(word & ((u32(1) << (8 * @prefix_size)) - 1))
   in_page = Int(u8.wrap(word >> (8 * @prefix_size)))
@@ -187,7 +193,7 @@ pub inline fn Pending.finish(edit self, leftovers: [u8], edit output: List<u8>) 
 }
 
 // Appends the message to output. If it fails, a part of the message may have been appended.
-pub fn decode(dictionary: [u8], encoded: [u8], edit output: List<u8>, max_bytes: Size)
+pub simd fn decode(dictionary: [u8], encoded: [u8], edit output: List<u8>, max_bytes: Size)
     fails DecodeError {
   require dictionary.size < 1 << 32
 
@@ -201,13 +207,27 @@ pub fn decode(dictionary: [u8], encoded: [u8], edit output: List<u8>, max_bytes:
   loop {
     decreases encoded.size - at
 
+    // The first call gets a copy of the loop in which an address's size is a constant.
+    var bytes = [u8(0); batch_room]
+    batch = if addressing == two_bytes {
+      read_batch(dictionary, two_bytes, encoded[at..], edit bytes, room)
+    } else {
+      read_batch(dictionary, addressing, encoded[at..], edit bytes, room)
+    }
+
+    output.extend(bytes[..batch.written])
+    at += batch.consumed
+    room -= batch.written
+    if batch.has_last_step { break }
+
+    // This is the step that the batch stopped at, which may be of any size, or damaged.
     codes = Int(encoded.get(at) else fail :truncated)
     at += 1
 
     leftover_count = read_count(encoded, edit at, codes & long_leftovers, long_leftovers)
     if leftover_count > encoded.size - at { fail :truncated }
     if leftover_count > room { fail :over_limit }
-    append(edit output, encoded[at..], leftover_count, 8)
+    output.extend(encoded[at..at + leftover_count])
     at += leftover_count
     room -= leftover_count
 
@@ -219,24 +239,11 @@ pub fn decode(dictionary: [u8], encoded: [u8], edit output: List<u8>, max_bytes:
     if at > encoded.size { fail :truncated }
     if size > dictionary.size - start { fail :outside_dictionary }
     if size > room { fail :over_limit }
-    append(edit output, dictionary[start..], size, 64)
+    output.extend(dictionary[start..start + size])
     room -= size
   }
 
   if at < encoded.size { fail :trailing_bytes }
-}
-
-// Appends the first `size` bytes of source. It's faster to copy a fixed number and drop the excess
-// than to branch on a size that the processor can't predict.
-inline fn append(edit output: List<u8>, source: [u8], size: Size, fixed: Size) {
-  require size <= source.size
-
-  if size <= fixed <= source.size {
-    output.extend(source[..fixed])
-    output.truncate(output.size - fixed + size)
-  } else {
-    output.extend(source[..size])
-  }
 }
 
 // Returns a code plus its varint, if it has one.

@@ -1,3 +1,5 @@
+import random
+
 const letters = "abcdefghijklmnopqrstuvwxyzABCDEFGHIJKLMNOPQRSTUVWXYZ"
 
 fn decoded(dictionary: [u8], encoded: [u8], max_bytes: Size = 1 << 20) -> List<u8> {
@@ -123,4 +125,80 @@ test "the largest counts are refused" {
 test "a message may be as long as the limit, and no longer" {
   expect decoded(letters, sample(), 51).size == 51
   for limit in 0..51 { expect decoded(letters, sample(), limit) fails :over_limit }
+}
+
+// The plain version reads one step at a time, straight into the output.
+fn plain_decoded(dictionary: [u8], encoded: [u8], max_bytes: Size) -> List<u8> fails DecodeError {
+  addressing = Addressing.new(u32(dictionary.size))
+  var output = List<u8>(), at = 0
+  loop {
+    codes = Int(encoded.get(at) else fail :truncated)
+    at += 1
+    count = read_count(encoded, edit at, codes % 8, 7)
+    output.extend(encoded.slice(at, at + count) else fail :truncated)
+    at += count
+    if output.size > max_bytes { fail :over_limit }
+    if codes / 8 == 0 { break }
+
+    size = read_count(encoded, edit at, codes / 8, 31) + 3
+    var start = 0
+    for k in 0..addressing.prefix_size {
+      start += Int(encoded.get(at) else fail :truncated) << (8 * k)
+      at += 1
+    }
+
+    if start >= addressing.near {
+      start += 255 * (start - addressing.near) + (encoded.get(at) else fail :truncated)
+      at += 1
+    }
+
+    output.extend(dictionary.slice(start, start + size) else fail :outside_dictionary)
+    if output.size > max_bytes { fail :over_limit }
+  }
+
+  if at < encoded.size { fail :trailing_bytes }
+  output
+}
+
+fn expect_plain_outcome(dictionary: [u8], encoded: [u8], max_bytes: Size) {
+  expected = plain_decoded(dictionary, encoded, max_bytes) catch problem {
+    _ = decoded(dictionary, encoded, max_bytes) catch found {
+      expect found == problem
+      return
+    }
+
+    panic("it should have failed with: {problem}")
+  }
+
+  expect decoded(dictionary, encoded, max_bytes) == expected
+}
+
+test "any bytes decode, or fail, as in the plain version" (encoded: List<u8>, max_bytes: u16) {
+  expect_plain_outcome(letters.repeat(each(0, 1, 10)), encoded, max_bytes)
+}
+
+test "so do steps of every size, whole, damaged, cut short or over the limit" (seed: u32) {
+  var rng = random.new(seed), encoded = List<u8>(), total = 0
+  dictionary = rng.bytes([40, 256, 3000, 65_400, 65_536, 70_000][rng.below(6)])
+  scale = rng.between(3, 9)
+  for _ in 0..rng.below(60) {
+    leftovers = rng.bytes(rng.below(1 << rng.below(scale)))
+    size = min(min_copy + rng.below(2 << rng.below(scale)), dictionary.size)
+    start = dictionary.size - size - rng.below(min(1 << rng.below(18), dictionary.size - size + 1))
+    put_step(edit encoded, leftovers, Span { start, size }, Addressing.new(u32(dictionary.size)))
+    total += leftovers.size + size
+  }
+
+  last = rng.bytes(rng.below(1 << rng.below(scale)))
+  put_last_step(edit encoded, last)
+  total += last.size
+  expect decoded(dictionary, encoded, total) == plain_decoded(dictionary, encoded, total)
+  expect_plain_outcome(dictionary, encoded, max(total - 1, 0))
+  expect_plain_outcome(dictionary, encoded, rng.below(total + 1))
+  expect_plain_outcome(dictionary, encoded[..rng.below(encoded.size)], total)
+  expect_plain_outcome(dictionary, encoded + [0], total)
+  for _ in 0..5 {
+    encoded[rng.below(encoded.size)] = u8(rng.below(256))
+    expect_plain_outcome(dictionary, encoded, 2 * total)
+  }
 }
