@@ -12,13 +12,13 @@ import ./coder/dictionary as coder
 import ./coder/wire
 import ./trainer/greedy
 import ./trainer/holdout
-import ./trainer/substrings
+import ./trainer/keys
 
 pub type Dictionary = coder.Dictionary
 pub type DecodeError = wire.DecodeError
 pub type TooLarge = coder.TooLarge
 pub type Percent = holdout.Percent
-pub type SubstringSize = substrings.SubstringSize
+pub type SubstringSize = keys.SubstringSize
 
 pub data Options {
   // The most bytes that are gathered in one piece.

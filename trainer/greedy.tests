@@ -1,4 +1,5 @@
 import random
+import /demo/traffic { Traffic }
 
 fn gathered_text(samples: [[u8]], budget: Size, stretch_size: Size = 16) -> Text {
   gather(samples, budget, stretch_size, 4).utf8_lossy()
@@ -70,13 +71,18 @@ fn random_samples(edit rng: random.Rng, count: Size, longest: Size) -> List<List
   List.filled_by(count, _ => List.filled_by(rng.below(longest + 1), _ => u8(rng.below(letters))))
 }
 
+fn any_grain(edit rng: random.Rng) -> Grain {
+  Grain { section_bytes: 1 << rng.below(12), bin_entries: 1 << rng.below(10) }
+}
+
 test "it gathers what the plain version does" (seed: u32, size: SubstringSize) {
   var rng = random.new(seed)
   owned = random_samples(edit rng, rng.below(9), 40)
   samples = owned.map(sample => sample[..])
   (budget, stretch_size) = (rng.below(120), size + rng.below(24))
-  expect gather(samples, budget, stretch_size, size)
-    == plain_gather(samples, budget, stretch_size, size)
+  expected = plain_gather(samples, budget, stretch_size, size)
+  expect gather(samples, budget, stretch_size, size) == expected
+  expect gather(samples, budget, stretch_size, size, any_grain(edit rng)) == expected
 }
 
 test "and does so on samples of several blocks" {
@@ -95,4 +101,85 @@ test "with room to spare, every shared substring is gathered" (seed: u32) {
     substring = owned[0][at..at + 6]
     expect dictionary.contains(substring) or not owned[1].contains(substring)
   }
+}
+
+// This one is quick enough for real samples. It has one table of worth, and one heap of samples
+// under their last scores, and slides along a sample with a count of what the stretch has.
+fn lazy_gather(samples: [[u8]], budget: Int, stretch_size: Int, size: Int) -> List<u8> {
+  var sharers = Map<List<u8>, Int>(), dictionary = List<u8>()
+  for sample in samples {
+    for substring in Set.of(substrings_of(sample, size)) { sharers.increment(substring) }
+  }
+
+  var heap = Heap.of(List.filled_by(samples.size, index => (-Int.max_value(), index)), is_less)
+  while heap.pop(is_less) is some((bound, index)) {
+    longest = min(stretch_size, budget - dictionary.size)
+    (score, start) = best_of(samples[index], longest, size, sharers)
+    if score == 0 { continue }
+    heap.push((-score, index), is_less)
+    if -score > bound { continue }
+
+    var best = copy samples[index][start..].first_items(longest)
+    while best_of(best[..best.size - 1], longest, size, sharers).0 == score { best.pop() }
+    while best_of(best[1..], longest, size, sharers).0 == score { best.remove(0) }
+    dictionary.extend(best)
+    for substring in substrings_of(dictionary.last_items(best.size + size), size) {
+      sharers[substring] = 0
+    }
+  }
+
+  dictionary
+}
+
+fn is_less(a: (Int, Int), b: (Int, Int)) -> Bool { a < b }
+
+fn substrings_of(bytes: [u8], size: Int) -> List<List<u8>> {
+  List.filled_by(max(bytes.size - size + 1, 0), at => copy bytes[at..at + size])
+}
+
+// Returns the best score in a sample, and where the first stretch with that score starts.
+fn best_of(sample: [u8], longest: Int, size: Int, sharers: Map<List<u8>, Int>) -> (Int, Int) {
+  width = longest - size + 1
+  if width < 1 { return (0, 0) }
+  var inside = Map<List<u8>, Int>(), score = 0, best = (0, 0)
+  for at in 0..=sample.size - size {
+    if at >= width {
+      leaving = sample[at - width..at - width + size]
+      inside.get_or_insert(leaving, 0) -= 1
+      if inside.get(leaving) == 0 { score -= plain_worth(leaving, sharers) }
+    }
+
+    entering = sample[at..at + size]
+    inside.increment(entering)
+    if inside.get(entering) == 1 { score += plain_worth(entering, sharers) }
+    if score > best.0 { best = (score, max(at - width + 1, 0)) }
+  }
+
+  best
+}
+
+fn plain_worth(substring: [u8], sharers: Map<List<u8>, Int>) -> Int {
+  count = sharers.get(substring) else 0
+  if count > 1 { count } else { 0 }
+}
+
+test "it gathers from traffic what a lazy plain version does" {
+  set_time_limit(120s)
+  var traffic = Traffic.new(1)
+  texts = traffic.messages(300)
+  samples = texts.map(text => text.bytes)
+  (stretch_size, size) = each((128, 6), (40, 4), (300, 8))
+  expected = lazy_gather(samples, 3000, stretch_size, size)
+  expect gather(samples, 3000, stretch_size, size) == expected
+  expect gather(samples, 3000, stretch_size, size, Grain { section_bytes: 9000, bin_entries: 500 })
+    == expected
+}
+
+test "and from many samples with few letters" (seed: u32, size: SubstringSize) {
+  var rng = random.new(seed)
+  owned = random_samples(edit rng, rng.below(80), 1 << rng.between(3, 7))
+  samples = owned.map(sample => sample[..])
+  (budget, stretch_size) = (rng.below(300), size + rng.below(40))
+  expect gather(samples, budget, stretch_size, size, any_grain(edit rng))
+    == lazy_gather(samples, budget, stretch_size, size)
 }

@@ -1,62 +1,140 @@
 // Counts how many samples share each short substring, and keeps what each one is still worth.
 //
-// A position is an offset into the samples as if they were joined end to end.
+// Most positions of the samples begin a frequent substring, whose worth is found from its bytes by
+// its slot, so only a bit is stored for those. The others are rare. A rare substring has an id if
+// it's shared, and each of its occurrences is listed.
+//
+// The samples are divided into sections, so that each core can work on its own.
 
-// A substring fits in a u64, so that two different ones are never confused. One that's shorter than
-// the coder's shortest copy would save nothing.
-pub type SubstringSize = Int where 4 <= it <= 8
+part counting
 
-// The substring that starts at a position. `after_previous` is one past the position where it last
-// occurred, or 0. So a stretch that starts there or later doesn't have it earlier.
-pub data Occurrence { id: u32, after_previous: u32 }
-
-// This id is for the last few positions of a sample, where no substring fits. It's worth nothing.
-const no_substring: u32 = 0
+import masks
+import parallel
+import ./bins { Entry, Hit }
+import ./bits { Bits, Ranked, each_bit, first_of_row, row_size }
+import ./keys { Frequent, Keys, SubstringSize }
+import ./tally { Repeat, Tally, worth_of }
 
 pub type Substrings {
-  pub readonly size: SubstringSize,
-  pub readonly occurrences: List<Occurrence>,  // By position.
-  pub readonly worth: List<u32>,               // By id.
-  ids: Map<u64, u32>,
+  pub readonly keys: Keys,
+  frequent: Frequent,
+  worth: List<u32>,  // By slot.
+  bins: List<Bin>,
+  covered: Bits,  // By id.
 }
 
-data Tally { samples: u32 = 0, after_last: u32 = 0 }
+// The sorted keys of a bin's shared substrings, whose ids follow on from `first_id`.
+data Bin { first_id: u32, keys: List<u64> }
 
-// A substring is worth the number of samples that have it, or nothing if only one does.
-pub fn Substrings.count(samples: [[u8]], size: SubstringSize) -> Substrings {
-  var ids = Map<u64, u32>(), tallies: List<Tally> = [Tally {}]
-  var occurrences = List.filled(samples.sum(sample => sample.size), Occurrence {
-    id: no_substring,
-    after_previous: 0,
-  })
+// A run of whole samples. A position is an offset into them, as if they were joined end to end.
+pub type Section {
+  pub readonly sample_count: Size,
 
-  var base = 0
-  for sample in samples {
-    for at in 0..=sample.size - size {
-      id = copy ids.get_or_insert(key_at(sample, at, size), u32(tallies.size))
-      if id == tallies.size { tallies.push(Tally {}) }
-      edit tally = tallies[id]
-      occurrences[base + at] = Occurrence { id, after_previous: tally.after_last }
-      if tally.after_last <= base { tally.samples += 1 }
-      tally.after_last = u32(base + at + 1)
-    }
+  // The positions of frequent substrings, less some that are known to be worth nothing.
+  live: Bits,
 
-    base += sample.size
+  // The positions of shared rare substrings, and an occurrence for each.
+  rare: Ranked,
+  occurrences: List<Rare>,
+
+  // These are in order of position.
+  repeats: List<Repeat>,
+}
+
+// Each occurrence has its own copy of the worth, since a table by id wouldn't stay in the cache.
+data Rare { id: u32, worth: u32 }
+
+// A position, with where the occurrences and the repeats from there on begin.
+pub type Place { pub readonly position: u32, occurrence: u32, repeat: u32 }
+
+pub fn Section.place(self, position: u32) -> Place {
+  repeat = u32(@repeats.partition_point(repeat => repeat.position < position))
+  Place { position, occurrence: @rare.rank(position), repeat }
+}
+
+// Calls `visit` with the offset of each repeat among the `count` substrings from this place, and
+// that of its previous occurrence, which may be negative.
+pub inline fn Section.each_repeat(self, place: Place, count: Size, visit: fn(Int, Int)) {
+  for repeat in @repeats[place.repeat..] {
+    at = Int(repeat.position) - place.position
+    if at >= count { break }
+    visit(at, Int(repeat.previous) - place.position)
+  }
+}
+
+// Starts loading what `look_up` and `each_repeat` will need first.
+pub inline fn Section.prefetch(self, place: Place) {
+  @live.prefetch(place.position)
+  @rare.bits.prefetch(place.position)
+  for line in 0..3 { @occurrences.prefetch(place.occurrence + 8 * line) }
+  @repeats.prefetch(place.repeat)
+}
+
+// Sets `worth` to that of the first `count` substrings of `bytes`, which are at this place. It may
+// write on to the end of a row.
+pub inline fn Substrings.look_up(
+  self,
+  edit section: Section,
+  place: Place,
+  bytes: [u8],
+  count: Size,
+  edit worth: [u32],
+) {
+  require worth.size >= count.round_up(row_size)
+
+  for done in 0..count by row_size {
+    edit row = worth[done..done + row_size]
+    row.fill(0)
+    rest = bytes[done..]
+    each_bit(section.live.row(place.position + done) & first_of_row(count - done), at => {
+      row[at] = @worth[@frequent.slot_of(@keys.at(rest, at))]
+    })
   }
 
-  worth = tallies.map(tally => if tally.samples > 1 { tally.samples } else { 0 })
-  Substrings { size, occurrences, worth, ids }
-}
+  var next = Int(place.occurrence)
+  section.rare.bits.each_in(place.position, count, at => {
+    rare = section.occurrences[next]
+    worth[at] = rare.worth * u32(not @covered.has(rare.id))
+    next += 1
+  })
 
-pub fn Substrings.worth_at(self, position: Size) -> u32 { @worth[@occurrences[position].id] }
+  // Worth never comes back, so later calls can pass over these.
+  for done in 0..count by row_size {
+    row = worth[done..done + row_size]
+    worthless = masks.bitmask_x64(k => row[k] == 0) & first_of_row(count - done)
+    section.live.remove_row(place.position + done, worthless)
+  }
+}
 
 // Makes every substring of these bytes worth nothing from now on.
 pub fn Substrings.cover(edit self, bytes: [u8]) {
-  for at in 0..=bytes.size - @size {
-    if @ids.get(key_at(bytes, at, @size)) is some(id) { @worth[id] = 0 }
+  for at in 0..@keys.count_in(bytes) {
+    key = @keys.at(bytes, at)
+    slot = @frequent.slot_of(key)
+    if @frequent.owners[slot] == key {
+      @worth[slot] = 0
+    } else if @id_of(key) is some(id) {
+      @covered.add(id)
+    }
   }
 }
 
-inline fn key_at(bytes: [u8], at: Size, size: SubstringSize) -> u64 {
-  bytes[at..].load_le64_padded() <<% (64 - 8 * size)
+fn Substrings.id_of(self, key: u64) -> Size? {
+  bin = @bins[bins.bin_of(key, @bins.size)]
+  index = bin.keys.partition_point(other => other < key)
+  if bin.keys.get(index) == key { bin.first_id + index } else { none }
+}
+
+// Does the same as `cover`, with no search, for bytes that are at this position of a section.
+pub fn Substrings.cover_at(edit self, section: Section, position: Size, bytes: [u8]) {
+  count = @keys.count_in(bytes)
+  section.live.each_in(position, count, at => {
+    @worth[@frequent.slot_of(@keys.at(bytes, at))] = 0
+  })
+
+  for rare in section.occurrences[
+    section.rare.rank(position)..section.rare.rank(position + count)
+  ] {
+    @covered.add(rare.id)
+  }
 }

@@ -1,0 +1,66 @@
+// Turns short substrings into keys, and picks the frequent ones that get a slot of their own.
+
+// A substring fits in a u64, so that two different ones are never confused. One that's shorter than
+// the coder's shortest copy would save nothing.
+pub type SubstringSize = Int where 4 <= it <= 8
+
+// A key is a substring times an odd number. Nothing is lost by that, and its top bits make a hash.
+pub type Keys { pub readonly size: SubstringSize, multiplier: u64 }
+
+pub fn Keys.new(size: SubstringSize) -> Keys {
+  // The shift pushes out the bytes that follow a substring in its word.
+  Keys { size, multiplier: u64(0x9e37_79b9_7f4a_7c15) <<% (64 - 8 * size) }
+}
+
+pub fn Keys.count_in(self, bytes: [u8]) -> Size { max(bytes.size - @size + 1, 0) }
+
+pub inline fn Keys.at(self, bytes: [u8], at: Size) -> u64 {
+  (bytes.le64(at) else bytes[at..].load_le64_padded()) *% @multiplier
+}
+
+// Calls `visit` with the offset and the key of each substring.
+pub inline fn Keys.each_in(self, bytes: [u8], visit: fn(Size, u64)) {
+  whole = max(bytes.size - 7, 0)
+  for at in 0..whole { visit(at, bytes.load_le64(at) *% @multiplier) }
+  for at in whole..@count_in(bytes) { visit(at, bytes[at..].load_le64_padded() *% @multiplier) }
+}
+
+// Larger tables would fall out of a core's own cache.
+const max_slot_bits = 17
+
+// The table is chosen by a look at about this many substrings for each slot, in pieces of this
+// size.
+const votes_per_slot = 8
+const piece_size = 256
+
+type Shift = Int where 64 - max_slot_bits <= it < 64
+
+// A table in which each slot belongs to one key: usually the most frequent that hashes to it. The
+// choice only affects speed.
+pub type Frequent { pub readonly owners: List<u64>, shift: Shift }
+  where owners.size == 1 << (64 - shift)
+
+pub fn Frequent.choose(samples: [[u8]], keys: Keys) -> Frequent {
+  total = samples.sum(sample => sample.size)
+  bits = u64(total / votes_per_slot).bit_width().clamp(1, max_slot_bits)
+  var table = Frequent { owners: List.filled(1 << bits, u64(0)), shift: 64 - bits }
+  var leads = List.filled(1 << bits, u32(0)), pieces = 0
+  stride = max(total / (votes_per_slot << bits), 1)
+  for sample in samples {
+    for piece in sample.chunks(piece_size) {
+      pieces += 1
+      if pieces % stride != 0 { continue }
+
+      // This is a majority vote: another key cancels one vote for the owner.
+      keys.each_in(piece, (_, key) => {
+        slot = table.slot_of(key)
+        if leads[slot] == 0 { table.owners[slot] = key }
+        leads[slot] = u32(Int(leads[slot]) + if table.owners[slot] == key { 1 } else { -1 })
+      })
+    }
+  }
+
+  table
+}
+
+pub inline fn Frequent.slot_of(self, key: u64) -> Size { Int(key >> @shift) }
