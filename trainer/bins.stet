@@ -8,8 +8,8 @@ pub inline fn bin_of(key: u64, bin_count: Size) -> Size { Int(key.mul_high(u64(b
 // A substring at a position of a section, in the sample that starts at `base`.
 pub data Entry { key: u64, position: u32, base: u32 }
 
-// A shared substring at a position of a section.
-pub data Hit { position: u32, id: u32 }
+// A position of a section, and the id of the shared substring that's there.
+pub type Hit = (u32, u32)
 
 pub data Found { hits: List<Hit> = [], repeats: List<Repeat> = [] }
 
@@ -85,12 +85,11 @@ pub simd fn count(sections: [[Entry]], reach: Size) -> Counted {
 inline fn hits_of(entries: [Entry], numbers: [u32], seen: [Seen]) -> List<Hit> {
   require numbers.size == entries.size
 
-  var hits = List.filled(entries.size, Hit { position: 0, id: 0 }), size = 0
+  var hits = List.filled(entries.size, (u32(0), u32(0))), size = 0
   for at, entry in entries {
-    hits[size] = Hit { position: entry.position, id: seen[numbers[at]].id }
+    hits[size] = (entry.position, seen[numbers[at]].id)
     size += Int(seen[numbers[at]].tally.samples > 1)
   }
 
-  hits.truncate(size)
-  hits
+  copy hits[..size]
 }

@@ -3,8 +3,8 @@
 part of substrings
 
 // How finely the work is divided, which never changes an answer. Tests pass smaller sizes.
-pub data Grain { section_bytes: Size = 1 << 18, bin_entries: Size = 1 << 14 }
-  where section_bytes > 0 and bin_entries > 0
+pub data Grain { section_bytes: Size = 1 << 18, bin_bytes: Size = 1 << 16 }
+  where section_bytes > 0 and bin_bytes > 0
 
 // Each section needs its own tallies of the frequent substrings.
 const max_sections = 24
@@ -16,7 +16,14 @@ const turns = 4
 type Draft {
   samples: [[u8]],
   rare: Bits,
-  rare_count: Size = 0,
+
+  // How many of those are in each bin.
+  bin_sizes: List<u32>,
+
+  // Those of the current turn, bin by bin, and where each bin ends.
+  entries: List<Entry> = [],
+  ends: List<Size> = [],
+
   hits: List<Hit> = [],
   frequent_repeats: List<Repeat> = [],
   rare_repeats: List<Repeat> = [],
@@ -31,14 +38,15 @@ pub fn count(
 ) -> (Substrings, List<Section>) {
   keys = Keys.new(size)
   frequent = Frequent.choose(samples, keys)
-  var drafts = drafts_of(samples, grain)
+  total = samples.sum(sample => sample.size)
+  per_turn = max(total.ceil_div(grain.bin_bytes).ceil_div(turns), 1)
+  var drafts =
+    drafts_of(samples, max(total.ceil_div(max_sections), grain.section_bytes), turns * per_turn)
   worth = count_frequent(edit drafts, keys, frequent, reach)
 
-  per_turn = max(drafts.sum(draft => draft.rare_count).ceil_div(grain.bin_entries * turns), 1)
   var rare_bins = List<Bin>(), rare_worth = List<u32>()
   for turn in 0..turns {
-    range = BinRange { first: turn * per_turn, size: per_turn, total: turns * per_turn }
-    count_rare(edit drafts, keys, range, reach, edit rare_bins, edit rare_worth)
+    count_rare(edit drafts, keys, turn, per_turn, reach, edit rare_bins, edit rare_worth)
   }
 
   var sections = List.filled(drafts.size, Section.empty())
@@ -47,13 +55,13 @@ pub fn count(
   (Substrings { keys, frequent, worth, bins: rare_bins, covered }, sections)
 }
 
-fn drafts_of(samples: [[u8]], grain: Grain) -> List<Draft> {
-  share = max(samples.sum(sample => sample.size).ceil_div(max_sections), grain.section_bytes)
+fn drafts_of(samples: [[u8]], share: Size, bin_count: Size) -> List<Draft> {
   var drafts = List<Draft>(), from = 0, size = 0
   for index, sample in samples {
     size += sample.size
     if size < share and index + 1 < samples.size { continue }
-    drafts.push(Draft { samples: samples[from..index + 1], rare: Bits.new(size) })
+    bin_sizes = List.filled(bin_count, u32(0))
+    drafts.push(Draft { samples: samples[from..index + 1], rare: Bits.new(size), bin_sizes })
     (from, size) = (index + 1, 0)
   }
 
@@ -62,26 +70,33 @@ fn drafts_of(samples: [[u8]], grain: Grain) -> List<Draft> {
 
 // Returns the worth of each slot, and marks where the rare substrings are.
 fn count_frequent(edit drafts: [Draft], keys: Keys, frequent: Frequent, reach: Size) -> List<u32> {
-  var counts = List.filled(drafts.size, List<u32>())
+  slots = frequent.owners.size
+  var counts = List.filled(drafts.size * slots, u32(0)), totals = List.filled(slots, u32(0))
   parallel.each_index(drafts.size, k => {
-    counts[k] = drafts[k].count_frequent(keys, frequent, reach)
+    drafts[k].count_frequent(keys, frequent, reach, edit counts.chunk(k, slots))
   })
 
-  var totals = List.filled(frequent.owners.size, u32(0))
-  for section in counts {
+  for section in counts.chunks(slots) {
     for slot, samples in section { totals[slot] += samples }
   }
 
   totals.map(samples => worth_of(samples))
 }
 
-simd fn Draft.count_frequent(edit self, keys: Keys, frequent: Frequent, reach: Size) -> List<u32> {
+simd fn Draft.count_frequent(
+  edit self,
+  keys: Keys,
+  frequent: Frequent,
+  reach: Size,
+  edit counts: [u32],
+) {
   var tallies = List.filled(frequent.owners.size, Tally {}), base: u32 = 0
   for sample in @samples {
     keys.each_in(sample, (at, key) => {
       (slot, position) = (frequent.slot_of(key), u32(base + at))
       if frequent.owners[slot] != key {
         @rare.add(position)
+        @bin_sizes[bins.bin_of(key, @bin_sizes.size)] += 1
       } else if tallies[slot].add(position, base, reach) is some(repeat) {
         @frequent_repeats.push(repeat)
       }
@@ -90,28 +105,23 @@ simd fn Draft.count_frequent(edit self, keys: Keys, frequent: Frequent, reach: S
     base += u32(sample.size)
   }
 
-  // The room that isn't needed is never touched, and so takes no memory.
-  @rare_count = @rare.count()
-  @hits.reserve_exact(@rare_count)
-  tallies.map(tally => tally.samples)
+  for slot, tally in tallies { counts[slot] = tally.samples }
 }
 
-// The bins that one turn counts, out of `total`.
-data BinRange { first: Size, size: Size, total: Size }
-
-// Adds the range's bins, with the worth of their ids, and gives each draft its hits and repeats.
+// Adds one turn's bins, with the worth of their ids, and gives each draft its hits and repeats.
 fn count_rare(
   edit drafts: [Draft],
   keys: Keys,
-  range: BinRange,
+  turn: Size,
+  per_turn: Size,
   reach: Size,
   edit rare_bins: List<Bin>,
   edit rare_worth: List<u32>,
 ) {
-  entries = parallel.map(drafts, draft => draft.entries(keys, range))
+  drafts.parallel_each((_, edit draft) => draft.fill_bins(keys, turn))
   var counted = parallel.filled_by(
-    range.size,
-    bin => bins.count(entries.map(section => section[bin][..]), reach),
+    per_turn,
+    bin => bins.count(drafts.map(draft => draft.entries_in(bin)), reach),
   )
   for edit bin in counted {
     rare_bins.push(Bin { first_id: u32(rare_worth.size), keys: bin.keys.take() })
@@ -120,38 +130,52 @@ fn count_rare(
 
   drafts.parallel_each((section, edit draft) => {
     for index, bin in counted {
-      first_id = rare_bins[range.first + index].first_id
-      for hit in bin.found[section].hits { draft.hits.push(Hit { ..hit, id: first_id + hit.id }) }
+      first_id = rare_bins[turn * per_turn + index].first_id
+      for (position, id) in bin.found[section].hits { draft.hits.push((position, first_id + id)) }
       draft.rare_repeats.extend(bin.found[section].repeats)
     }
   })
 }
 
-// Returns this section's entries for each bin of the range.
-simd fn Draft.entries(self, keys: Keys, range: BinRange) -> List<List<Entry>> {
-  var entries = List.filled(range.size, List<Entry>()), base: u32 = 0
-  var wanted = [Entry { key: 0, position: 0, base: 0 }; 256]
-  for edit bin in entries { bin.reserve_exact(@rare_count / range.total) }
+// Sets the entries to those of this turn's bins.
+simd fn Draft.fill_bins(edit self, keys: Keys, turn: Size) {
+  (total, per_turn) = (@bin_sizes.size, @bin_sizes.size / turns)
+  blank = Entry { key: 0, position: 0, base: 0 }
+  if turn == 0 {
+    sizes = @bin_sizes.chunks(per_turn).map(part => part.sum(size => Int(size)))
+    @entries = List.filled(sizes.max() else 0, blank)
+
+    // The room that isn't needed is never touched, and so takes no memory.
+    @hits.reserve_exact(sizes.sum())
+  }
+
+  // Each bin's end begins at its start.
+  var end = 0, base: u32 = 0, wanted = [blank; 256]
+  @ends = @bin_sizes.chunk(turn, per_turn).map(size => replace(edit end, end + size))
   for sample in @samples {
     for done in 0..sample.size by wanted.size {
       // Every entry is written, and one for another turn is overwritten, which saves a branch.
       var size = 0
       @rare.each_in(base + done, min(sample.size - done, wanted.size), at => {
         key = keys.at(sample, done + at)
-        bin = bins.bin_of(key, range.total) - range.first
+        bin = bins.bin_of(key, total) - turn * per_turn
         wanted[size] = Entry { key, position: u32(base + done + at), base }
-        size += Int((bin >= 0) & (bin < range.size))
+        size += Int((bin >= 0) & (bin < per_turn))
       })
 
       for entry in wanted[..size] {
-        entries[bins.bin_of(entry.key, range.total) - range.first].push(entry)
+        edit next = @ends[bins.bin_of(entry.key, total) - turn * per_turn]
+        @entries[next] = entry
+        next += 1
       }
     }
 
     base += u32(sample.size)
   }
+}
 
-  entries
+fn Draft.entries_in(self, bin: Size) -> [Entry] {
+  @entries[(@ends.get(bin - 1) else 0)..@ends[bin]]
 }
 
 fn Section.empty() -> Section {
@@ -166,16 +190,15 @@ fn Section.empty() -> Section {
 
 simd fn Draft.finish(edit self, rare_worth: [u32]) -> Section {
   live = @rare.inverted()
-  hits = @hits.take()
-  var shared = replace(edit @rare, Bits.new(0))
+  var shared = replace(edit @rare, Bits.new(0)), occurrences = @hits.take()
   shared.clear()
-  for hit in hits { shared.add(hit.position) }
+  for (position, _) in occurrences { shared.add(position) }
 
+  // The occurrences take the hits' place in memory.
   rare = Ranked.new(shared)
-  var occurrences = List.filled(hits.size, Rare { id: 0, worth: 0 })
-  for hit in hits {
-    occurrences[rare.rank(hit.position)] = Rare { id: hit.id, worth: rare_worth[hit.id] }
-  }
+  var ids = List.filled(occurrences.size, u32(0))
+  for (position, id) in occurrences { ids[rare.rank(position)] = id }
+  for at, id in ids { occurrences[at] = (id, rare_worth[id]) }
 
   repeats = merged(@frequent_repeats.take(), @rare_repeats.take())
   Section { sample_count: @samples.size, live, rare, occurrences, repeats }

@@ -72,7 +72,7 @@ fn random_samples(edit rng: random.Rng, count: Size, longest: Size) -> List<List
 }
 
 fn any_grain(edit rng: random.Rng) -> Grain {
-  Grain { section_bytes: 1 << rng.below(12), bin_entries: 1 << rng.below(10) }
+  Grain { section_bytes: 1 << rng.below(12), bin_bytes: 1 << rng.below(10) }
 }
 
 test "it gathers what the plain version does" (seed: u32, size: SubstringSize) {
@@ -171,7 +171,7 @@ test "it gathers from traffic what a lazy plain version does" {
   (stretch_size, size) = each((128, 6), (40, 4), (300, 8))
   expected = lazy_gather(samples, 3000, stretch_size, size)
   expect gather(samples, 3000, stretch_size, size) == expected
-  expect gather(samples, 3000, stretch_size, size, Grain { section_bytes: 9000, bin_entries: 500 })
+  expect gather(samples, 3000, stretch_size, size, Grain { section_bytes: 9000, bin_bytes: 2000 })
     == expected
 }
 

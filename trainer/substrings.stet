@@ -33,16 +33,14 @@ pub type Section {
   // The positions of frequent substrings, less some that are known to be worth nothing.
   live: Bits,
 
-  // The positions of shared rare substrings, and an occurrence for each.
+  // The positions of shared rare substrings, and the id and the first worth at each. The worth is
+  // repeated, since a table by id wouldn't stay in the cache.
   rare: Ranked,
-  occurrences: List<Rare>,
+  occurrences: List<(u32, u32)>,
 
   // These are in order of position.
   repeats: List<Repeat>,
 }
-
-// Each occurrence has its own copy of the worth, since a table by id wouldn't stay in the cache.
-data Rare { id: u32, worth: u32 }
 
 // A position, with where the occurrences and the repeats from there on begin.
 pub type Place { pub readonly position: u32, occurrence: u32, repeat: u32 }
@@ -93,8 +91,8 @@ pub inline fn Substrings.look_up(
 
   var next = Int(place.occurrence)
   section.rare.bits.each_in(place.position, count, at => {
-    rare = section.occurrences[next]
-    worth[at] = rare.worth * u32(not @covered.has(rare.id))
+    (id, first_worth) = section.occurrences[next]
+    worth[at] = first_worth * u32(not @covered.has(id))
     next += 1
   })
 
@@ -132,9 +130,9 @@ pub fn Substrings.cover_at(edit self, section: Section, position: Size, bytes: [
     @worth[@frequent.slot_of(@keys.at(bytes, at))] = 0
   })
 
-  for rare in section.occurrences[
+  for (id, _) in section.occurrences[
     section.rare.rank(position)..section.rare.rank(position + count)
   ] {
-    @covered.add(rare.id)
+    @covered.add(id)
   }
 }

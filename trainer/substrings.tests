@@ -68,6 +68,6 @@ test "however the work is divided, a plain search gives the same worth" (
     }
   }
 
-  grain = Grain { section_bytes: rng.between(1, 400), bin_entries: rng.between(1, 100) }
+  grain = Grain { section_bytes: rng.between(1, 400), bin_bytes: rng.between(1, 100) }
   expect worth_in(samples, size, covered, grain) == expected
 }
