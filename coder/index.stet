@@ -153,6 +153,9 @@ inline fn run_at(dictionary: [u8], start: Size, row: [u8]) -> u32? {
   require row.size == row_size
 
   if start > dictionary.size - row_size { return none }
+
+  // A load that crosses two cache lines would otherwise wait for one and then for the other.
+  dictionary.prefetch(start + row_size - 1)
   same = masks.bitmask_x32(k => dictionary[start + k] == row[k])
   same & ~(same +% 1)
 }
