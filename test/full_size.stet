@@ -3,9 +3,11 @@
 import random
 import smalldict { Dictionary }
 import /demo/events { events }
+import /demo/traffic { Traffic }
 
 fn main() {
   check_thousands_of_samples()
+  check_traffic_on_every_core()
   check_widest_addresses()
 }
 
@@ -28,6 +30,17 @@ fn check_thousands_of_samples() {
   reported = trained.savings.percent() else panic("no savings were reported")
   if actual < 84.0 { panic("the savings have fallen") }
   if (actual - reported).abs() > 0.2 { panic("the report doesn't match what new messages save") }
+}
+
+// The other tests run parallel loops in order. These numbers came from the trainer and the encoder
+// as they were before they were tuned, on one core.
+fn check_traffic_on_every_core() {
+  var traffic = Traffic.new(1), hash: u64 = 0
+  texts = traffic.messages(200_000)
+  trained = smalldict.train(texts.map(text => text.bytes), 65_536)
+  for byte in trained.dictionary.bytes { hash = (hash ^ byte) *% 0x100_0000_01b3 }
+  if hash != 0x62b7_7dab_145d_ea98 { panic("the dictionary has changed") }
+  if trained.savings.encoded_bytes != 1_303_498 { panic("the encoded messages have changed") }
 }
 
 fn check_widest_addresses() {
