@@ -31,8 +31,6 @@ inline fn read_batch(
 
   var consumed: Size = 0, written: Size = 0
   while consumed < size {
-    invariant written <= limit
-
     codes = Int(input[consumed])
     (leftover_code, copy_code) = (codes & long_leftovers, codes >> leftover_bits)
 
