@@ -41,20 +41,24 @@ samples that share it. The stretch of up to 128 bytes whose substrings are worth
 the dictionary, and those substrings are worth nothing from then on. That repeats until the budget
 is spent, or nothing that's shared is left.
 
+Training uses every core that's idle, and gives the same dictionary on any number of them.
+
 ## Demo and speed
     stet build demo/main.stet -o tmp/demo && tmp/demo
+    stet build demo/load.stet -o tmp/load && tmp/load
     stet build demo/bench.stet -o tmp/bench && tmp/bench
 
 The demo trains on made-up JSON events of about 200 bytes. To try your own messages, give
-`tmp/bench` a file that has one on each line. On 10,000 events with a 16 KiB budget, on one core:
+`tmp/bench` a file that has one on each line. `tmp/load` trains a 64 KiB dictionary on 200,000
+messages of a service's made-up traffic, and then codes five million more. On a shared 2 GHz Xeon:
 
-| Saved | Training | Indexing | `encode_into` | `decode_into` |
+| Saved | Training | Indexing | `encode` | `decode` |
 |-|-|-|-|-|
-| 84% | 0.15 s | 0.15 ms | 310 ns a message | 100 ns a message |
+| 67% | 1 s on four cores, or 2.5 s on one | 0.7 ms | 750 ns a message | 190 ns a message |
 
-A million events train in about half a minute. Training takes about 8 bytes of memory for each byte
-of such samples, and about 50 if they share nothing. An index takes 18 to 36 for each byte of its
-dictionary.
+A message with fewer copies is quicker: the demo's events take about 400 ns and 140 ns. Training
+takes about 2.5 bytes of memory for each byte of such traffic, and up to about 20 for other samples.
+An index takes 8 to 20 for each byte of a dictionary of up to 64 KiB, and 16 to 36 for a larger one.
 
 ## What's proved
 - A dictionary that `train` returns is never larger than its budget.
@@ -68,6 +72,8 @@ dictionary.
   refused.
 - Each stretch is the best one left, and a covered substring earns nothing. The trainer is compared,
   byte for byte, with a plain version that scores every stretch afresh.
+- The encoder and the decoder give the same bytes and the same failures as plain versions.
+- The dictionary doesn't depend on how training is divided among the cores.
 - `train` succeeds on any two or more samples, if those that it trains on total under 4 GiB.
 - `measure` adds up the right sizes, and the reported savings are close to what new events save.
 - A message of up to 16 KiB grows by at most 3 bytes.
