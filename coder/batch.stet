@@ -22,8 +22,19 @@ inline fn read_batch(
   edit bytes: [u8; batch_room],
   max_bytes: Size,
 ) -> Batch {
+  proved require addressing == addressing_for(dictionary.size)
+
   claim result.consumed <= encoded.size
   claim result.written <= min(max_bytes, batch_output)
+
+  spec whole = reading(dictionary, encoded)
+  spec rest = reading(dictionary, encoded[result.consumed..])
+  claim if result.has_last_step {
+    whole.message == bytes[..result.written]
+      and whole.problem == if result.consumed < encoded.size { some(:trailing_bytes) } else { none }
+  } else {
+    whole.message == bytes[..result.written] + rest.message and whole.problem == rest.problem
+  }
 
   (size, limit) = (min(encoded.size, batch_input), min(max_bytes, batch_output))
   var input = [u8(0); batch_input + 2 * few_leftovers]
@@ -31,6 +42,10 @@ inline fn read_batch(
 
   var consumed: Size = 0, written: Size = 0
   while consumed < size {
+    invariant consumed <= size and written <= limit
+    invariant whole.problem == reading(dictionary, encoded[consumed..]).problem
+    invariant whole.message == bytes[..written] + reading(dictionary, encoded[consumed..]).message
+
     codes = Int(input[consumed])
     (leftover_code, copy_code) = (codes & long_leftovers, codes >> leftover_bits)
 
@@ -74,6 +89,8 @@ inline fn read_batch(
 inline fn copy_start(edit to: [u8], from: [u8]) {
   require from.size <= batch_input <= to.size
 
+  claim to[..from.size] == from
+
   piece = 32
   if from.size < piece {
     to[..from.size].copy_from(from)
@@ -81,6 +98,8 @@ inline fn copy_start(edit to: [u8], from: [u8]) {
   }
 
   for k in 0..batch_input / piece {
+    invariant every i in 0..min(k * piece, from.size) { to[i] == from[i] }
+
     at = min(k * piece, from.size - piece)
     to[at..at + piece].copy_from(from[at..at + piece])
   }

@@ -72,6 +72,11 @@ pub fn Dictionary.decode(
   claim terminates
   claim if succeeds { result.size <= max_bytes }
 
+  // It accepts just the valid messages that fit, and returns what the format says they mean.
+  spec read = wire.reading(@bytes, encoded)
+  claim if succeeds { read.refusal(max_bytes) is none and result == read.message }
+  claim if fails problem { read.refusal(max_bytes) == problem }
+
   var output = List<u8>()
   @decode_into(encoded, edit output, max_bytes)
   output
@@ -88,6 +93,14 @@ pub fn Dictionary.decode_into(
   claim terminates
   claim output.size <= old output.size + max_bytes
   claim if fails { output == old output }
+
+  // It does what `decode` does, and keeps what the buffer had.
+  spec read = wire.reading(@bytes, encoded)
+  claim if succeeds {
+    read.refusal(max_bytes) is none and output == old output + read.message
+  }
+
+  claim if fails problem { read.refusal(max_bytes) == problem }
 
   size_before = output.size
   wire.decode(@bytes, encoded, edit output, max_bytes) catch problem {

@@ -10,7 +10,7 @@
 // A copy is 3 bytes longer than its code. The last step has the copy code 0, and ends after its
 // leftovers, so no encoded message is the start of another. A varint is unsigned LEB128.
 
-part batch
+part batch, format
 
 import leb128
 
@@ -51,6 +51,8 @@ type PrefixSize = Int where 0 <= it <= 3
 const two_bytes = Addressing { prefix_size: 1, near: 0 }
 
 pub fn Addressing.new(dictionary_size: u32) -> Addressing {
+  claim result == addressing_for(dictionary_size)
+
   prefix_size = match dictionary_size {
     0..=0x100 => 0
     0x101..=0x1_0000 => 1
@@ -84,6 +86,8 @@ inline fn Addressing.store(self, edit bytes: [u8], start: Size) -> Size {
 
 // Returns the address that these bytes start with, and its size, which the caller has to check.
 inline fn Addressing.peek(self, bytes: [u8]) -> (Size, Size) {
+  claim result.0 == address_in(bytes, self).value and result.1 == address_in(bytes, self).size
+
   if self == two_bytes and bytes.be16(0) is some(start) { return (start, 2) }
   word = bytes.le32(0) else u32.wrap(bytes.load_le64_padded())
   prefix = Int(word & ((u32(1) << (8 * @prefix_size)) - 1))
@@ -202,10 +206,20 @@ pub simd fn decode(dictionary: [u8], encoded: [u8], edit output: List<u8>, max_b
   claim old output.size <= output.size <= old output.size + max_bytes
   claim output[..old output.size] == old output
 
+  spec whole = reading(dictionary, encoded)
+  claim if succeeds {
+    whole.refusal(max_bytes) is none and output == old output + whole.message
+  }
+
+  claim if fails problem { whole.refusal(max_bytes) == problem }
+
   addressing = Addressing.new(u32(dictionary.size))
   var at = 0, room = max_bytes
   loop {
     decreases encoded.size - at
+    invariant 0 <= at <= encoded.size and room == max_bytes - (output.size - old output.size)
+    invariant whole.problem == reading(dictionary, encoded[at..]).problem
+    invariant old output + whole.message == output + reading(dictionary, encoded[at..]).message
 
     // The first call gets a copy of the loop in which an address's size is a constant.
     var bytes = [u8(0); batch_room]
@@ -249,6 +263,15 @@ pub simd fn decode(dictionary: [u8], encoded: [u8], edit output: List<u8>, max_b
 // Returns a code plus its varint, if it has one.
 inline fn read_count(encoded: [u8], edit at: Int, code: Size, long: Size) -> Size
     fails DecodeError {
+  proved require 0 <= at <= encoded.size
+
+  spec field = count_in(encoded[old at..], code, long)
+  claim if succeeds {
+    field.problem is none and result == field.value and at == old at + field.size
+  }
+
+  claim if fails problem { field.problem == problem }
+
   if code < long { return code }
   is_near_end = encoded.size - at < leb128.max_size
   excess = leb128.read(encoded, edit at) else fail if is_near_end { :truncated } else { :bad_count }
