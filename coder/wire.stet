@@ -10,7 +10,7 @@
 // A copy is 3 bytes longer than its code. The last step has the copy code 0, and ends after its
 // leftovers, so no encoded message is the start of another. A varint is unsigned LEB128.
 
-part batch, format
+part batch, format, proofs/reading
 
 import leb128
 
