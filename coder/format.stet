@@ -130,3 +130,33 @@ pub spec fn addressing_for(size: Int) -> Addressing {
 
   Addressing { prefix_size: 3, near: u32(max(0x1_0000_0000 - size, 0) / 255) }
 }
+
+// ## Writing
+
+pub spec fn step_bytes(leftovers: [u8], span: Span, addressing: Addressing) -> List<u8> {
+  require span.size >= 4
+
+  leftover_bytes(leftovers, min(span.size - 3, 31))
+    + excess_bytes(span.size - 3, 31)
+    + address_bytes(span.start, addressing)
+}
+
+// How a step begins. With the copy code 0, it's the whole of a last step.
+pub spec fn leftover_bytes(leftovers: [u8], copy_code: Int) -> List<u8> {
+  require 0 <= copy_code <= 31
+
+  [u8(8 * copy_code + min(leftovers.size, 7))] + excess_bytes(leftovers.size, 7) + leftovers
+}
+
+spec fn excess_bytes(count: Int, long: Int) -> List<u8> {
+  if count < long { [] } else { leb128.encoding(count - long) }
+}
+
+spec fn address_bytes(start: Int, addressing: Addressing) -> List<u8> {
+  require 0 <= start
+
+  far = start - addressing.near
+  prefix = if far < 0 { start } else { addressing.near + far / 256 }
+  bytes = [u8(prefix % 256), u8(prefix / 0x100 % 256), u8(prefix / 0x1_0000 % 256)]
+  bytes[..addressing.prefix_size] + if far < 0 { [] } else { [u8(far % 256)] }
+}

@@ -10,7 +10,7 @@
 // A copy is 3 bytes longer than its code. The last step has the copy code 0, and ends after its
 // leftovers, so no encoded message is the start of another. A varint is unsigned LEB128.
 
-part batch, format, proofs/reading
+part batch, format, proofs/reading, proofs/writing
 
 import leb128
 
@@ -68,6 +68,8 @@ pub fn Addressing.new(dictionary_size: u32) -> Addressing {
 fn Addressing.size_of(self, start: Size) -> Size { @prefix_size + Int(start >= @near) }
 
 inline fn Addressing.put(self, edit output: List<u8>, start: Size) {
+  claim output == old output + address_bytes(start, self)
+
   var bytes = [u8(0); 4]
   size = @store(edit bytes, start)
   output.extend(bytes[..size])
@@ -76,6 +78,8 @@ inline fn Addressing.put(self, edit output: List<u8>, start: Size) {
 // Writes an address over the first of these bytes, and returns its size.
 inline fn Addressing.store(self, edit bytes: [u8], start: Size) -> Size {
   require bytes.size >= 4
+
+  claim result == @size_of(start) and bytes[..result] == address_bytes(start, self)
 
   // This is the prefix, and below it the byte that chooses within a page.
   both = min(start * 256, start + 255 * Int(@near))
@@ -101,6 +105,12 @@ inline fn Addressing.peek(self, bytes: [u8]) -> (Size, Size) {
 
 // Returns how many bytes a step with a copy takes, apart from the leftovers themselves.
 pub fn step_cost(leftover_count: Size, span: Span, addressing: Addressing) -> Int {
+  claim result
+    == 1
+      + excess_bytes(leftover_count, 7).size
+      + excess_bytes(span.size - 3, 31).size
+      + address_bytes(span.start, addressing).size
+
   1
     + varint_size(leftover_count - long_leftovers)
     + varint_size(span.size - copy_bias - long_copy)
@@ -109,11 +119,18 @@ pub fn step_cost(leftover_count: Size, span: Span, addressing: Addressing) -> In
 
 // A negative excess means that the code fits in its bits, and has no varint.
 fn varint_size(excess: Int) -> Int {
+  proved require excess <= 1 << 56
+
+  claim result == excess_bytes(excess, 0).size
+
+  proof if excess >= 0 { varint_sizes(excess) }
   if excess < 0x80 { Int(excess >= 0) } else { (u64(excess).bit_width() + 6) / 7 }
 }
 
 pub inline fn put_step(edit output: List<u8>, leftovers: [u8], span: Span, addressing: Addressing) {
   require span.size >= min_copy
+
+  claim output == old output + step_bytes(leftovers, span, addressing)
 
   copy_code = span.size - copy_bias
   put_leftovers(edit output, leftovers, min(copy_code, long_copy))
@@ -122,11 +139,15 @@ pub inline fn put_step(edit output: List<u8>, leftovers: [u8], span: Span, addre
 }
 
 pub fn put_last_step(edit output: List<u8>, leftovers: [u8]) {
+  claim output == old output + leftover_bytes(leftovers, 0)
+
   put_leftovers(edit output, leftovers, 0)
 }
 
 inline fn put_leftovers(edit output: List<u8>, leftovers: [u8], copy_code: Int) {
   require 0 <= copy_code <= long_copy
+
+  claim output == old output + leftover_bytes(leftovers, copy_code)
 
   output.push(u8((copy_code << leftover_bits) + min(leftovers.size, long_leftovers)))
   if leftovers.size >= long_leftovers {
@@ -148,7 +169,12 @@ const pending_size = 256
 const few_leftovers = 32
 const step_room = few_leftovers + 8
 
+// All that has been written so far.
+pub spec fn Pending.after(self, output: [u8]) -> List<u8> { output + @bytes[..@size] }
+
 pub inline fn Pending.new(addressing: Addressing) -> Pending {
+  claim result.addressing == addressing and result.after([]) == []
+
   Pending { addressing, bytes: [0; pending_size + step_room], size: 0 }
 }
 
@@ -156,6 +182,16 @@ pub inline fn Pending.new(addressing: Addressing) -> Pending {
 // for itself and there's room. Otherwise returns false.
 pub inline fn Pending.try_add(edit self, source: [u8], count: Size, span: Span) -> Bool {
   require span.size >= min_copy
+
+  claim @addressing == old @addressing
+  claim if result {
+    spec added = step_bytes(source[..count], span, @addressing)
+    count <= source.size
+      and @after([]) == (old self).after([]) + added
+      and added.size <= count + span.size
+  } else {
+    @after([]) == (old self).after([])
+  }
 
   copy_code = span.size - copy_bias
   if count > few_leftovers or source.size < few_leftovers { return false }
@@ -177,6 +213,12 @@ pub inline fn Pending.try_add(edit self, source: [u8], count: Size, span: Span) 
 
 // Adds any step.
 pub fn Pending.add(edit self, source: [u8], count: Size, span: Span, edit output: List<u8>) {
+  proved require span.size >= min_copy and count <= source.size
+
+  claim @addressing == old @addressing
+  claim @after(output)
+    == (old self).after(old output) + step_bytes(source[..count], span, @addressing)
+
   if @try_add(source, count, span) { return }
   output.extend(@bytes[..@size])
   @size = 0
@@ -185,6 +227,8 @@ pub fn Pending.add(edit self, source: [u8], count: Size, span: Span, edit output
 
 // Adds the last step, and appends all that's pending to output.
 pub inline fn Pending.finish(edit self, leftovers: [u8], edit output: List<u8>) {
+  claim output == (old self).after(old output) + leftover_bytes(leftovers, 0)
+
   if leftovers.size < long_leftovers and @size <= pending_size {
     @bytes[@size] = u8(leftovers.size)
     @bytes[@size + 1..@size + 1 + leftovers.size].copy_from(leftovers)
