@@ -45,8 +45,23 @@ pub type Index<P: Position> {
   shift: Shift,
 } where long.size == 1 << (64 - shift) and short.size == long.size << short_extra_bits
 
+// A long guess is compared before it's used, but a short one has to be inside the dictionary.
+pub spec fn Index.is_inside(self, dictionary: [u8]) -> Bool {
+  every position in @short { position.offset() <= dictionary.size }
+}
+
+// Whether the text starts with the bytes that the dictionary has at this span.
+pub spec fn starts_with_copy(text: [u8], dictionary: [u8], span: Span) -> Bool {
+  opaque
+  span.size <= text.size
+    and span.start + span.size <= dictionary.size
+    and every k in 0..span.size { text[k] == dictionary[span.start + k] }
+}
+
 pub fn Index.new(dictionary: [u8]) -> Index<P> {
   require dictionary.size < 1 << 32
+
+  claim result.is_inside(dictionary)
 
   bits = u64(max((dictionary.size - 1) / 2, 1)).bit_width()
   shift = 64 - bits
@@ -73,9 +88,13 @@ pub fn Index.new(dictionary: [u8]) -> Index<P> {
 pub fn Index.find(self, dictionary: [u8], rest: [u8]) -> Span {
   require rest.size >= short_key
 
+  claim starts_with_copy(rest, dictionary, result)
+
   var best = Span { start: 0, size: 0 }
   if rest.le64(0) is some(key) {
     for position in @long[long_slot(key, @shift)] {
+      invariant starts_with_copy(rest, dictionary, best)
+
       // A longer match has to agree on the 8 bytes that end one past the best so far.
       start = Int(position.offset())
       probe = max(best.size - long_key + 1, 0)
@@ -102,6 +121,10 @@ pub data Glance { start: u32, run: u32, min_size: Size }
 pub inline fn Index.glance(self, dictionary: [u8], row: [u8]) -> Glance? {
   require row.size == row_size
 
+  claim if result is some(glance) {
+    is_run(glance.run, dictionary, glance.start, row) and glance.min_size >= short_key
+  }
+
   bucket = @long[long_slot(row.load_le64(0), @shift)]
   short = @short[short_slot(row.load_le32(0), @shift)].offset()
   first = try run_at(dictionary, bucket[0].offset(), row)
@@ -110,6 +133,12 @@ pub inline fn Index.glance(self, dictionary: [u8], row: [u8]) -> Glance? {
   fourth = try run_at(dictionary, bucket[3].offset(), row)
   short_run = try run_at(dictionary, short, row)
   run = (first | second) | (third | fourth) | short_run
+  proof {
+    longer_run(first, second)
+    longer_run(third, fourth)
+    longer_run(first | second, third | fourth)
+    longer_run((first | second) | (third | fourth), short_run)
+  }
 
   // The earliest position wins a tie, and that's the short guess if it matches at all.
   var start = bucket[3].offset()
@@ -123,15 +152,32 @@ pub inline fn Index.glance(self, dictionary: [u8], row: [u8]) -> Glance? {
 // Returns the longest match in the bucket for `rest`, however many rows it takes. It's what `find`
 // returns, if it's as long as a key. Returns none if a row would pass the end of either text.
 pub inline fn Index.follow(self, dictionary: [u8], rest: [u8]) -> Span? {
+  claim if result is some(span) { starts_with_copy(rest, dictionary, span) }
+
   bucket = @long[long_slot(try rest.le64(0), @shift)]
   var a = bucket[0].offset(), b = bucket[1].offset(), c = bucket[2].offset(), d = bucket[3].offset()
   for done in 0..=rest.size - row_size by row_size {
+    invariant done == 0 or starts_with_copy(rest, dictionary, Span { start: a, size: done })
+    invariant done == 0 or starts_with_copy(rest, dictionary, Span { start: b, size: done })
+    invariant done == 0 or starts_with_copy(rest, dictionary, Span { start: c, size: done })
+    invariant done == 0 or starts_with_copy(rest, dictionary, Span { start: d, size: done })
+
     row = rest[done..done + row_size]
     first = try run_at(dictionary, done + a, row)
     second = try run_at(dictionary, done + b, row)
     third = try run_at(dictionary, done + c, row)
     fourth = try run_at(dictionary, done + d, row)
     run = (first | second) | (third | fourth)
+    proof {
+      longer_run(first, second)
+      longer_run(third, fourth)
+      longer_run(first | second, third | fourth)
+      run_goes_on(rest, dictionary, a, done, first)
+      run_goes_on(rest, dictionary, b, done, second)
+      run_goes_on(rest, dictionary, c, done, third)
+      run_goes_on(rest, dictionary, d, done, fourth)
+    }
+
     var start = d
     if third == run { start = c }
     if second == run { start = b }
@@ -148,9 +194,16 @@ pub inline fn Index.follow(self, dictionary: [u8], rest: [u8]) -> Span? {
   none
 }
 
+// Whether `run` has just its low bits set, and the row has a matching byte for each.
+pub spec fn is_run(run: u32, dictionary: [u8], start: Size, row: [u8]) -> Bool {
+  is_low(run) and starts_with_copy(row, dictionary, Span { start, size: run.count_ones() })
+}
+
 // Returns a low bit for each leading byte that the row shares with the dictionary at `start`.
 inline fn run_at(dictionary: [u8], start: Size, row: [u8]) -> u32? {
   require row.size == row_size
+
+  claim if result is some(run) { is_run(run, dictionary, start, row) }
 
   if start > dictionary.size - row_size { return none }
 
@@ -165,3 +218,27 @@ inline fn long_slot(key: u64, shift: Shift) -> Int { Int(hash(key) >> shift) }
 inline fn short_slot(key: u32, shift: Shift) -> Int { Int(hash(key) >> (shift - short_extra_bits)) }
 
 inline fn hash(key: u64) -> u64 { key *% 0x9e37_79b9_7f4a_7c15 }
+
+pub spec fn is_low(run: u32) -> Bool {
+  opaque
+  run & (run +% 1) == 0
+}
+
+// The union of two runs is the longer one.
+proof fn longer_run(a: u32, b: u32) {
+  require is_low(a), is_low(b)
+
+  claim a | b == a or a | b == b
+
+  unfold is_low
+}
+
+proof fn run_goes_on(rest: [u8], dictionary: [u8], start: u32, done: Size, run: u32) {
+  require done + row_size <= rest.size <= 1 << 48,
+    is_run(run, dictionary, done + start, rest[done..done + row_size])
+  require done == 0 or starts_with_copy(rest, dictionary, Span { start, size: done })
+
+  claim starts_with_copy(rest, dictionary, Span { start, size: done + run.count_ones() })
+
+  unfold starts_with_copy
+}
