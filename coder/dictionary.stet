@@ -21,9 +21,16 @@ type AnyIndex = narrow(Index<u16>) | wide(Index<u32>)
 // The index is built once and never changes, so a call has nothing to set up or clear.
 pub type Dictionary { pub readonly bytes: List<u8>, addressing: Addressing, index: AnyIndex }
   where bytes.size <= max_size
+  claim @addressing == wire.addressing_for(@bytes.size)
+  claim match @index {
+    :narrow(index) => index.is_inside(@bytes)
+    :wide(index) => index.is_inside(@bytes)
+  }
 
 // Indexes a dictionary's bytes, which may be any bytes at all.
 pub fn Dictionary.new(bytes: [u8]) -> Dictionary fails TooLarge {
+  claim never panics
+  claim terminates
   claim fails == (bytes.size > max_size)
   claim if succeeds { result.bytes == bytes }
 
@@ -38,23 +45,22 @@ pub fn Dictionary.new(bytes: [u8]) -> Dictionary fails TooLarge {
 }
 
 pub fn Dictionary.encode(self, message: [u8]) -> List<u8> {
-  tested claim decodes_to(@bytes, result, message)
-  tested claim result.size <= message.size + if message.size <= 16_384 { 3 } else { 10 }
+  claim never panics
+  claim terminates
+  claim encoder.encodes(@bytes, result, message)
 
   var output = List<u8>()
   @encode_into(message, edit output)
   output
 }
 
-// Whether a receiver that has only the dictionary's bytes gets the message back.
-fn decodes_to(bytes: [u8], encoded: [u8], message: [u8]) -> Bool {
-  var decoded = List<u8>()
-  wire.decode(bytes, encoded, edit decoded, message.size) catch _ { return false }
-  decoded == message
-}
-
 // Appends the encoded message to output, so that one buffer can serve many calls.
 pub fn Dictionary.encode_into(self, message: [u8], edit output: List<u8>) {
+  claim never panics
+  claim terminates
+  claim (old output).is_prefix_of(output)
+  claim encoder.encodes(@bytes, output[old output.size..], message)
+
   match @index {
     :narrow(index) => encoder.encode(index, @bytes, @addressing, message, edit output)
     :wide(index) => encoder.encode(index, @bytes, @addressing, message, edit output)

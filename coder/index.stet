@@ -70,6 +70,8 @@ pub fn Index.new(dictionary: [u8]) -> Index<P> {
 
   // The trainer puts its best stretches first. They're added last, so a full bucket keeps them.
   for at in reverse 0..dictionary.size - short_key + 1 {
+    invariant short.count(position => position.offset() != 0) <= dictionary.size - at
+
     short[short_slot(dictionary.load_le32(at), shift)] = P.from_offset(at)
   }
 

@@ -76,7 +76,7 @@ proof fn address_reads_back(dictionary_size: Int, start: Int, rest: [u8]) {
   cases addressing.prefix_size
 }
 
-proof fn varint_sizes(n: Int) {
+pub proof fn varint_sizes(n: Int) {
   require 0 <= n <= 1 << 56
 
   claim leb128.encoding(n).size
