@@ -58,6 +58,13 @@ pub fn train(samples: [[u8]], budget: Size, options: Options = Options {}) -> Tr
     fails TooFewSamples | TooLarge {
   claim if succeeds { result.dictionary.bytes.size <= budget }
 
+  // It only refuses too few samples, or 4 GiB of them or of dictionary.
+  claim (fails TooFewSamples) == (samples.size < 2)
+  claim if fails TooLarge {
+    spec split = holdout.split(samples.size, options.held_out_percent, options.seed)
+    max(budget, chosen(samples, split.training).sum(sample => sample.size)) > coder.max_size
+  }
+
   // The dictionary comes from one side of the split, and the savings from the other.
   claim if succeeds {
     spec split = holdout.split(samples.size, options.held_out_percent, options.seed)
@@ -99,6 +106,8 @@ pub data Savings { messages: Size, original_bytes: Size, encoded_bytes: Size }
 // Returns the share of the bytes that's saved, which is negative if the messages grew. Returns none
 // if there were no bytes to save.
 pub fn Savings.percent(self) -> F64? {
+  claim (result is none) == (@original_bytes == 0)
+
   if @original_bytes == 0 { return none }
   100.0 * F64(@original_bytes - @encoded_bytes) / F64(@original_bytes)
 }
@@ -113,6 +122,14 @@ pub Savings is Shown {
 
 // Measures a dictionary on any messages, as when you want to know whether it has gone stale.
 pub fn measure(dictionary: Dictionary, messages: [[u8]]) -> Savings {
+  claim terminates
+  claim result.messages == messages.size
+  claim result.original_bytes == messages.sum(message => message.size)
+  claim result.encoded_bytes == messages.sum(message => dictionary.encode(message).size)
+
+  // No message is counted as free, or as much longer than it was.
+  claim result.messages <= result.encoded_bytes <= result.original_bytes + 10 * result.messages
+
   Savings {
     messages: messages.size,
     original_bytes: messages.sum(message => message.size),

@@ -56,6 +56,11 @@ test "noise is reported as a loss" {
     == "10 messages, 1000 -> 1020 bytes (-2.0% saved)"
 }
 
+test "the percentage is of the original bytes" {
+  (encoded_bytes, percent) = each((50, 75.0), (200, 0.0), (300, -50.0))
+  expect Savings { messages: 1, original_bytes: 200, encoded_bytes }.percent() == percent
+}
+
 test "empty messages have no percentage" {
   expect "{train(["", ""], 10).savings}" == "1 message, 0 -> 1 bytes"
 }
