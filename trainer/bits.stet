@@ -1,21 +1,64 @@
 // A set of positions, which can be read and changed 64 at a time from any position.
 
+part proofs/bits
+
 pub const row_size = 64
 
 // There's a spare word at the end, so that any row can be read from two.
 pub type Bits { words: List<u64> }
 
-pub fn Bits.new(size: Size) -> Bits { Bits { words: List.filled(size / 64 + 2, u64(0)) } }
+// A row may start at any position below this.
+pub spec fn Bits.room(self) -> Int { 64 * (@words.size - 1) }
 
-pub fn Bits.inverted(self) -> Bits { Bits { words: @words.map(word => ~word) } }
+pub spec fn Bits.holds(self, at: Int) -> Bool {
+  opaque
+  0 <= at < 64 * @words.size and has_bit(@words[at / 64], at % 64)
+}
 
-pub fn Bits.count(self) -> Size { @words.sum(word => word.count_ones()) }
+// How many members come before this position.
+pub spec fn Bits.count_below(self, at: Int) -> Int {
+  opaque
 
-pub fn Bits.clear(edit self) { @words.fill(0) }
+  claim 0 <= result <= max(at, 0)
 
-pub inline fn Bits.add(edit self, at: Size) { @words[at / 64] |= u64(1) << (at % 64) }
+  if at <= 0 { 0 } else { @count_below(at - 1) + Int(@holds(at - 1)) }
+}
 
-pub inline fn Bits.has(self, at: Size) -> Bool { (@words[at / 64] >> (at % 64)) & 1 == 1 }
+pub fn Bits.new(size: Size) -> Bits {
+  claim size < result.room() <= size + 64
+  claim every at in 0..result.room() { not result.holds(at) } by { unfold Bits.holds }
+
+  Bits { words: List.filled(size / 64 + 2, u64(0)) }
+}
+
+pub fn Bits.inverted(self) -> Bits {
+  claim result.room() == @room()
+  claim every at in 0..@room() { result.holds(at) != @holds(at) } by { unfold Bits.holds }
+
+  Bits { words: @words.map(word => ~word) }
+}
+
+pub fn Bits.clear(edit self) {
+  claim @room() == (old self).room()
+  claim every at in 0..@room() { not @holds(at) } by { unfold Bits.holds }
+
+  @words.fill(0)
+}
+
+pub inline fn Bits.add(edit self, at: Size) {
+  claim @room() == (old self).room()
+  claim every other in 0..@room() { @holds(other) == (other == at or (old self).holds(other)) } by {
+    unfold Bits.holds
+  }
+
+  @words[at / 64] |= u64(1) << (at % 64)
+}
+
+pub inline fn Bits.has(self, at: Size) -> Bool {
+  claim result == @holds(at) by { unfold Bits.holds }
+
+  (@words[at / 64] >> (at % 64)) & 1 == 1
+}
 
 pub inline fn Bits.prefetch(self, at: Size) { @words.prefetch(at / 64) }
 
@@ -23,45 +66,102 @@ pub inline fn Bits.prefetch(self, at: Size) { @words.prefetch(at / 64) }
 pub inline fn first_of_row(count: Int) -> u64 {
   require count > 0
 
+  claim every k in 0..64 { has_bit(result, k) == (k < count) }
+
   u64.max_value() >> max(row_size - count, 0)
 }
 
 // Returns the bits of the row that starts at `first`.
 pub inline fn Bits.row(self, first: Size) -> u64 {
+  claim every k in 0..64 { has_bit(result, k) == @holds(first + k) } by { unfold Bits.holds }
+
   (word, shift) = (first / 64, first % 64)
+  proof if first < @room() { joined_words(@words[word], @words[word + 1], shift) }
   (@words[word] >> shift) | ((@words[word + 1] <<% 1) <<% (63 - shift))
 }
 
 pub inline fn Bits.remove_row(edit self, first: Size, row: u64) {
+  claim @room() == (old self).room()
+  claim every at in 0..@room() {
+    @holds(at) == ((old self).holds(at) and not has_bit(row, at - first))
+  } by {
+    unfold Bits.holds
+  }
+
   (word, shift) = (first / 64, first % 64)
+  proof if first < @room() { split_row(@words[word], @words[word + 1], row, shift) }
   @words[word] &= ~(row <<% shift)
   @words[word + 1] &= ~((row >> 1) >> (63 - shift))
 }
 
-// Calls `visit` with the offset of each member among the `count` positions from `first`.
-pub inline fn Bits.each_in(self, first: Size, count: Size, visit: fn(Size)) {
-  for done in 0..count by row_size {
-    each_bit(@row(first + done) & first_of_row(count - done), at => visit(done + at))
-  }
+// The offsets of a row's members, in order. `from` is one past the last that was returned.
+pub type Members { rest: u64, pub readonly row: ProofOnly<u64>, pub readonly from: ProofOnly<Int> }
+  claim 0 <= @from <= 64 and is_rest_of(@rest, @row, @from)
+
+spec fn is_rest_of(rest: u64, row: u64, from: Int) -> Bool {
+  opaque
+  every k in 0..64 { has_bit(rest, k) == (k >= from and has_bit(row, k)) }
 }
 
-pub inline fn each_bit(row: u64, visit: fn(Size)) {
-  var rest = row
-  while rest != 0 {
-    visit(rest.trailing_zeros())
-    rest &= rest - 1
+// Returns the members among the `count` positions from `first`, or in a whole row if that's less.
+pub inline fn Bits.members(self, first: Size, count: Int) -> Members {
+  require count > 0
+
+  claim result.from == 0
+  claim every k in 0..64 { has_bit(result.row, k) == (k < count and @holds(first + k)) }
+
+  row = @row(first) & first_of_row(count)
+  prove is_rest_of(row, row, 0) by { unfold is_rest_of }
+  Members { rest: row, row: proof_only(row), from: proof_only(0) }
+}
+
+pub inline fn Members.next(edit self) -> Size? {
+  claim @row == old @row
+  claim if result is some(at) {
+    old @from <= at and @from == at + 1 and has_bit(@row, at)
+  } else {
+    @from == 64
   }
+
+  claim every k in old @from..(result else 64) { not has_bit(@row, k) }
+
+  proof lowest_member(@rest, @row, @from)
+  if @rest == 0 {
+    @from = proof_only(64)
+    return none
+  }
+
+  at = @rest.trailing_zeros()
+  @rest &= @rest - 1
+  @from = proof_only(at + 1)
+  at
 }
 
 // A set that can't change, and knows how many members come before any position.
 pub type Ranked { pub readonly bits: Bits, before_word: List<u32> }
+  claim @before_word.size == @bits.words.size
+  claim every word, rank in @before_word { rank == @bits.count_below(64 * word) }
 
 pub fn Ranked.new(take bits: Bits) -> Ranked {
-  var rank: u32 = 0
-  before_word = bits.words.map(word => replace(edit rank, rank + u32(word.count_ones())))
+  claim result.bits == bits
+
+  var rank: u32 = 0, before_word = List<u32>()
+  before_word.reserve_exact(bits.words.size)
+  for index, word in bits.words {
+    invariant before_word.size == index and rank == bits.count_below(64 * index)
+    invariant every earlier, before in before_word { before == bits.count_below(64 * earlier) }
+
+    before_word.push(rank)
+    proof count_in_word(bits, index, 64)
+    rank += u32(word.count_ones())
+  }
+
   Ranked { bits, before_word }
 }
 
 pub inline fn Ranked.rank(self, at: Size) -> u32 {
+  claim result == @bits.count_below(at)
+
+  proof if at / 64 < @before_word.size { count_in_word(@bits, at / 64, at % 64) }
   @before_word[at / 64] + u32((@bits.words[at / 64] & ((u64(1) << (at % 64)) - 1)).count_ones())
 }

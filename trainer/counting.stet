@@ -156,12 +156,15 @@ simd fn Draft.fill_bins(edit self, keys: Keys, turn: Size) {
     for done in 0..sample.size by wanted.size {
       // Every entry is written, and one for another turn is overwritten, which saves a branch.
       var size = 0
-      @rare.each_in(base + done, min(sample.size - done, wanted.size), at => {
-        key = keys.at(sample, done + at)
-        bin = bins.bin_of(key, total) - turn * per_turn
-        wanted[size] = Entry { key, position: u32(base + done + at), base }
-        size += Int((bin >= 0) & (bin < per_turn))
-      })
+      for first in done..min(done + wanted.size, sample.size) by row_size {
+        var rare = @rare.members(base + first, sample.size - first)
+        while rare.next() is some(at) {
+          key = keys.at(sample, first + at)
+          bin = bins.bin_of(key, total) - turn * per_turn
+          wanted[size] = Entry { key, position: u32(base + first + at), base }
+          size += Int((bin >= 0) & (bin < per_turn))
+        }
+      }
 
       for entry in wanted[..size] {
         edit next = @ends[bins.bin_of(entry.key, total) - turn * per_turn]

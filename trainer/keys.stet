@@ -1,28 +1,68 @@
 // Turns short substrings into keys, and picks the frequent ones that get a slot of their own.
 
+part proofs/keys
+
 // A substring fits in a u64, so that two different ones are never confused. One that's shorter than
 // the coder's shortest copy would save nothing.
 pub type SubstringSize = Int where 4 <= it <= 8
 
 // A key is a substring times an odd number. Nothing is lost by that, and its top bits make a hash.
 pub type Keys { pub readonly size: SubstringSize, multiplier: u64 }
+  claim @multiplier == u64(0x9e37_79b9_7f4a_7c15) <<% (64 - 8 * @size)
 
 pub fn Keys.new(size: SubstringSize) -> Keys {
+  claim result.size == size
+
   // The shift pushes out the bytes that follow a substring in its word.
   Keys { size, multiplier: u64(0x9e37_79b9_7f4a_7c15) <<% (64 - 8 * size) }
+}
+
+pub spec fn Keys.of(self, substring: [u8]) -> u64 {
+  opaque
+  u64.wrap(little_endian(substring) * Int(@multiplier))
+}
+
+// The key of each substring of these bytes, in order.
+pub spec fn Keys.all_in(self, bytes: [u8]) -> List<u64> {
+  opaque
+
+  claim result.size == max(bytes.size - @size + 1, 0)
+
+  range_list(0, max(bytes.size - @size + 1, 0)).map(at => @of(bytes[at..at + @size]))
+}
+
+// So whatever is proved about keys is true of the substrings themselves.
+pub proof fn only_equal_substrings_share_a_key(keys: Keys, a: [u8], b: [u8]) {
+  require a.size == keys.size, b.size == keys.size
+
+  claim (keys.of(a) == keys.of(b)) == (a == b)
+
+  key_is_undone(keys, a)
+  key_is_undone(keys, b)
+  if little_endian(a) == little_endian(b) { same_number(a, b) }
 }
 
 pub fn Keys.count_in(self, bytes: [u8]) -> Size { max(bytes.size - @size + 1, 0) }
 
 pub inline fn Keys.at(self, bytes: [u8], at: Size) -> u64 {
+  claim if at < @count_in(bytes) { result == @all_in(bytes)[at] }
+
+  proof if at < @count_in(bytes) { key_is_loaded(self, bytes, at) }
   (bytes.le64(at) else bytes[at..].load_le64_padded()) *% @multiplier
 }
 
 // Calls `visit` with the offset and the key of each substring.
 pub inline fn Keys.each_in(self, bytes: [u8], visit: fn(Size, u64)) {
   whole = max(bytes.size - 7, 0)
-  for at in 0..whole { visit(at, bytes.load_le64(at) *% @multiplier) }
-  for at in whole..@count_in(bytes) { visit(at, bytes[at..].load_le64_padded() *% @multiplier) }
+  for at in 0..whole {
+    proof key_is_loaded(self, bytes, at)
+    visit(at, bytes.load_le64(at) *% @multiplier)
+  }
+
+  for at in whole..@count_in(bytes) {
+    proof key_is_loaded(self, bytes, at)
+    visit(at, bytes[at..].load_le64_padded() *% @multiplier)
+  }
 }
 
 // Larger tables would fall out of a core's own cache.

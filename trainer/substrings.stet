@@ -11,7 +11,7 @@ part counting
 import masks
 import parallel
 import ./bins { Entry, Hit }
-import ./bits { Bits, Ranked, each_bit, first_of_row, row_size }
+import ./bits { Bits, Ranked, first_of_row, row_size }
 import ./keys { Frequent, Keys, SubstringSize }
 import ./tally { Repeat, Tally, worth_of }
 
@@ -84,17 +84,19 @@ pub inline fn Substrings.look_up(
     edit row = worth[done..done + row_size]
     row.fill(0)
     rest = bytes[done..]
-    each_bit(section.live.row(place.position + done) & first_of_row(count - done), at => {
-      row[at] = @worth[@frequent.slot_of(@keys.at(rest, at))]
-    })
+    var live = section.live.members(place.position + done, count - done)
+    while live.next() is some(at) { row[at] = @worth[@frequent.slot_of(@keys.at(rest, at))] }
   }
 
   var next = Int(place.occurrence)
-  section.rare.bits.each_in(place.position, count, at => {
-    (id, first_worth) = section.occurrences[next]
-    worth[at] = first_worth * u32(not @covered.has(id))
-    next += 1
-  })
+  for done in 0..count by row_size {
+    var rare = section.rare.bits.members(place.position + done, count - done)
+    while rare.next() is some(at) {
+      (id, first_worth) = section.occurrences[next]
+      worth[done + at] = first_worth * u32(not @covered.has(id))
+      next += 1
+    }
+  }
 
   // Worth never comes back, so later calls can pass over these.
   for done in 0..count by row_size {
@@ -126,9 +128,10 @@ fn Substrings.id_of(self, key: u64) -> Size? {
 // Does the same as `cover`, with no search, for bytes that are at this position of a section.
 pub fn Substrings.cover_at(edit self, section: Section, position: Size, bytes: [u8]) {
   count = @keys.count_in(bytes)
-  section.live.each_in(position, count, at => {
-    @worth[@frequent.slot_of(@keys.at(bytes, at))] = 0
-  })
+  for done in 0..count by row_size {
+    var live = section.live.members(position + done, count - done)
+    while live.next() is some(at) { @worth[@frequent.slot_of(@keys.at(bytes, done + at))] = 0 }
+  }
 
   for (id, _) in section.occurrences[
     section.rare.rank(position)..section.rare.rank(position + count)

@@ -1,0 +1,101 @@
+// Lemmas about words of bits, and about counting a set's members.
+
+part of bits
+
+proof fn joined_words(low: u64, high: u64, shift: Int) {
+  require 0 <= shift < 64
+
+  claim every k in 0..64 {
+    has_bit((low >> shift) | ((high <<% 1) <<% (63 - shift)), k)
+      == (has_bit(low, k + shift) or has_bit(high, k + shift - 64))
+  }
+}
+
+proof fn split_row(low: u64, high: u64, row: u64, shift: Int) {
+  require 0 <= shift < 64
+
+  claim every k in 0..64 {
+    has_bit(low & ~(row <<% shift), k) == (has_bit(low, k) and not has_bit(row, k - shift))
+  }
+
+  claim every k in 0..64 {
+    has_bit(high & ~((row >> 1) >> (63 - shift)), k)
+      == (has_bit(high, k) and not has_bit(row, k + 64 - shift))
+  }
+}
+
+proof fn lowest_member(rest: u64, row: u64, from: Int) {
+  spec at = rest.trailing_zeros()
+
+  require 0 <= from <= 64, is_rest_of(rest, row, from)
+
+  claim every k in from..at { not has_bit(row, k) }
+  claim if rest == 0 {
+    is_rest_of(rest, row, 64)
+  } else {
+    from <= at and has_bit(row, at) and is_rest_of(rest & (rest - 1), row, at + 1)
+  }
+
+  prove every k in 0..64 {
+    if k < at { not has_bit(rest, k) }
+  }
+
+  prove rest == 0 or has_bit(rest, at)
+  prove every k in 0..64 {
+    has_bit(rest & (rest -% 1), k) == (k > at and has_bit(rest, k))
+  }
+
+  unfold is_rest_of
+}
+
+spec fn low_bits(word: u64, count: Int) -> u64 {
+  require 0 <= count
+
+  if count >= 64 { word } else { word & ((u64(1) << count) - 1) }
+}
+
+proof fn count_in_word(bits: Bits, word: Int, count: Int) {
+  require 0 <= word < bits.words.size, 0 <= count <= 64
+
+  claim bits.count_below(64 * word + count)
+    == bits.count_below(64 * word) + low_bits(bits.words[word], count).count_ones()
+
+  if count > 0 {
+    count_in_word(bits, word, count - 1)
+    one_more_bit(bits.words[word], count - 1)
+    prove bits.holds(64 * word + count - 1) == has_bit(bits.words[word], count - 1) by {
+      unfold Bits.holds
+    }
+
+    unfold bits.count_below(64 * word + count)
+  }
+}
+
+proof fn one_more_bit(word: u64, k: Int) {
+  require 0 <= k < 64
+
+  claim low_bits(word, k + 1).count_ones()
+      == low_bits(word, k).count_ones() + Int(has_bit(word, k)) by {
+    cases k
+  }
+}
+
+// The count never falls, and rises just where there's a member.
+pub proof fn count_between(bits: Bits, from: Int, to: Int) {
+  require 0 <= from <= to
+  decreases to - from
+
+  claim bits.count_below(from) + Int(from < to and bits.holds(from)) <= bits.count_below(to)
+  claim if every at in from..to { not bits.holds(at) } {
+    bits.count_below(to) == bits.count_below(from)
+  }
+
+  claim if to == from + 1 {
+    bits.count_below(to) == bits.count_below(from) + Int(bits.holds(from))
+  }
+
+  if from < to {
+    count_between(bits, from, to - 1)
+    unfold bits.count_below(to)
+  }
+}
