@@ -103,4 +103,6 @@ pub fn Frequent.choose(samples: [[u8]], keys: Keys) -> Frequent {
   table
 }
 
+pub spec fn Frequent.owns(self, key: u64) -> Bool { @owners[@slot_of(key)] == key }
+
 pub inline fn Frequent.slot_of(self, key: u64) -> Size { Int(key >> @shift) }
