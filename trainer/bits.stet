@@ -7,8 +7,10 @@ pub const row_size = 64
 // There's a spare word at the end, so that any row can be read from two.
 pub type Bits { words: List<u64> }
 
-// A row may start at any position below this.
-pub spec fn Bits.room(self) -> Int { 64 * (@words.size - 1) }
+pub spec fn Bits.size(self) -> Int { 64 * @words.size }
+
+// Whether a row may start at any position up to this one.
+pub spec fn Bits.reaches(self, at: Int) -> Bool { at + row_size < @size() }
 
 pub spec fn Bits.holds(self, at: Int) -> Bool {
   opaque
@@ -25,29 +27,29 @@ pub spec fn Bits.count_below(self, at: Int) -> Int {
 }
 
 pub fn Bits.new(size: Size) -> Bits {
-  claim size < result.room() <= size + 64
-  claim every at in 0..result.room() { not result.holds(at) } by { unfold Bits.holds }
+  claim result.reaches(size)
+  claim every at in 0..result.size() { not result.holds(at) } by { unfold Bits.holds }
 
   Bits { words: List.filled(size / 64 + 2, u64(0)) }
 }
 
 pub fn Bits.inverted(self) -> Bits {
-  claim result.room() == @room()
-  claim every at in 0..@room() { result.holds(at) != @holds(at) } by { unfold Bits.holds }
+  claim result.size() == @size()
+  claim every at in 0..@size() { result.holds(at) != @holds(at) } by { unfold Bits.holds }
 
   Bits { words: @words.map(word => ~word) }
 }
 
 pub fn Bits.clear(edit self) {
-  claim @room() == (old self).room()
-  claim every at in 0..@room() { not @holds(at) } by { unfold Bits.holds }
+  claim @size() == (old self).size()
+  claim every at in 0..@size() { not @holds(at) } by { unfold Bits.holds }
 
   @words.fill(0)
 }
 
 pub inline fn Bits.add(edit self, at: Size) {
-  claim @room() == (old self).room()
-  claim every other in 0..@room() { @holds(other) == (other == at or (old self).holds(other)) } by {
+  claim @size() == (old self).size()
+  claim every other in 0..@size() { @holds(other) == (other == at or (old self).holds(other)) } by {
     unfold Bits.holds
   }
 
@@ -76,20 +78,20 @@ pub inline fn Bits.row(self, first: Size) -> u64 {
   claim every k in 0..64 { has_bit(result, k) == @holds(first + k) } by { unfold Bits.holds }
 
   (word, shift) = (first / 64, first % 64)
-  proof if first < @room() { joined_words(@words[word], @words[word + 1], shift) }
+  proof if @reaches(first) { joined_words(@words[word], @words[word + 1], shift) }
   (@words[word] >> shift) | ((@words[word + 1] <<% 1) <<% (63 - shift))
 }
 
 pub inline fn Bits.remove_row(edit self, first: Size, row: u64) {
-  claim @room() == (old self).room()
-  claim every at in 0..@room() {
+  claim @size() == (old self).size()
+  claim every at in 0..@size() {
     @holds(at) == ((old self).holds(at) and not has_bit(row, at - first))
   } by {
     unfold Bits.holds
   }
 
   (word, shift) = (first / 64, first % 64)
-  proof if first < @room() { split_row(@words[word], @words[word + 1], row, shift) }
+  proof if @reaches(first) { split_row(@words[word], @words[word + 1], row, shift) }
   @words[word] &= ~(row <<% shift)
   @words[word + 1] &= ~((row >> 1) >> (63 - shift))
 }
@@ -143,6 +145,9 @@ pub type Ranked { pub readonly bits: Bits, before_word: List<u32> }
   claim every word, rank in @before_word { rank == @bits.count_below(64 * word) }
 
 pub fn Ranked.new(take bits: Bits) -> Ranked {
+  proved require bits.count_below(bits.size()) < 1 << 32
+
+  claim never panics
   claim result.bits == bits
 
   var rank: u32 = 0, before_word = List<u32>()
@@ -153,6 +158,7 @@ pub fn Ranked.new(take bits: Bits) -> Ranked {
 
     before_word.push(rank)
     proof count_in_word(bits, index, 64)
+    proof count_between(bits, 64 * index + 64, bits.size())
     rank += u32(word.count_ones())
   }
 

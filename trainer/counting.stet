@@ -15,6 +15,7 @@ const turns = 4
 // A section that's being counted. `rare` has all of its rare substrings, shared or not.
 type Draft {
   samples: [[u8]],
+  plan: ProofOnly<Plan>,
   rare: Bits,
 
   // How many of those are in each bin.
@@ -40,28 +41,52 @@ pub fn count(
   frequent = Frequent.choose(samples, keys)
   total = samples.sum(sample => sample.size)
   per_turn = max(total.ceil_div(grain.bin_bytes).ceil_div(turns), 1)
-  var drafts =
-    drafts_of(samples, max(total.ceil_div(max_sections), grain.section_bytes), turns * per_turn)
-  worth = count_frequent(edit drafts, keys, frequent, reach)
+  spec plan = Plan { keys, frequent, bin_count: turns * per_turn, reach }
+  var drafts = drafts_of(
+    samples,
+    max(total.ceil_div(max_sections), grain.section_bytes),
+    turns * per_turn,
+    proof_only(plan),
+  )
+  worth = count_frequent(edit drafts, keys, frequent, reach, proof_only(plan))
 
   var rare_bins = List<Bin>(), rare_worth = List<u32>()
   for turn in 0..turns {
     count_rare(edit drafts, keys, turn, per_turn, reach, edit rare_bins, edit rare_worth)
   }
 
-  var sections = List.filled(drafts.size, Section.empty())
+  var sections = List.filled(drafts.size, Section.empty(proof_only(plan)))
   parallel.each_index(drafts.size, k => { sections[k] = drafts[k].finish(rare_worth) })
   covered = Bits.new(rare_worth.size)
   (Substrings { keys, frequent, worth, bins: rare_bins, covered }, sections)
 }
 
-fn drafts_of(samples: [[u8]], share: Size, bin_count: Size) -> List<Draft> {
+fn drafts_of(samples: [[u8]], share: Size, bin_count: Size, plan: ProofOnly<Plan>) -> List<Draft> {
+  proved require share > 0
+    and total_size(samples) <= max_sections * share
+    and total_size(samples) < 1 << 32
+  proved require bin_count == plan.bin_count and bin_count < 1 << 40
+
+  claim never panics
+  claim result.size <= max_sections + 1 and all_samples(layouts_of(result)) == samples
+  claim every draft in result { draft.plan == plan and draft.is_blank() }
+
   var drafts = List<Draft>(), from = 0, size = 0
   for index, sample in samples {
+    invariant 0 <= from <= index
+      and size == total_size(samples[from..index])
+      and (index < samples.size or from == index)
+    invariant all_samples(layouts_of(drafts)) == samples[..from]
+    invariant (drafts.size - Int(index == samples.size)) * share <= total_size(samples[..from])
+    invariant every draft in drafts { draft.plan == plan and draft.is_blank() }
+
+    prove total_size(samples[..from]) + total_size(samples[from..index + 1]) <= total_size(samples)
     size += sample.size
     if size < share and index + 1 < samples.size { continue }
     bin_sizes = List.filled(bin_count, u32(0))
-    drafts.push(Draft { samples: samples[from..index + 1], rare: Bits.new(size), bin_sizes })
+    spec before = layouts_of(drafts)
+    drafts.push(Draft { samples: samples[from..index + 1], plan, rare: Bits.new(size), bin_sizes })
+    prove layouts_of(drafts)[..before.size] == before
     (from, size) = (index + 1, 0)
   }
 
@@ -69,15 +94,66 @@ fn drafts_of(samples: [[u8]], share: Size, bin_count: Size) -> List<Draft> {
 }
 
 // Returns the worth of each slot, and marks where the rare substrings are.
-fn count_frequent(edit drafts: [Draft], keys: Keys, frequent: Frequent, reach: Size) -> List<u32> {
+fn count_frequent(
+  edit drafts: [Draft],
+  keys: Keys,
+  frequent: Frequent,
+  reach: Size,
+  plan: ProofOnly<Plan>,
+) -> List<u32> {
+  spec layouts = layouts_of(old drafts)
+  proved require plan.keys == keys
+    and plan.frequent == frequent
+    and plan.reach == reach
+    and plan.bin_count > 0
+  proved require drafts.size <= max_sections + 1 and total_size(all_samples(layouts)) < 1 << 32
+  proved require every draft in drafts { draft.plan == plan and draft.is_blank() }
+
+  claim never panics
+  claim terminates
+  claim every k, draft in drafts {
+    draft.layout() == layouts[k] and draft.is_marked() and draft.has_found([])
+  }
+
+  claim result.size == frequent.owners.size
+  claim every key: u64 {
+    if frequent.owns(key) {
+      result[frequent.slot_of(key)] == first_worth(keys, all_samples(layouts), key)
+    }
+  }
+
   slots = frequent.owners.size
   var counts = List.filled(drafts.size * slots, u32(0)), totals = List.filled(slots, u32(0))
   parallel.each_index(drafts.size, k => {
+    invariant every at in k..drafts.size { identical(drafts[at], (old drafts)[at]) }
+    invariant every at in 0..k {
+      drafts[at].layout() == layouts[at] and drafts[at].is_marked() and drafts[at].has_found([])
+    }
+
+    invariant every at in 0..k {
+      counts[at * slots..(at + 1) * slots] == slot_counts(layouts[at])
+    }
+
     drafts[k].count_frequent(keys, frequent, reach, edit counts.chunk(k, slots))
   })
 
-  for section in counts.chunks(slots) {
-    for slot, samples in section { totals[slot] += samples }
+  for k in 0..drafts.size {
+    invariant totals.size == slots
+    invariant every slot, total in totals {
+      total == slot_total(all_samples(layouts[..k]), plan, slot)
+    }
+
+    proof layout.section_is_part(layouts, k)
+    prove counts.chunk(k, slots) == slot_counts(layouts[k])
+    for slot, samples in counts.chunk(k, slots) {
+      invariant totals.size == slots
+      invariant every at, total in totals {
+        total == slot_total(all_samples(layouts[..k + Int(at < slot)]), plan, at)
+      }
+
+      proof slot_total_adds_up(all_samples(layouts[..k]), layouts[k], slot)
+      totals[slot] += samples
+    }
   }
 
   totals.map(samples => worth_of(samples))
@@ -90,22 +166,67 @@ simd fn Draft.count_frequent(
   reach: Size,
   edit counts: [u32],
 ) {
+  spec here = (old self).layout()
+  proved require @plan.keys == keys
+    and @plan.frequent == frequent
+    and @plan.reach == reach
+    and @plan.bin_count > 0
+  proved require @is_blank() and counts.size == frequent.owners.size
+
+  claim never panics
+  claim terminates
+  claim @layout() == here and @is_marked() and @has_found([])
+  claim counts == slot_counts(here)
+
   var tallies = List.filled(frequent.owners.size, Tally {}), base: u32 = 0
-  for sample in @samples {
+  proof nothing_is_marked(self, tallies)
+  for index, sample in @samples {
+    invariant base == total_size(here.samples[..index])
+      and is_marking(here, @rare, @bin_sizes, @frequent_repeats, tallies, base)
+
+    proof layout.spots_of_sample(here, index)
     keys.each_in(sample, (at, key) => {
+      invariant is_marking(here, @rare, @bin_sizes, @frequent_repeats, tallies, base + at)
+
       (slot, position) = (frequent.slot_of(key), u32(base + at))
+      prove here.spot(position) == Entry { key, position, base }
+      spec (rare, bin_sizes, repeats, before) = (@rare, @bin_sizes, @frequent_repeats, tallies)
+      proof before_marking(here, rare, bin_sizes, repeats, before, position, key)
       if frequent.owners[slot] != key {
         @rare.add(position)
         @bin_sizes[bins.bin_of(key, @bin_sizes.size)] += 1
-      } else if tallies[slot].add(position, base, reach) is some(repeat) {
-        @frequent_repeats.push(repeat)
+        proof rare_is_marked(
+          here, rare, bin_sizes, repeats, tallies, position, key, @rare, @bin_sizes,
+        )
+      } else {
+        if tallies[slot].add(position, base, reach) is some(repeat) {
+          @frequent_repeats.push(repeat)
+        }
+
+        proof frequent_is_marked(
+          here, rare, bin_sizes, repeats, before, position, key, @frequent_repeats, tallies,
+        )
       }
     })
 
+    proof gap_is_marked(
+      here,
+      @rare,
+      @bin_sizes,
+      @frequent_repeats,
+      tallies,
+      base + keys.count_in(sample),
+      base + sample.size,
+    )
     base += u32(sample.size)
   }
 
-  for slot, tally in tallies { counts[slot] = tally.samples }
+  proof all_is_marked(here, @rare, @bin_sizes, @frequent_repeats, tallies)
+  for slot, tally in tallies {
+    invariant every at in 0..slot { counts[at] == tallies[at].samples }
+
+    counts[slot] = tally.samples
+  }
 }
 
 // Adds one turn's bins, with the worth of their ids, and gives each draft its hits and repeats.
@@ -181,13 +302,14 @@ fn Draft.entries_in(self, bin: Size) -> [Entry] {
   @entries[(@ends.get(bin - 1) else 0)..@ends[bin]]
 }
 
-fn Section.empty() -> Section {
+fn Section.empty(plan: ProofOnly<Plan>) -> Section {
   Section {
     sample_count: 0,
     live: Bits.new(0),
     rare: Ranked.new(Bits.new(0)),
     occurrences: [],
     repeats: [],
+    layout: proof_only(Layout { plan, samples: [] }),
   }
 }
 
@@ -204,7 +326,14 @@ simd fn Draft.finish(edit self, rare_worth: [u32]) -> Section {
   for at, id in ids { occurrences[at] = (id, rare_worth[id]) }
 
   repeats = merged(@frequent_repeats.take(), @rare_repeats.take())
-  Section { sample_count: @samples.size, live, rare, occurrences, repeats }
+  Section {
+    sample_count: @samples.size,
+    live,
+    rare,
+    occurrences,
+    repeats,
+    layout: proof_only(@layout()),
+  }
 }
 
 // Repetitive samples have a repeat at nearly every position, so the sorted ones aren't copied.

@@ -52,7 +52,7 @@ pub inline fn Keys.at(self, bytes: [u8], at: Size) -> u64 {
 }
 
 // Calls `visit` with the offset and the key of each substring.
-pub inline fn Keys.each_in(self, bytes: [u8], visit: fn(Size, u64)) {
+pub inline fn Keys.each_in(self, bytes: [u8], visit: fn(Int, u64)) {
   whole = max(bytes.size - 7, 0)
   for at in 0..whole {
     proof key_is_loaded(self, bytes, at)

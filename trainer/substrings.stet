@@ -6,13 +6,14 @@
 //
 // The samples are divided into sections, so that each core can work on its own.
 
-part counting
+part counting, proofs/counting
 
 import masks
 import parallel
-import ./bins { Entry, Hit }
+import ./bins { Count, Entry, Hit, bin_for, hits_in, is_rising, repeats_in }
 import ./bits { Bits, Ranked, first_of_row, row_size }
 import ./keys { Frequent, Keys, SubstringSize }
+import ./layout { Layout, Plan, all_samples, are_rising, sharers, total_size }
 import ./tally { Repeat, Tally, worth_of }
 
 pub type Substrings {
@@ -40,6 +41,8 @@ pub type Section {
 
   // These are in order of position.
   repeats: List<Repeat>,
+
+  pub readonly layout: ProofOnly<Layout>,
 }
 
 // A position, with where the occurrences and the repeats from there on begin.

@@ -99,3 +99,18 @@ pub proof fn count_between(bits: Bits, from: Int, to: Int) {
     unfold bits.count_below(to)
   }
 }
+
+pub proof fn count_after_adding(bits: Bits, more: Bits, added: Int, end: Int) {
+  require 0 <= added,
+    every at in 0..end {
+      if more.holds(at) { bits.holds(at) or at == added }
+    }
+
+  claim more.count_below(end) <= bits.count_below(end) + Int(added < end)
+
+  if end > 0 {
+    count_after_adding(bits, more, added, end - 1)
+    count_between(bits, end - 1, end)
+    count_between(more, end - 1, end)
+  }
+}
