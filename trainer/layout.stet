@@ -56,6 +56,12 @@ pub spec fn Layout.spot(self, position: Int) -> Entry? {
   if entry.position == position and entry.base <= position < u32.max_value() { entry } else { none }
 }
 
+pub spec fn Layout.has_sample(self, sample: [u8], base: Int) -> Bool {
+  0 <= base <= @size() - sample.size and every position in base..base + sample.size {
+    @spot(position) == spot_in(@plan.keys.all_in(sample), base, position - base)
+  }
+}
+
 pub proof fn spots_of_sample(layout: Layout, index: Int) {
   spec base = total_size(layout.samples[..index])
   spec sample = layout.samples[index]
@@ -63,9 +69,7 @@ pub proof fn spots_of_sample(layout: Layout, index: Int) {
   require 0 <= index < layout.samples.size, layout.size() < 1 << 32
 
   claim total_size(layout.samples[..index + 1]) == base + sample.size <= layout.size()
-  claim every position in base..base + sample.size {
-    layout.spot(position) == spot_in(layout.plan.keys.all_in(sample), base, position - base)
-  }
+  claim layout.has_sample(sample, base)
 
   sample_is_laid_out(layout.plan.keys, layout.samples, index)
   unfold Layout.spot

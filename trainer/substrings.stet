@@ -6,7 +6,7 @@
 //
 // The samples are divided into sections, so that each core can work on its own.
 
-part counting, proofs/counting
+part counting, proofs/counting, proofs/filling
 
 import masks
 import parallel
