@@ -40,28 +40,78 @@ pub fn count(
   reach: Size,
   grain: Grain,
 ) -> (Substrings, List<Section>) {
+  proved require total_size(samples) < 1 << 32
+
+  claim never panics
+  claim terminates
+  claim result.0.keys.size == size
+    and result.0.plan.samples == samples
+    and result.0.plan.reach == reach
+  claim result.0.covered_keys == []
+  claim all_samples(result.1.map(section => section.layout)) == samples
+  claim every section in result.1 { result.0.fits(section) }
+
   keys = Keys.new(size)
   frequent = Frequent.choose(samples, keys)
   total = samples.sum(sample => sample.size)
   per_turn = max(total.ceil_div(grain.bin_bytes).ceil_div(turns), 1)
-  spec plan = Plan { keys, frequent, bin_count: turns * per_turn, reach }
-  var drafts = drafts_of(
-    samples,
-    max(total.ceil_div(max_sections), grain.section_bytes),
-    turns * per_turn,
-    proof_only(plan),
-  )
+  bin_count = turns * per_turn
+  spec plan = Plan { samples: samples.map(sample => copy sample), keys, frequent, bin_count, reach }
+  prove plan.samples == samples
+  share = max(total.ceil_div(max_sections), grain.section_bytes)
+  var drafts = drafts_of(samples, share, bin_count, proof_only(plan))
+  spec layouts = layouts_of(drafts)
   worth = count_frequent(edit drafts, keys, frequent, reach, proof_only(plan))
 
   var rare_bins = List<Bin>(), rare_worth = List<u32>()
+  prove are_bins_of(plan, [], []) by { unfold are_bins_of }
   for turn in 0..turns {
-    count_rare(edit drafts, keys, turn, per_turn, reach, edit rare_bins, edit rare_worth)
+    invariant drafts.size == layouts.size and rare_bins.size == turn * per_turn
+    invariant are_bins_of(plan, rare_bins, rare_worth)
+      and rare_worth.size <= entry_count(layouts, rare_bins.size)
+    invariant every k, draft in drafts {
+      draft.layout() == layouts[k] and draft.is_ready(turn, rare_bins)
+    }
+
+    count_rare(
+      edit drafts,
+      keys,
+      turn,
+      per_turn,
+      reach,
+      edit rare_bins,
+      edit rare_worth,
+      proof_only(plan),
+      proof_only(layouts),
+    )
   }
 
   var sections = List.filled(drafts.size, Section.empty(proof_only(plan)))
-  parallel.each_index(drafts.size, k => { sections[k] = drafts[k].finish(rare_worth) })
+  spec counted = drafts
+  all_bins: ProofOnly<List<Bin>> = proof_only(rare_bins)
+  parallel.each_index(drafts.size, k => {
+    invariant every at in k..drafts.size { identical(drafts[at], counted[at]) }
+    invariant every at in 0..k {
+      sections[at].layout == layouts[at] and sections[at].has_tables(rare_bins, [])
+    }
+
+    sections[k] = drafts[k].finish(rare_worth, all_bins)
+  })
+
+  prove sections.map(section => section.layout) == layouts
   covered = Bits.new(rare_worth.size)
-  (Substrings { keys, frequent, worth, bins: rare_bins, covered }, sections)
+  proof tables_are_ready(plan, worth, rare_bins, rare_worth, covered)
+  counts = Substrings {
+    keys,
+    frequent,
+    worth,
+    bins: rare_bins,
+    covered,
+    plan: proof_only(plan),
+    covered_keys: proof_only([]),
+  }
+
+  (counts, sections)
 }
 
 fn drafts_of(samples: [[u8]], share: Size, bin_count: Size, plan: ProofOnly<Plan>) -> List<Draft> {
@@ -241,24 +291,154 @@ fn count_rare(
   reach: Size,
   edit rare_bins: List<Bin>,
   edit rare_worth: List<u32>,
+  plan: ProofOnly<Plan>,
+  layouts: ProofOnly<List<Layout>>,
 ) {
-  drafts.parallel_each((_, edit draft) => draft.fill_bins(keys, turn))
-  var counted = parallel.filled_by(
-    per_turn,
-    bin => bins.count(drafts.map(draft => draft.entries_in(bin)), reach),
-  )
-  for edit bin in counted {
-    rare_bins.push(Bin { first_id: u32(rare_worth.size), keys: bin.keys.take() })
-    rare_worth.extend(bin.worth)
+  proved require plan.keys == keys
+    and plan.reach == reach
+    and plan.bin_count == turns * per_turn
+    and per_turn > 0
+  proved require are_sections_of(plan, layouts) and drafts.size == layouts.size
+  proved require turn < turns and rare_bins.size == turn * per_turn
+  proved require are_bins_of(plan, rare_bins, rare_worth)
+    and rare_worth.size <= entry_count(layouts, rare_bins.size)
+  proved require every k, draft in drafts {
+    draft.layout() == layouts[k] and draft.is_ready(turn, rare_bins)
+  }
+
+  claim never panics
+  claim terminates
+  claim rare_bins.size == old rare_bins.size + per_turn
+  claim are_bins_of(plan, rare_bins, rare_worth)
+    and rare_worth.size <= entry_count(layouts, rare_bins.size)
+  claim every k, draft in drafts {
+    draft.layout() == layouts[k] and draft.is_ready(turn + 1, rare_bins)
+  }
+
+  low: ProofOnly<Int> = proof_only(rare_bins.size)
+  drafts.parallel_each((k, edit draft) => {
+    invariant every at in k..drafts.size { identical(drafts[at], (old drafts)[at]) }
+    invariant every at in 0..k {
+      drafts[at].layout() == layouts[at]
+        and drafts[at].is_ready(turn + 1, rare_bins)
+        and drafts[at].has_bins(turn)
+    }
+
+    draft.fill_bins(keys, turn)
+  })
+
+  prove every k, draft in drafts {
+    draft.ends.size == per_turn and are_bins(layouts[k], low, draft.entries, draft.ends)
+  }
+
+  var counted =
+    parallel.filled_by(per_turn, bin => count_bin(drafts, bin, reach, plan, layouts, low))
+  prove every index, bin in counted { is_count_of(bin, plan, layouts, low + index) }
+  spec counts = counted
+  for index in 0..per_turn {
+    invariant counted.size == per_turn
+      and rare_bins.size == low + index
+      and rare_bins[..low] == old rare_bins
+    invariant are_bins_of(plan, rare_bins, rare_worth)
+      and rare_worth.size <= entry_count(layouts, low + index)
+    invariant every at in index..per_turn { counted[at] == counts[at] }
+    invariant every at in 0..index {
+      counted[at].found == counts[at].found and rare_bins[low + at].keys == counts[at].keys
+    }
+
+    proof one_more_bin(plan, layouts, rare_bins, rare_worth, counted[index])
+    rare_bins.push(Bin { first_id: u32(rare_worth.size), keys: counted[index].keys.take() })
+    rare_worth.extend(counted[index].worth)
+  }
+
+  spec filled = drafts
+  prove every k in 0..drafts.size {
+    every index, bin in counted {
+      bin.found.size == drafts.size
+        and is_found_in(bin.found[k], layouts[k], rare_bins[low + index], low + index)
+    }
+  } by {
+    found_is_in_bin(plan, layouts, rare_bins, rare_worth, counts[index], low + index, k)
   }
 
   drafts.parallel_each((section, edit draft) => {
-    for index, bin in counted {
-      first_id = rare_bins[turn * per_turn + index].first_id
-      for (position, id) in bin.found[section].hits { draft.hits.push((position, first_id + id)) }
-      draft.rare_repeats.extend(bin.found[section].repeats)
+    invariant every at in section..drafts.size { identical(drafts[at], filled[at]) }
+    invariant every at in 0..section {
+      drafts[at].layout() == layouts[at] and drafts[at].is_ready(turn + 1, rare_bins)
     }
+
+    draft.add_found(section, counted, rare_bins)
   })
+}
+
+fn count_bin(
+  drafts: [Draft],
+  bin: Size,
+  reach: Size,
+  plan: ProofOnly<Plan>,
+  layouts: ProofOnly<List<Layout>>,
+  low: ProofOnly<Int>,
+) -> Counted {
+  proved require plan.reach == reach
+    and are_sections_of(plan, layouts)
+    and drafts.size == layouts.size
+    and 0 <= low
+  proved require every k, draft in drafts {
+    bin < draft.ends.size and are_bins(layouts[k], low, draft.entries, draft.ends)
+  }
+
+  claim never panics
+  claim terminates
+  claim is_count_of(result, plan, layouts, low + bin)
+
+  prove every k, draft in drafts { draft.entries_in(bin) == layouts[k].bin(low + bin) } by {
+    unfold are_bins
+  }
+
+  sections = drafts.map(draft => draft.entries_in(bin))
+  proof entries_add_up(layouts, sections, low + bin)
+  prove every k, entries in sections { bins.is_in_order(entries) } by {
+    layout.picked_is_in_order(layouts[k], low + bin, low + bin + 1, layouts[k].size())
+  }
+
+  counted = bins.count(sections, reach)
+  proof bin_is_counted(plan, layouts, sections, low + bin, counted)
+  counted
+}
+
+// Adds what was found in this section for the last few bins.
+inline fn Draft.add_found(edit self, section: Size, counted: [Counted], rare_bins: [Bin]) {
+  spec here = (old self).layout()
+  spec first = rare_bins.size - counted.size
+  proved require first >= 0 and @has_found(rare_bins[..first])
+  proved require every index, bin in counted {
+    section < bin.found.size
+      and is_found_in(bin.found[section], here, rare_bins[first + index], first + index)
+  }
+
+  claim never panics
+  claim @has_found(rare_bins)
+    and identical(self, Draft { ..old self, hits: @hits, rare_repeats: @rare_repeats })
+
+  low = rare_bins.size - counted.size
+  for index, bin in counted {
+    invariant @hits == hits_until(here, rare_bins[..low + index])
+      and @rare_repeats == repeats_until(here, low + index)
+
+    first_id = rare_bins[low + index].first_id
+    hits = bin.found[section].hits
+    spec before = @hits
+    prove is_found_in(bin.found[section], here, rare_bins[low + index], low + index)
+    proof unfold is_found_in
+    for at, (position, id) in hits {
+      invariant @hits == before + with_ids(hits[..at], first_id)
+
+      @hits.push((position, first_id + id))
+    }
+
+    @rare_repeats.extend(bin.found[section].repeats)
+    prove rare_bins[..low + index + 1][..low + index] == rare_bins[..low + index]
+  }
 }
 
 // Sets the entries to those of this turn's bins.
@@ -502,52 +682,180 @@ fn Draft.entries_in(self, bin: Size) -> [Entry] {
 }
 
 fn Section.empty(plan: ProofOnly<Plan>) -> Section {
+  spec here = Layout { plan, samples: [] }
+  prove are_all_repeats(here, []) by { unfold are_all_repeats }
   Section {
     sample_count: 0,
     live: Bits.new(0),
-    rare: Ranked.new(Bits.new(0)),
+    rare: ranked([], Bits.new(0)),
     occurrences: [],
     repeats: [],
-    layout: proof_only(Layout { plan, samples: [] }),
+    layout: proof_only(here),
   }
 }
 
-simd fn Draft.finish(edit self, rare_worth: [u32]) -> Section {
+simd fn Draft.finish(edit self, rare_worth: [u32], rare_bins: ProofOnly<List<Bin>>) -> Section {
+  spec here = (old self).layout()
+  proved require @is_marked() and @has_found(rare_bins)
+  proved require rare_bins.size == @plan.bin_count and are_bins_of(@plan, rare_bins, rare_worth)
+
+  claim never panics
+  claim terminates
+  claim result.layout == here and result.has_tables(rare_bins, [])
+
+  proof hits_are_right(here, rare_bins, rare_worth, rare_bins.size)
+  proof repeats_are_right(here, rare_bins.size)
+  proof layout.picked_repeats(here, -1, 0, here.size())
+  prove @frequent_repeats == repeats_in(here.picked(-1, 0, here.size()), here.plan.reach) by {
+    unfold has_marks
+  }
+
   live = @rare.inverted()
-  var shared = replace(edit @rare, Bits.new(0)), occurrences = @hits.take()
-  shared.clear()
-  for (position, _) in occurrences { shared.add(position) }
+  prove has_live(here, [], live) by {
+    unfold has_marks
+    unfold has_live
+  }
 
   // The occurrences take the hits' place in memory.
-  rare = Ranked.new(shared)
-  var ids = List.filled(occurrences.size, u32(0))
-  for (position, id) in occurrences { ids[rare.rank(position)] = id }
-  for at, id in ids { occurrences[at] = (id, rare_worth[id]) }
+  var occurrences = @hits.take()
+  spec hits = occurrences
+  prove every hit in hits { hit.0 < here.size() and hit.1 < rare_worth.size }
+  rare = ranked(occurrences, replace(edit @rare, Bits.new(0)))
+  ids = ids_in_order(occurrences, rare, rare_worth.size)
+  for at, id in ids {
+    invariant occurrences.size == ids.size
+    invariant every done in 0..at { occurrences[done] == (ids[done], rare_worth[ids[done]]) }
 
+    occurrences[at] = (id, rare_worth[id])
+  }
+
+  prove every hit in hits {
+    occurrences.get(rare.bits.count_below(hit.0)) == (hit.1, rare_worth[hit.1])
+  }
+
+  proof occurrences_are_right(here, rare_bins, rare_worth, hits, rare.bits, occurrences)
   repeats = merged(@frequent_repeats.take(), @rare_repeats.take())
+  prove are_all_repeats(here, repeats) by { unfold are_all_repeats }
   Section {
     sample_count: @samples.size,
     live,
     rare,
     occurrences,
     repeats,
-    layout: proof_only(@layout()),
+    layout: proof_only(here),
   }
+}
+
+// Returns the set of the hits' positions, in the memory of `spare`.
+inline fn ranked(hits: [Hit], take spare: Bits) -> Ranked {
+  proved require hits.size < 1 << 32 and every hit in hits { hit.0 < spare.size() }
+
+  claim never panics
+  claim result.bits.size() == spare.size()
+    and result.bits.count_below(result.bits.size()) <= hits.size
+  claim every at in 0..result.bits.size() { result.bits.holds(at) == hits.any(hit => hit.0 == at) }
+
+  spec size = spare.size()
+  var shared = spare
+  shared.clear()
+  proof bits.count_between(shared, 0, size)
+  for index, (position, _) in hits {
+    invariant shared.size() == size and shared.count_below(size) <= index
+    invariant every at in 0..size { shared.holds(at) == hits[..index].any(hit => hit.0 == at) }
+
+    spec before = shared
+    shared.add(position)
+    proof bits.count_after_adding(before, shared, position, size)
+  }
+
+  Ranked.new(shared)
+}
+
+// Returns the hits' ids, which are all below `id_count`, in order of position.
+inline fn ids_in_order(hits: [Hit], rare: Ranked, id_count: Size) -> List<u32> {
+  proved require rare.bits.count_below(rare.bits.size()) <= hits.size < 1 << 32
+  proved require every hit in hits {
+    hit.0 < rare.bits.size() and rare.bits.holds(hit.0) and hit.1 < id_count
+  }
+
+  proved require every a in hits {
+    every b in hits { a.0 != b.0 or a.1 == b.1 }
+  }
+
+  claim never panics
+  claim result.size == hits.size and every id in result { id < id_count }
+  claim every hit in hits { result.get(rare.bits.count_below(hit.0)) == hit.1 }
+
+  var ids = List.filled(hits.size, u32(0))
+  for index, (position, id) in hits {
+    invariant ids.size == hits.size and every one in ids { one < id_count }
+    invariant every hit in hits[..index] { ids.get(rare.bits.count_below(hit.0)) == hit.1 }
+
+    proof bits.count_between(rare.bits, position, rare.bits.size())
+    prove every hit in hits {
+      hit.0 == position or rare.bits.count_below(hit.0) != rare.bits.count_below(position)
+    } by {
+      bits.count_between(rare.bits, min(hit.0, position), max(hit.0, position))
+    }
+
+    ids[rare.rank(position)] = id
+  }
+
+  ids
 }
 
 // Repetitive samples have a repeat at nearly every position, so the sorted ones aren't copied.
 fn merged(take sorted: List<Repeat>, take others: List<Repeat>) -> List<Repeat> {
+  proved require are_rising(sorted) and are_apart(others)
+  proved require every a in sorted {
+    every b in others { a.position != b.position }
+  }
+
+  claim never panics
+  claim terminates
+  claim are_rising(result)
+  claim every repeat: Repeat {
+    result.has(repeat) == (sorted.has(repeat) or others.has(repeat))
+  }
+
+  spec (first, second) = (sorted, others)
   var all = sorted, rest = others, unmoved = all.size
   rest.sort_by_int(repeat => repeat.position)
+  prove are_apart(rest)
+  prove are_rising(rest)
+  prove every repeat: Repeat { rest.has(repeat) == second.has(repeat) }
+  prove every a in first {
+    every b in rest { a.position != b.position }
+  }
+
   all.extend(rest)
+  proof nothing_is_merged(first, rest)
   for index, repeat in reverse rest {
+    invariant 0 <= unmoved <= first.size
+      and all.size == first.size + rest.size
+      and all[..unmoved] == first[..unmoved]
+    invariant is_merged(first, rest, unmoved, index, all[unmoved + index..])
+
     while unmoved > 0 and all[unmoved - 1].position > repeat.position {
+      invariant 0 <= unmoved <= first.size
+        and all.size == first.size + rest.size
+        and all[..unmoved] == first[..unmoved]
+      invariant is_merged(first, rest, unmoved, index + 1, all[unmoved + index + 1..])
+
+      spec tail = all[unmoved + index + 1..]
+      proof one_is_merged(first, rest, unmoved, index + 1, tail)
       all[unmoved + index] = all[unmoved - 1]
+      prove all[unmoved + index..] == [first[unmoved - 1]] + tail
       unmoved -= 1
     }
 
+    spec tail = all[unmoved + index + 1..]
+    proof one_is_merged(first, rest, unmoved, index + 1, tail)
     all[unmoved + index] = repeat
+    prove all[unmoved + index..] == [repeat] + tail
   }
 
+  proof all_is_merged(first, rest, unmoved, all[unmoved..])
+  prove all == first[..unmoved] + all[unmoved..]
   all
 }

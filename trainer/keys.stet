@@ -81,18 +81,35 @@ pub type Frequent { pub readonly owners: List<u64>, shift: Shift }
   where owners.size == 1 << (64 - shift)
 
 pub fn Frequent.choose(samples: [[u8]], keys: Keys) -> Frequent {
+  proved require samples.sum(sample => sample.size) < 1 << 32
+
+  claim never panics
+  claim terminates
+
   total = samples.sum(sample => sample.size)
   bits = u64(total / votes_per_slot).bit_width().clamp(1, max_slot_bits)
   var table = Frequent { owners: List.filled(1 << bits, u64(0)), shift: 64 - bits }
   var leads = List.filled(1 << bits, u32(0)), pieces = 0
   stride = max(total / (votes_per_slot << bits), 1)
-  for sample in samples {
-    for piece in sample.chunks(piece_size) {
+  for index, sample in samples {
+    spec before = samples[..index].sum(one => one.size)
+
+    invariant 0 <= pieces <= before and every lead in leads { lead <= before }
+
+    prove before + sample.size <= total
+    for piece in 0..sample.size.ceil_div(piece_size) {
+      spec from = piece * piece_size
+
+      invariant 0 <= pieces <= before + min(from, sample.size)
+        and every lead in leads { lead <= before + min(from, sample.size) }
+
       pieces += 1
       if pieces % stride != 0 { continue }
 
       // This is a majority vote: another key cancels one vote for the owner.
-      keys.each_in(piece, (_, key) => {
+      keys.each_in(sample.chunk_up_to(piece, piece_size), (at, key) => {
+        invariant every lead in leads { lead <= before + from + at }
+
         slot = table.slot_of(key)
         if leads[slot] == 0 { table.owners[slot] = key }
         leads[slot] = u32(Int(leads[slot]) + if table.owners[slot] == key { 1 } else { -1 })

@@ -6,7 +6,21 @@ import ./keys { Frequent, Keys }
 import ./tally { Repeat }
 
 // What all the sections share.
-pub spec data Plan { keys: Keys, frequent: Frequent, bin_count: Int, reach: Int }
+pub spec data Plan {
+  samples: List<List<u8>>,
+  keys: Keys,
+  frequent: Frequent,
+  bin_count: Int,
+  reach: Int,
+}
+
+pub spec fn Plan.sharers(self, key: u64) -> Int {
+  opaque
+
+  claim result == sharers(@keys, @samples, key)
+
+  sharers(@keys, @samples, key)
+}
 
 // A frequent key is in group -1, and any other is in the group of its bin.
 pub spec fn Plan.group(self, key: u64) -> Int {

@@ -6,11 +6,11 @@
 //
 // The samples are divided into sections, so that each core can work on its own.
 
-part counting, proofs/counting, proofs/filling
+part counting, proofs/counting, proofs/filling, proofs/sections
 
 import masks
 import parallel
-import ./bins { Count, Entry, Hit, bin_for, hits_in, is_rising, repeats_in }
+import ./bins { Count, Counted, Entry, Hit, bin_for, hits_in, is_rising, repeats_in }
 import ./bits { Bits, Ranked, first_of_row, row_size }
 import ./keys { Frequent, Keys, SubstringSize }
 import ./layout { Layout, Plan, all_samples, are_rising, sharers, total_size }
@@ -22,7 +22,13 @@ pub type Substrings {
   worth: List<u32>,  // By slot.
   bins: List<Bin>,
   covered: Bits,  // By id.
+
+  pub readonly plan: ProofOnly<Plan>,
+  pub readonly covered_keys: ProofOnly<List<u64>>,
 }
+  claim @plan.keys == @keys and @plan.frequent == @frequent and has_ids(@plan, @bins)
+  claim has_worth(@plan, @covered_keys, @worth)
+    and has_covered(@plan, @covered_keys, @bins, @covered)
 
 // The sorted keys of a bin's shared substrings, whose ids follow on from `first_id`.
 data Bin { first_id: u32, keys: List<u64> }
@@ -44,6 +50,9 @@ pub type Section {
 
   pub readonly layout: ProofOnly<Layout>,
 }
+  claim @sample_count == @layout.samples.size and @layout.size() < 1 << 32
+  claim @live.reaches(@layout.size()) and @rare.bits.reaches(@layout.size())
+  claim are_all_repeats(@layout, @repeats)
 
 // A position, with where the occurrences and the repeats from there on begin.
 pub type Place { pub readonly position: u32, occurrence: u32, repeat: u32 }
