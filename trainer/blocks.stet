@@ -50,12 +50,15 @@ pub inline fn best_in(
 
   // Nothing reads this last one, but a repeat may add to it.
   changes[starts] = 0
-  section.each_repeat(block.place, count, (at, previous) => {
+  for repeat in section.repeats_from(block.place) {
+    (at, previous) =
+      (Int(repeat.position) - block.place.position, Int(repeat.previous) - block.place.position)
+    if at >= count { break }
     (from, to) = (max(at - size + 1, 0), min(previous + 1, starts))
-    if from >= to { return }
+    if from >= to { continue }
     changes[from] -= worth[at]
     changes[to] += worth[at]
-  })
+  }
 
   var score = 0, best_score = 0, best_at = 0
   for at, change in changes[..starts] {
@@ -79,9 +82,12 @@ pub fn trimmed_best_in(
 
   stretch = best_in(block, edit section, substrings, width, edit scratch)
   var previous = List<Size?>.filled(stretch.to, none)
-  section.each_repeat(block.place, stretch.to, (at, before) => {
+  for repeat in section.repeats_from(block.place) {
+    (at, before) =
+      (Int(repeat.position) - block.place.position, Int(repeat.previous) - block.place.position)
+    if at >= stretch.to { break }
     if before >= stretch.from { previous[at] = before }
-  })
+  }
 
   var from = stretch.from, to = stretch.to
   while scratch.worth[to - 1] == 0 or previous[to - 1] is not none { to -= 1 }

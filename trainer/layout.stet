@@ -166,6 +166,63 @@ proof fn tally_in_sample(layout: Layout, key: u64, sample: [u64], base: Int, siz
   }
 }
 
+// ## A part of one sample
+
+// Whether these substrings of one sample start at this position.
+pub spec fn Layout.has_keys(self, first: Int, keys: [u64]) -> Bool {
+  0 <= first <= @size() - keys.size and every position in first..first + keys.size {
+    @spot(position) is some(entry) and entry.key == keys[position - first] and entry.base <= first
+  }
+}
+
+// Where a key last is before `end`, or else -1.
+pub spec fn last_before(keys: [u64], key: u64, end: Int) -> Int {
+  require 0 <= end <= keys.size
+
+  claim -1 <= result < end and (result < 0 or keys[result] == key)
+  claim every at in result + 1..end { keys[at] != key }
+
+  if end == 0 {
+    -1
+  } else if keys[end - 1] == key {
+    end - 1
+  } else {
+    last_before(keys, key, end - 1)
+  }
+}
+
+// Where the key at `at` last was, if that's within reach, or else -1.
+pub spec fn previous_of(keys: [u64], at: Int, reach: Int) -> Int {
+  claim -1 <= result < max(at, 0)
+
+  if not 0 <= at < keys.size { return -1 }
+  previous = last_before(keys, keys[at], at)
+  if at - previous < reach { previous } else { -1 }
+}
+
+pub proof fn repeat_is_previous(layout: Layout, first: Int, keys: [u64], at: Int) {
+  require layout.has_keys(first, keys), 0 <= at < keys.size
+
+  claim previous_of(keys, at, layout.plan.reach)
+    == if layout.repeat_at(first + at) is some(repeat) {
+      max(repeat.previous - first, -1)
+    } else {
+      -1
+    }
+
+  tally_has_last(layout, first, keys, keys[at], at)
+  prove layout.spot(first + at) is some(entry) and entry.key == keys[at] and entry.base <= first
+}
+
+proof fn tally_has_last(layout: Layout, first: Int, keys: [u64], key: u64, end: Int) {
+  require layout.has_keys(first, keys), 0 <= end <= keys.size
+
+  claim last_before(keys, key, end)
+    == max(layout.count_before(key, first + end).after_last - 1 - first, -1)
+
+  if end > 0 { tally_has_last(layout, first, keys, key, end - 1) }
+}
+
 // ## Groups of substrings
 
 pub spec fn Layout.is_in(self, position: Int, low: Int, high: Int) -> Bool {

@@ -6,14 +6,15 @@
 //
 // The samples are divided into sections, so that each core can work on its own.
 
-part counting, proofs/counting, proofs/filling, proofs/sections
+part counting, proofs/counting, proofs/filling, proofs/sections, proofs/looking
 
 import masks
 import parallel
 import ./bins { Count, Counted, Entry, Hit, bin_for, hits_in, is_rising, repeats_in }
 import ./bits { Bits, Ranked, first_of_row, row_size }
 import ./keys { Frequent, Keys, SubstringSize }
-import ./layout { Layout, Plan, all_samples, are_rising, sharers, total_size }
+import ./layout { Layout, Plan, all_samples, are_rising, previous_of, sharers, total_size }
+import ./scoring { Scoring }
 import ./tally { Repeat, Tally, worth_of }
 
 pub type Substrings {
@@ -27,6 +28,7 @@ pub type Substrings {
   pub readonly covered_keys: ProofOnly<List<u64>>,
 }
   claim @plan.keys == @keys and @plan.frequent == @frequent and has_ids(@plan, @bins)
+  claim total_size(@plan.samples) < 1 << 32
   claim has_worth(@plan, @covered_keys, @worth)
     and has_covered(@plan, @covered_keys, @bins, @covered)
 
@@ -58,21 +60,22 @@ pub type Section {
 pub type Place { pub readonly position: u32, occurrence: u32, repeat: u32 }
 
 pub fn Section.place(self, position: u32) -> Place {
-  repeat = u32(@repeats.partition_point(repeat => repeat.position < position))
-  Place { position, occurrence: @rare.rank(position), repeat }
+  proved require position <= @layout.size() and @rare.bits.count_below(@rare.bits.size()) < 1 << 32
+
+  claim never panics
+  claim result.position == position and @shape().has_place(result)
+
+  prove are_rising(@repeats) by { unfold are_all_repeats }
+  repeat = @repeats.partition_point(repeat => repeat.position < position)
+  proof if repeat > 0 { rises_from_zero(@repeats, repeat - 1) }
+  proof bits.count_between(@rare.bits, position, @rare.bits.size())
+  Place { position, occurrence: @rare.rank(position), repeat: u32(repeat) }
 }
 
-// Calls `visit` with the offset of each repeat among the `count` substrings from this place, and
-// that of its previous occurrence, which may be negative.
-pub inline fn Section.each_repeat(self, place: Place, count: Size, visit: fn(Int, Int)) {
-  for repeat in @repeats[place.repeat..] {
-    at = Int(repeat.position) - place.position
-    if at >= count { break }
-    visit(at, Int(repeat.previous) - place.position)
-  }
-}
+// Returns the repeats from this place to the end of the section.
+pub inline fn Section.repeats_from(self, place: Place) -> [Repeat] { @repeats[place.repeat..] }
 
-// Starts loading what `look_up` and `each_repeat` will need first.
+// Starts loading what `look_up` and `repeats_from` will need first.
 pub inline fn Section.prefetch(self, place: Place) {
   @live.prefetch(place.position)
   @rare.bits.prefetch(place.position)
@@ -91,63 +94,266 @@ pub inline fn Substrings.look_up(
   edit worth: [u32],
 ) {
   require worth.size >= count.round_up(row_size)
+  spec keys = @keys.all_in(bytes)
+  proved require @fits(section)
+    and section.shape().has_place(place)
+    and section.layout.has_keys(place.position, keys)
+    and count <= keys.size
+
+  claim never panics
+  claim terminates
+  claim @fits(section) and section.shape() == (old section).shape()
+  claim every at in 0..count { worth[at] == @scoring().worth(keys[at]) < 1 << 30 }
+
+  @look_up_frequent(section, place.position, bytes, count, edit worth)
+  @look_up_rare(section, place, count, edit worth, proof_only(keys))
+  prove every at in 0..count { worth[at] == worth_for(@plan, @covered_keys, keys[at]) } by {
+    one_table_has_it(self, section, place.position + at, keys[at])
+  }
+
+  // Worth never comes back, so later calls can pass over these.
+  drop_worthless(edit section.live, place.position, count, worth)
+  proof only_worthless_are_dropped(
+    section.layout,
+    @covered_keys,
+    (old section).live,
+    section.live,
+    place.position,
+    keys[..count],
+  )
+  prove every at in 0..count {
+    worth_for(@plan, @covered_keys, keys[at]) == @scoring().worth(keys[at]) < 1 << 30
+  } by {
+    worth_is_scored(self, keys[at])
+  }
+}
+
+inline fn Substrings.look_up_frequent(
+  self,
+  section: Section,
+  position: u32,
+  bytes: [u8],
+  count: Size,
+  edit worth: [u32],
+) {
+  spec keys = @keys.all_in(bytes)
+  proved require worth.size >= count.round_up(row_size)
+    and count <= keys.size
+    and section.layout.has_keys(position, keys)
+
+  claim never panics
+  claim terminates
+  claim every at in 0..count { worth[at] == @live_worth(section, position + at, keys[at]) }
 
   for done in 0..count by row_size {
+    invariant every at in 0..min(done, count) {
+      worth[at] == @live_worth(section, position + at, keys[at])
+    }
+
     edit row = worth[done..done + row_size]
     row.fill(0)
-    rest = bytes[done..]
-    var live = section.live.members(place.position + done, count - done)
-    while live.next() is some(at) { row[at] = @worth[@frequent.slot_of(@keys.at(rest, at))] }
+    var live = section.live.members(position + done, count - done)
+    spec members = live.row
+    loop {
+      invariant live.row == members
+      invariant every at in 0..min(row_size, count - done) {
+        row[at]
+          == if at < live.from {
+            @live_worth(section, position + done + at, keys[done + at])
+          } else {
+            0
+          }
+      }
+
+      spec left = row_size - live.from
+
+      decreases left
+
+      at = live.next() else break
+      row[at] = @worth[@frequent.slot_of(@keys.at(bytes, done + at))]
+    }
+
+    prove every at in done..min(done + row_size, count) {
+      row[at - done] == @live_worth(section, position + at, keys[at])
+    }
   }
+}
+
+inline fn Substrings.look_up_rare(
+  self,
+  section: Section,
+  place: Place,
+  count: Size,
+  edit worth: [u32],
+  keys: ProofOnly<List<u64>>,
+) {
+  spec first = Int(place.position)
+  proved require @fits(section)
+    and section.shape().has_place(place)
+    and section.layout.has_keys(first, keys)
+  proved require count <= min(keys.size, worth.size)
+
+  claim never panics
+  claim terminates
+  claim @has_rare_worth(section, first, keys[..count], count, old worth, worth)
 
   var next = Int(place.occurrence)
   for done in 0..count by row_size {
+    invariant next == section.rare.bits.count_below(first + min(done, count))
+    invariant @has_rare_worth(section, first, keys[..count], min(done, count), old worth, worth)
+
     var rare = section.rare.bits.members(place.position + done, count - done)
-    while rare.next() is some(at) {
+    spec (members, end) = (rare.row, min(done + row_size, count))
+    loop {
+      invariant rare.row == members
+        and done + rare.from <= end
+        and next == section.rare.bits.count_below(first + done + rare.from)
+      invariant @has_rare_worth(section, first, keys[..count], done + rare.from, old worth, worth)
+
+      spec left = row_size - rare.from
+
+      decreases left
+
+      spec from = first + done + rare.from
+      at = rare.next() else {
+        prove every position in from..first + end { not section.rare.bits.holds(position) } by {
+          prove not has_bit(members, position - first - done)
+        }
+
+        proof bits.count_between(section.rare.bits, from, first + end)
+        break
+      }
+
+      prove every position in from..first + done + at { not section.rare.bits.holds(position) } by {
+        prove not has_bit(members, position - first - done)
+      }
+
+      proof bits.count_between(section.rare.bits, from, first + done + at)
+      proof occurrence_has_it(self, section, first + done + at, keys[done + at])
       (id, first_worth) = section.occurrences[next]
       worth[done + at] = first_worth * u32(not @covered.has(id))
       next += 1
     }
   }
+}
 
-  // Worth never comes back, so later calls can pass over these.
+inline fn drop_worthless(edit live: Bits, position: u32, count: Size, worth: [u32]) {
+  proved require worth.size >= count.round_up(row_size) and live.reaches(position + count)
+
+  claim never panics
+  claim is_less_worthless(old live, live, position, worth[..count])
+
   for done in 0..count by row_size {
+    invariant is_less_worthless(old live, live, position, worth[..count])
+
     row = worth[done..done + row_size]
     worthless = masks.bitmask_x64(k => row[k] == 0) & first_of_row(count - done)
-    section.live.remove_row(place.position + done, worthless)
+    prove every k in 0..64 {
+      if has_bit(worthless, k) { done + k < count and worth[done + k] == 0 }
+    }
+
+    live.remove_row(position + done, worthless)
   }
 }
 
 // Makes every substring of these bytes worth nothing from now on.
 pub fn Substrings.cover(edit self, bytes: [u8]) {
+  spec keys = (old @keys).all_in(bytes)
+  claim never panics
+  claim terminates
+  claim @is_after(old self, keys)
+
   for at in 0..@keys.count_in(bytes) {
+    invariant @is_after(old self, keys[..at])
+
     key = @keys.at(bytes, at)
     slot = @frequent.slot_of(key)
+    spec ids = @covered
+    proof one_is_covered(@plan, @covered_keys, @bins, @worth, @covered, key)
     if @frequent.owners[slot] == key {
       @worth[slot] = 0
     } else if @id_of(key) is some(id) {
       @covered.add(id)
+      proof id_is_covered(@plan, @covered_keys, @bins, ids, @covered, key)
     }
+
+    @covered_keys = proof_only(@covered_keys + [key])
   }
 }
 
 fn Substrings.id_of(self, key: u64) -> Size? {
+  proved require not @frequent.owns(key)
+
+  claim never panics
+  claim result == id_in(@plan, @bins, key)
+
   bin = @bins[bins.bin_of(key, @bins.size)]
+  prove is_rising(bin.keys) by { unfold has_ids }
   index = bin.keys.partition_point(other => other < key)
   if bin.keys.get(index) == key { bin.first_id + index } else { none }
 }
 
 // Does the same as `cover`, with no search, for bytes that are at this position of a section.
 pub fn Substrings.cover_at(edit self, section: Section, position: Size, bytes: [u8]) {
+  spec keys = (old @keys).all_in(bytes)
+  proved require @fits(section) and section.layout.has_keys(position, keys)
+
+  claim never panics
+  claim terminates
+  claim @is_after(old self, keys)
+
   count = @keys.count_in(bytes)
   for done in 0..count by row_size {
+    invariant has_worth(@plan, @covered_keys + keys[..min(done, count)], @worth)
+
     var live = section.live.members(position + done, count - done)
-    while live.next() is some(at) { @worth[@frequent.slot_of(@keys.at(bytes, done + at))] = 0 }
+    spec (members, end) = (live.row, min(done + row_size, count))
+    loop {
+      invariant live.row == members
+        and done + live.from <= end
+        and has_worth(@plan, @covered_keys + keys[..done + live.from], @worth)
+
+      spec left = row_size - live.from
+
+      decreases left
+
+      spec from = done + live.from
+      at = live.next() else {
+        prove every dead in position + from..position + end { not section.live.holds(dead) } by {
+          prove not has_bit(members, dead - position - done)
+        }
+
+        proof dead_are_covered(section, @covered_keys, @worth, position, keys, from, end)
+        break
+      }
+
+      prove every dead in position + from..position + done + at {
+        not section.live.holds(dead)
+      } by {
+        prove not has_bit(members, dead - position - done)
+      }
+
+      proof dead_are_covered(section, @covered_keys, @worth, position, keys, from, done + at)
+      proof live_is_covered(section, @covered_keys, @worth, position, keys, done + at)
+      prove @worth.size == @frequent.owners.size and done + at < count
+      @worth[@frequent.slot_of(@keys.at(bytes, done + at))] = 0
+    }
   }
 
-  for (id, _) in section.occurrences[
-    section.rare.rank(position)..section.rare.rank(position + count)
-  ] {
+  proof occurrences_have_ids(section, @bins, position, keys, count)
+  proof bits.count_between(section.rare.bits, position + count, section.rare.bits.size())
+  occurrences =
+    section.occurrences[section.rare.rank(position)..section.rare.rank(position + count)]
+  spec ids = @covered
+  prove every one in occurrences { one.0 < ids.size() } by { unfold has_covered }
+  for index, (id, _) in occurrences {
+    invariant @covered.size() == ids.size() and every other in 0..ids.size() {
+      @covered.holds(other) == (ids.holds(other) or occurrences[..index].any(one => one.0 == other))
+    }
+
     @covered.add(id)
   }
+
+  prove has_covered(@plan, @covered_keys + keys, @bins, @covered) by { unfold has_covered }
+  @covered_keys = proof_only(@covered_keys + keys)
 }

@@ -237,7 +237,7 @@ proof fn slot_total_adds_up(earlier: [[u8]], here: Layout, slot: Int) {
 }
 
 proof fn sharers_are_few(keys: Keys, samples: [[u8]], key: u64) {
-  claim sharers(keys, samples, key) <= total_size(samples)
+  claim 4 * sharers(keys, samples, key) <= total_size(samples)
 
   if samples.size > 0 { sharers_are_few(keys, samples[..samples.size - 1], key) }
 }
