@@ -11,7 +11,7 @@ pub spec data Plan {
   keys: Keys,
   frequent: Frequent,
   bin_count: Int,
-  reach: Int,
+  reach: Size,
 }
 
 pub spec fn Plan.sharers(self, key: u64) -> Int {

@@ -145,6 +145,19 @@ proof fn worth_is_scored(counts: Substrings, key: u64) {
   sharers_are_few(counts.keys, counts.plan.samples, key)
 }
 
+pub proof fn score_fits(counts: Substrings, stretch: [u64]) {
+  claim counts.scoring().score(stretch) < 1 << 32
+
+  scoring.score_is_at_most_total(counts.scoring(), stretch)
+  keys_are_few(counts.keys, counts.plan.samples)
+}
+
+proof fn keys_are_few(keys: Keys, samples: [[u8]]) {
+  claim samples.map(sample => keys.all_in(sample)).sum(all => all.size) <= total_size(samples)
+
+  if samples.size > 0 { keys_are_few(keys, samples[..samples.size - 1]) }
+}
+
 spec fn is_less_worthless(before: Bits, live: Bits, first: Int, worth: [u32]) -> Bool {
   live.size() == before.size() and every at in 0..live.size() {
     live.holds(at) == before.holds(at) or (before.holds(at) and worth.get(at - first) == 0)
