@@ -220,6 +220,18 @@ pub proof fn limit_lasts(
   }
 }
 
+pub proof fn limit_is_raised(
+  block: Block,
+  substrings: Substrings,
+  width: Int,
+  limit: Int,
+  higher: Int,
+) {
+  require block.is_within(substrings, width, limit), limit <= higher
+
+  claim block.is_within(substrings, width, higher) by { unfold scores_at_most }
+}
+
 pub proof fn any_score_fits(block: Block, substrings: Substrings, width: Int) {
   spec keys = block.keys(substrings)
 
