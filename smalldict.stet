@@ -56,7 +56,21 @@ pub TooFewSamples is Shown {
 // substrings first. The same arguments always give the same result.
 pub fn train(samples: [[u8]], budget: Size, options: Options = Options {}) -> Trained
     fails TooFewSamples | TooLarge {
+  // Only a total of sizes can overflow, and that takes over 2^55 bytes of samples.
+  claim never panics except [measure, prelude.Slice.sum]
+  claim terminates
   claim if succeeds { result.dictionary.bytes.size <= budget }
+
+  // Each stretch was a best one when it was added, and none that's left would earn anything.
+  claim if succeeds {
+    spec split = holdout.split(samples.size, options.held_out_percent, options.seed)
+    greedy.task_of(
+      chosen(samples, split.training),
+      budget,
+      options.stretch_size,
+      options.substring_size,
+    ).is_done_by(result.dictionary.bytes)
+  }
 
   // It only refuses too few samples, or 4 GiB of them or of dictionary.
   claim (fails TooFewSamples) == (samples.size < 2)

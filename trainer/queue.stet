@@ -6,7 +6,7 @@
 
 part proofs/queue
 
-import ./blocks { Block, Scratch }
+import ./blocks { Block, Scratch, Stretch }
 import ./substrings { Section, Shape, Substrings, still_fits }
 
 // A block's score in the high half, and its number, inverted, in the low half. So the higher of two
@@ -29,7 +29,7 @@ const group_size = 16
 const batch_size = 16
 
 pub type Queue {
-  pub section: Section,
+  pub readonly section: Section,
 
   // The blocks are numbered on from those of the sections before.
   pub readonly blocks: List<Block>,
@@ -78,6 +78,41 @@ pub fn Queue.top_block(self) -> Block {
 
   proof top_is_ranked(self)
   @blocks[~u32.wrap(@top) - @first_number]
+}
+
+// Returns the top block's best stretch, trimmed.
+pub fn Queue.trimmed_top(
+  edit self,
+  substrings: Substrings,
+  width: Size,
+  edit scratch: Scratch,
+) -> Stretch {
+  proved require @is_sound(substrings, width)
+    and @earns(@top, substrings, width)
+    and 1 <= width <= substrings.plan.reach
+
+  claim never panics
+  claim terminates
+  claim @is_sound(substrings, width)
+    and @has_blocks_of(old self)
+    and @section.shape() == (old @section).shape()
+  claim (old self).block_of(old @top) is some(block)
+    and result.is_of(block, substrings, width)
+    and result.score >= score_in(old @top)
+
+  block = @top_block()
+  spec score = score_in(@top)
+  prove block.is_in(@section.shape()) by { unfold are_limits_of }
+  proof if block.is_within(substrings, width, 0) {
+    blocks.limit_is_raised(block, substrings, width, 0, score - 1)
+  }
+
+  stretch = blocks.trimmed_best_in(block, edit @section, substrings, width, edit scratch)
+  proof if stretch.score < score {
+    blocks.limit_is_raised(block, substrings, width, stretch.score, score - 1)
+  }
+
+  stretch
 }
 
 // Scores blocks again until none can beat the best, which is at first `floor`.

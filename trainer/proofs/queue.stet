@@ -106,7 +106,7 @@ proof fn one_is_rescored(
   counts: Substrings,
   width: Int,
   index: Int,
-  stretch: blocks.Stretch,
+  stretch: Stretch,
   rank: Rank,
 ) {
   require 0 <= index < all.size,
