@@ -2,6 +2,8 @@
 
 import ./coder/wire
 import ./smalldict { Dictionary }
+import ./trainer/keys { has_part, keys_are_substrings, keys_of_part }
+import ./trainer/scoring { Task, covered_scores_nothing, scoring_of }
 
 // A message comes back exactly, to a receiver that has only the dictionary's bytes, and any limit
 // that the message fits.
@@ -42,4 +44,37 @@ pub proof fn cut_is_refused(dictionary: Dictionary, encoded: [u8], max_bytes: Si
   claim dictionary.decode(encoded[..size], max_bytes) fails :truncated
 
   wire.cut_is_truncated(dictionary.bytes, encoded, size)
+}
+
+// `train` claims that each stretch has the best score, which it states by keys. In terms of bytes,
+// a substring scores the number of samples that have it, unless it's covered or only one does.
+pub proof fn substring_scores_its_sharers(task: Task, dictionary: [u8], substring: [u8]) {
+  spec sharers = task.samples.count(sample => has_part(sample, substring))
+
+  require substring.size == task.keys.size
+
+  claim task.score(dictionary, substring)
+    == if has_part(dictionary, substring) or sharers < 2 { 0 } else { sharers }
+
+  key = task.keys.of(substring)
+  prove task.keys.all_in(substring) == [key] by { unfold keys.Keys.all_in }
+  keys_are_substrings(task.keys, dictionary, substring)
+  prove every sample in task.samples {
+    task.keys.all_in(sample).has(key) == has_part(sample, substring)
+  } by {
+    keys_are_substrings(task.keys, sample, substring)
+  }
+}
+
+// No budget goes to a stretch that the dictionary already has.
+pub proof fn nothing_is_gathered_twice(task: Task, dictionary: [u8], from: Size, to: Size) {
+  require from <= to <= dictionary.size
+
+  claim not task.is_best_next(dictionary, dictionary[from..to])
+
+  if to - from >= task.keys.size { keys_of_part(task.keys, dictionary, from, to) }
+  covered_scores_nothing(
+    scoring_of(task.keys, task.samples, dictionary),
+    task.keys.all_in(dictionary[from..to]),
+  )
 }

@@ -31,6 +31,10 @@ pub spec fn Keys.all_in(self, bytes: [u8]) -> List<u64> {
   range_list(0, max(bytes.size - @size + 1, 0)).map(at => @of(bytes[at..at + @size]))
 }
 
+pub spec fn has_part(bytes: [u8], part: [u8]) -> Bool {
+  any at in 0..bytes.size - part.size + 1 { bytes[at..at + part.size] == part }
+}
+
 // So whatever is proved about keys is true of the substrings themselves.
 pub proof fn only_equal_substrings_share_a_key(keys: Keys, a: [u8], b: [u8]) {
   require a.size == keys.size, b.size == keys.size

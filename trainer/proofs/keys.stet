@@ -2,6 +2,19 @@
 
 part of keys
 
+pub proof fn keys_are_substrings(keys: Keys, bytes: [u8], substring: [u8]) {
+  require substring.size == keys.size
+
+  claim keys.all_in(bytes).has(keys.of(substring)) == has_part(bytes, substring)
+
+  prove every at, key in keys.all_in(bytes) {
+    (key == keys.of(substring)) == (bytes[at..at + keys.size] == substring)
+  } by {
+    only_equal_substrings_share_a_key(keys, bytes[at..at + keys.size], substring)
+    unfold Keys.all_in
+  }
+}
+
 pub proof fn keys_of_part(keys: Keys, bytes: [u8], from: Int, to: Int) {
   require 0 <= from, from + keys.size - 1 <= to <= bytes.size
 

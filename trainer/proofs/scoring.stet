@@ -21,6 +21,14 @@ pub proof fn scores_only_fall(earlier: Scoring, later: Scoring, stretch: [u64]) 
   }
 }
 
+pub proof fn covered_scores_nothing(scoring: Scoring, stretch: [u64]) {
+  require every key in stretch { scoring.covered.has(key) }
+
+  claim scoring.score(stretch) == 0
+
+  if stretch.size > 0 { covered_scores_nothing(scoring, stretch[..stretch.size - 1]) }
+}
+
 pub proof fn without_first(scoring: Scoring, stretch: [u64]) {
   require stretch.size > 0
 
