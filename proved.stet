@@ -57,13 +57,8 @@ pub proof fn substring_scores_its_sharers(task: Task, dictionary: [u8], substrin
     == if has_part(dictionary, substring) or sharers < 2 { 0 } else { sharers }
 
   key = task.keys.of(substring)
-  prove task.keys.all_in(substring) == [key] by { unfold keys.Keys.all_in }
+  prove task.keys.all_in(substring) == [key]
   keys_are_substrings(task.keys, dictionary, substring)
-  prove every sample in task.samples {
-    task.keys.all_in(sample).has(key) == has_part(sample, substring)
-  } by {
-    keys_are_substrings(task.keys, sample, substring)
-  }
 }
 
 // No budget goes to a stretch that the dictionary already has.
@@ -73,8 +68,4 @@ pub proof fn nothing_is_gathered_twice(task: Task, dictionary: [u8], from: Size,
   claim not task.is_best_next(dictionary, dictionary[from..to])
 
   if to - from >= task.keys.size { keys_of_part(task.keys, dictionary, from, to) }
-  covered_scores_nothing(
-    scoring_of(task.keys, task.samples, dictionary),
-    task.keys.all_in(dictionary[from..to]),
-  )
 }

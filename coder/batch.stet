@@ -98,8 +98,6 @@ inline fn copy_start(edit to: [u8], from: [u8]) {
   }
 
   for k in 0..batch_input / piece {
-    invariant every i in 0..min(k * piece, from.size) { to[i] == from[i] }
-
     at = min(k * piece, from.size - piece)
     to[at..at + piece].copy_from(from[at..at + piece])
   }

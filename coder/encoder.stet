@@ -51,10 +51,7 @@ pub simd fn encode<P: Position>(
 
   var pending = Pending.new(addressing), cursor = Cursor { written: 0, at: 0 }
   spec start = Progress { bytes: output, written: 0 }
-  proof no_steps(dictionary, message, start)
   while message.size - cursor.at >= min_window_size {
-    invariant cursor.written <= min(cursor.at, message.size) and pending.addressing == addressing
-    invariant advances(dictionary, message, start, progress(pending, output, cursor.written))
     decreases message.size - cursor.at
 
     cursor = encode_window(index, dictionary, message, cursor, edit pending, edit output)
@@ -62,7 +59,6 @@ pub simd fn encode<P: Position>(
 
   while message.le32(cursor.at) is some(key) {
     invariant cursor.written <= min(cursor.at, message.size) and pending.addressing == addressing
-    invariant advances(dictionary, message, start, progress(pending, output, cursor.written))
     decreases message.size - cursor.at
 
     if index.filter.may_have(key) {
@@ -201,7 +197,6 @@ fn careful_step<P: Position>(
   claim pending.addressing == old pending.addressing
   claim advances(dictionary, message, start, progress(pending, output, result.written))
 
-  proof no_steps(dictionary, message, start)
   Cursor { written, at } = cursor
   found = index.find(dictionary, message[at..])
   if found.size < min_copy { return Cursor { written, at: at + 1 } }
@@ -216,8 +211,6 @@ fn careful_step<P: Position>(
     return Cursor { written, at: at + 1 }
   }
 
-  prove starts_with_copy(message[at - back..], dictionary, span) by { unfold starts_with_copy }
-  prove message[written..][..count] == message[written..written + count]
   proof one_step(dictionary, message, start, count, span)
   pending.add(message[written..], count, span, edit output)
   Cursor { written: at + found.size, at: at + found.size }

@@ -95,8 +95,6 @@ pub fn Index.find(self, dictionary: [u8], rest: [u8]) -> Span {
   var best = Span { start: 0, size: 0 }
   if rest.le64(0) is some(key) {
     for position in @long[long_slot(key, @shift)] {
-      invariant starts_with_copy(rest, dictionary, best)
-
       // A longer match has to agree on the 8 bytes that end one past the best so far.
       start = Int(position.offset())
       probe = max(best.size - long_key + 1, 0)
@@ -231,8 +229,6 @@ proof fn longer_run(a: u32, b: u32) {
   require is_low(a), is_low(b)
 
   claim a | b == a or a | b == b
-
-  unfold is_low
 }
 
 proof fn run_goes_on(rest: [u8], dictionary: [u8], start: u32, done: Size, run: u32) {
@@ -241,6 +237,4 @@ proof fn run_goes_on(rest: [u8], dictionary: [u8], start: u32, done: Size, run: 
   require done == 0 or starts_with_copy(rest, dictionary, Span { start, size: done })
 
   claim starts_with_copy(rest, dictionary, Span { start, size: done + run.count_ones() })
-
-  unfold starts_with_copy
 }

@@ -123,7 +123,6 @@ fn varint_size(excess: Int) -> Int {
 
   claim result == excess_bytes(excess, 0).size
 
-  proof if excess >= 0 { varint_sizes(excess) }
   if excess < 0x80 { Int(excess >= 0) } else { (u64(excess).bit_width() + 6) / 7 }
 }
 

@@ -6,7 +6,7 @@ part proofs/bins
 import ./tally { Repeat, Tally, worth_of }
 
 pub inline fn bin_of(key: u64, bin_count: Size) -> Size {
-  claim result == bin_for(key, bin_count) by { unfold bin_for }
+  claim result == bin_for(key, bin_count)
 
   Int(key.mul_high(u64(bin_count)))
 }
@@ -39,7 +39,7 @@ type Numbering {
 }
 
 fn Numbering.new(entries: Size) -> Numbering {
-  claim result.is_valid() and result.keys == [] by { unfold finds_keys }
+  claim result.is_valid() and result.keys == []
 
   bits = u64(2 * entries).bit_width().clamp(1, 17)
   slots = List.filled(1 << bits, u32(0))
@@ -73,7 +73,7 @@ inline fn Numbering.number(edit self, key: u64) -> u32 {
 
 // The keys of a bin all begin alike, so they're hashed again.
 inline fn slot_of(key: u64, shift: Size) -> Int {
-  claim result == slot_for(key, shift) by { unfold slot_for }
+  claim result == slot_for(key, shift)
 
   Int(((key ^ (key >> 32)) *% 0xd6e8_feb8_6659_fd93) >> shift)
 }
@@ -98,18 +98,12 @@ inline fn Numbering.tally(
 
   entries = sections[section]
   spec earlier = sections[..section]
-  prove joined(sections[..section + 1]) == joined(earlier) + entries by {
-    prove sections[..section + 1][..section] == earlier
-  }
 
   var repeats = List<Repeat>()
   for at, entry in entries {
     invariant @is_valid() and has_tallies(@seen, @keys, earlier, entries[..at])
-    invariant are_numbers_of(numbers, joined(earlier) + entries[..at], @keys)
-    invariant repeats == repeats_in(entries[..at], reach)
 
     spec (seen_before, keys_before) = (@seen, @keys)
-    proof tallies_are_few(@seen, @keys, earlier, entries[..at])
     number = @number(entry.key)
     proof one_more_number(
       numbers,
@@ -135,7 +129,6 @@ inline fn Numbering.tally(
   }
 
   proof next_section(@seen, @keys, earlier, entries)
-  prove sections[..section + 1] == earlier + [entries]
   repeats
 }
 
@@ -234,20 +227,8 @@ inline fn give_ids(edit seen: [Seen]) -> List<u32> {
   }
 
   shared.sort_by_int(number => in_order(seen[number].key))
-  prove every b in 0..shared.size {
-    every a in 0..b { shared[a] != shared[b] }
-  }
-
-  prove every number in shared { 1 <= number < seen.size and seen[number].tally.samples > 1 }
-  prove every b in 0..shared.size {
-    every a in 0..b { seen[shared[a]].key < seen[shared[b]].key }
-  }
 
   for id, number in shared {
-    invariant every at, one in seen {
-      one.key == (old seen)[at].key and one.tally == (old seen)[at].tally
-    }
-
     invariant every earlier in 0..id { seen[shared[earlier]].id == earlier }
 
     seen[number].id = u32(id)
@@ -286,11 +267,8 @@ inline fn hits_of(
 
   var hits = List.filled(entries.size, (u32(0), u32(0))), size = 0
   for at, entry in entries {
-    invariant 0 <= size <= at and hits[..size] == hits_in(entries[..at], keys)
-
     hits[size] = (entry.position, seen[numbers[at]].id)
     size += Int(seen[numbers[at]].tally.samples > 1)
-    prove entries[..at + 1][..at] == entries[..at]
   }
 
   copy hits[..size]

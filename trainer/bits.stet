@@ -28,36 +28,34 @@ pub spec fn Bits.count_below(self, at: Int) -> Int {
 
 pub fn Bits.new(size: Size) -> Bits {
   claim result.reaches(size)
-  claim every at in 0..result.size() { not result.holds(at) } by { unfold Bits.holds }
+  claim every at in 0..result.size() { not result.holds(at) }
 
   Bits { words: List.filled(size / 64 + 2, u64(0)) }
 }
 
 pub fn Bits.inverted(self) -> Bits {
   claim result.size() == @size()
-  claim every at in 0..@size() { result.holds(at) != @holds(at) } by { unfold Bits.holds }
+  claim every at in 0..@size() { result.holds(at) != @holds(at) }
 
   Bits { words: @words.map(word => ~word) }
 }
 
 pub fn Bits.clear(edit self) {
   claim @size() == (old self).size()
-  claim every at in 0..@size() { not @holds(at) } by { unfold Bits.holds }
+  claim every at in 0..@size() { not @holds(at) }
 
   @words.fill(0)
 }
 
 pub inline fn Bits.add(edit self, at: Size) {
   claim @size() == (old self).size()
-  claim every other in 0..@size() { @holds(other) == (other == at or (old self).holds(other)) } by {
-    unfold Bits.holds
-  }
+  claim every other in 0..@size() { @holds(other) == (other == at or (old self).holds(other)) }
 
   @words[at / 64] |= u64(1) << (at % 64)
 }
 
 pub inline fn Bits.has(self, at: Size) -> Bool {
-  claim result == @holds(at) by { unfold Bits.holds }
+  claim result == @holds(at)
 
   (@words[at / 64] >> (at % 64)) & 1 == 1
 }
@@ -75,7 +73,7 @@ pub inline fn first_of_row(count: Int) -> u64 {
 
 // Returns the bits of the row that starts at `first`.
 pub inline fn Bits.row(self, first: Size) -> u64 {
-  claim every k in 0..64 { has_bit(result, k) == @holds(first + k) } by { unfold Bits.holds }
+  claim every k in 0..64 { has_bit(result, k) == @holds(first + k) }
 
   (word, shift) = (first / 64, first % 64)
   proof if @reaches(first) { joined_words(@words[word], @words[word + 1], shift) }
@@ -86,12 +84,9 @@ pub inline fn Bits.remove_row(edit self, first: Size, row: u64) {
   claim @size() == (old self).size()
   claim every at in 0..@size() {
     @holds(at) == ((old self).holds(at) and not has_bit(row, at - first))
-  } by {
-    unfold Bits.holds
   }
 
   (word, shift) = (first / 64, first % 64)
-  proof if @reaches(first) { split_row(@words[word], @words[word + 1], row, shift) }
   @words[word] &= ~(row <<% shift)
   @words[word + 1] &= ~((row >> 1) >> (63 - shift))
 }
@@ -154,7 +149,6 @@ pub fn Ranked.new(take bits: Bits) -> Ranked {
   before_word.reserve_exact(bits.words.size)
   for index, word in bits.words {
     invariant before_word.size == index and rank == bits.count_below(64 * index)
-    invariant every earlier, before in before_word { before == bits.count_below(64 * earlier) }
 
     before_word.push(rank)
     proof count_in_word(bits, index, 64)

@@ -136,12 +136,10 @@ inline fn slide(worth: [u32], size: Size, edit changes: [Int], row: ProofOnly<Ro
   claim row.has_changes(changes, size, 0)
 
   starts = changes.size - 1
-  proof net_is_sum(row, 0, size)
   changes[0] = worth[..size].sum(one => Int(one))
   for at in 1..starts {
     invariant every start in 0..at { changes[start] == row.change(start, size, 0) }
 
-    proof net_slides(row, at, at + size - 1)
     changes[at] = Int(worth[at + size - 1]) - worth[at - 1]
   }
 
@@ -182,16 +180,12 @@ inline fn take_off_repeats(
     }
 
     (from, to) = (max(at - size + 1, 0), min(previous + 1, starts))
-    proof no_repeats_change_nothing(row, changes, size, done, at)
     proof one_repeat(row, changes, size, at, from, to)
     spec done = at + 1
     if from >= to { continue }
     changes[from] -= worth[at]
     changes[to] += worth[at]
   }
-
-  proof next_repeat(repeats, first, row.keys, row.reach, repeats.size)
-  proof no_repeats_change_nothing(row, changes, size, done, worth.size)
 }
 
 // Returns where the running total of the changes is first at its highest, and that total.
@@ -208,7 +202,6 @@ inline fn highest_total(changes: [Int], row: ProofOnly<Row>, size: ProofOnly<Int
   for at, change in changes {
     invariant 0 <= best_at < changes.size
       and score == if at == 0 { 0 } else { row.net(at - 1, at - 1 + size, count) }
-    invariant best_score == if at == 0 { 0 } else { row.net(best_at, best_at + size, count) }
     invariant (at > 0 or best_at == 0)
       and every start in 0..at { row.net(start, start + size, count) <= best_score }
 
@@ -239,7 +232,6 @@ pub fn trimmed_best_in(
 
   stretch = best_in(block, edit section, substrings, width, edit scratch)
   spec keys = block.keys(substrings)
-  proof unfold Block.is_in
   proof section_has_repeats(section, block.place, keys)
   previous = previous_in(
     stretch,
@@ -265,10 +257,7 @@ fn previous_in(
   claim are_earlier_copies(result, stretch, keys)
 
   var previous = List<Size?>.filled(stretch.to, none)
-  for index, repeat in repeats {
-    invariant are_earlier_copies(previous, stretch, keys)
-
-    proof next_repeat(repeats, first, keys, reach, index)
+  for repeat in repeats {
     (at, before) = (Int(repeat.position) - first, Int(repeat.previous) - first)
     if at >= stretch.to { break }
     if before >= stretch.from { previous[at] = before }
@@ -301,8 +290,6 @@ fn trimmed(
   while worth[to - 1] == 0 or previous[to - 1] is not none {
     invariant from < to <= stretch.to and scoring.score(keys[from..to]) == stretch.score
 
-    prove keys[from..to][..to - from - 1] == keys[from..to - 1]
-    proof if previous[to - 1] is some(at) { prove keys[from..to - 1][at - from] == keys[to - 1] }
     to -= 1
   }
 
@@ -316,10 +303,7 @@ fn trimmed(
   }
 
   while worth[from] == 0 or comes_again[from] {
-    invariant stretch.from <= from < to and scoring.score(keys[from..to]) == stretch.score
-
     proof without_first(scoring, keys[from..to])
-    prove keys[from..to][1..] == keys[from + 1..to]
     from += 1
   }
 

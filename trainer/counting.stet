@@ -64,14 +64,10 @@ pub fn count(
   worth = count_frequent(edit drafts, keys, frequent, reach, proof_only(plan))
 
   var rare_bins = List<Bin>(), rare_worth = List<u32>()
-  prove are_bins_of(plan, [], []) by { unfold are_bins_of }
   for turn in 0..turns {
     invariant drafts.size == layouts.size and rare_bins.size == turn * per_turn
     invariant are_bins_of(plan, rare_bins, rare_worth)
       and rare_worth.size <= entry_count(layouts, rare_bins.size)
-    invariant every k, draft in drafts {
-      draft.layout() == layouts[k] and draft.is_ready(turn, rare_bins)
-    }
 
     count_rare(
       edit drafts,
@@ -87,18 +83,9 @@ pub fn count(
   }
 
   var sections = List.filled(drafts.size, Section.empty(proof_only(plan)))
-  spec counted = drafts
   all_bins: ProofOnly<List<Bin>> = proof_only(rare_bins)
-  parallel.each_index(drafts.size, k => {
-    invariant every at in k..drafts.size { identical(drafts[at], counted[at]) }
-    invariant every at in 0..k {
-      sections[at].layout == layouts[at] and sections[at].has_tables(rare_bins, [])
-    }
+  parallel.each_index(drafts.size, k => { sections[k] = drafts[k].finish(rare_worth, all_bins) })
 
-    sections[k] = drafts[k].finish(rare_worth, all_bins)
-  })
-
-  prove sections.map(section => section.layout) == layouts
   covered = Bits.new(rare_worth.size)
   proof tables_are_ready(plan, worth, rare_bins, rare_worth, covered)
   counts = Substrings {
@@ -317,7 +304,6 @@ fn count_rare(
 
   low: ProofOnly<Int> = proof_only(rare_bins.size)
   drafts.parallel_each((k, edit draft) => {
-    invariant every at in k..drafts.size { identical(drafts[at], (old drafts)[at]) }
     invariant every at in 0..k {
       drafts[at].layout() == layouts[at]
         and drafts[at].is_ready(turn + 1, rare_bins)
@@ -333,7 +319,6 @@ fn count_rare(
 
   var counted =
     parallel.filled_by(per_turn, bin => count_bin(drafts, bin, reach, plan, layouts, low))
-  prove every index, bin in counted { is_count_of(bin, plan, layouts, low + index) }
   spec counts = counted
   for index in 0..per_turn {
     invariant counted.size == per_turn
@@ -341,17 +326,11 @@ fn count_rare(
       and rare_bins[..low] == old rare_bins
     invariant are_bins_of(plan, rare_bins, rare_worth)
       and rare_worth.size <= entry_count(layouts, low + index)
-    invariant every at in index..per_turn { counted[at] == counts[at] }
-    invariant every at in 0..index {
-      counted[at].found == counts[at].found and rare_bins[low + at].keys == counts[at].keys
-    }
 
-    proof one_more_bin(plan, layouts, rare_bins, rare_worth, counted[index])
     rare_bins.push(Bin { first_id: u32(rare_worth.size), keys: counted[index].keys.take() })
     rare_worth.extend(counted[index].worth)
   }
 
-  spec filled = drafts
   prove every k in 0..drafts.size {
     every index, bin in counted {
       bin.found.size == drafts.size
@@ -361,14 +340,7 @@ fn count_rare(
     found_is_in_bin(plan, layouts, rare_bins, rare_worth, counts[index], low + index, k)
   }
 
-  drafts.parallel_each((section, edit draft) => {
-    invariant every at in section..drafts.size { identical(drafts[at], filled[at]) }
-    invariant every at in 0..section {
-      drafts[at].layout() == layouts[at] and drafts[at].is_ready(turn + 1, rare_bins)
-    }
-
-    draft.add_found(section, counted, rare_bins)
-  })
+  drafts.parallel_each((section, edit draft) => { draft.add_found(section, counted, rare_bins) })
 }
 
 fn count_bin(
@@ -391,9 +363,7 @@ fn count_bin(
   claim terminates
   claim is_count_of(result, plan, layouts, low + bin)
 
-  prove every k, draft in drafts { draft.entries_in(bin) == layouts[k].bin(low + bin) } by {
-    unfold are_bins
-  }
+  prove every k, draft in drafts { draft.entries_in(bin) == layouts[k].bin(low + bin) }
 
   sections = drafts.map(draft => draft.entries_in(bin))
   proof entries_add_up(layouts, sections, low + bin)
@@ -422,14 +392,10 @@ inline fn Draft.add_found(edit self, section: Size, counted: [Counted], rare_bin
 
   low = rare_bins.size - counted.size
   for index, bin in counted {
-    invariant @hits == hits_until(here, rare_bins[..low + index])
-      and @rare_repeats == repeats_until(here, low + index)
-
     first_id = rare_bins[low + index].first_id
     hits = bin.found[section].hits
     spec before = @hits
     prove is_found_in(bin.found[section], here, rare_bins[low + index], low + index)
-    proof unfold is_found_in
     for at, (position, id) in hits {
       invariant @hits == before + with_ids(hits[..at], first_id)
 
@@ -437,7 +403,6 @@ inline fn Draft.add_found(edit self, section: Size, counted: [Counted], rare_bin
     }
 
     @rare_repeats.extend(bin.found[section].repeats)
-    prove rare_bins[..low + index + 1][..low + index] == rare_bins[..low + index]
   }
 }
 
@@ -522,7 +487,6 @@ inline fn starts_of(sizes: [u32]) -> List<Size> {
   var starts = List<Size>(), start = 0
   for at, size in sizes {
     invariant starts.size == at and start == sizes[..at].sum(one => Int(one))
-    invariant every earlier in 0..at { starts[earlier] == sizes[..earlier].sum(one => Int(one)) }
 
     starts.push(start)
     start += size
@@ -659,13 +623,6 @@ inline fn place(
   claim is_placed(here, low, entries, ends, to)
 
   for index, entry in wanted {
-    invariant is_placed(here, low, entries, ends, after(wanted[..index], from))
-
-    prove is_next(here, low, low + ends.size, entry, after(wanted[..index], from))
-        and entry.position < to by {
-      unfold are_next
-    }
-
     proof gap_is_placed(here, low, entries, ends, after(wanted[..index], from), entry.position)
     proof one_is_placed(here, low, entries, ends, entry)
     edit next = ends[bins.bin_of(entry.key, bin_count) - low]
@@ -673,7 +630,6 @@ inline fn place(
     next += 1
   }
 
-  prove is_gap(here, low, low + ends.size, after(wanted, from), to) by { unfold are_next }
   proof gap_is_placed(here, low, entries, ends, after(wanted, from), to)
 }
 
@@ -683,7 +639,6 @@ fn Draft.entries_in(self, bin: Size) -> [Entry] {
 
 fn Section.empty(plan: ProofOnly<Plan>) -> Section {
   spec here = Layout { plan, samples: [] }
-  prove are_all_repeats(here, []) by { unfold are_all_repeats }
   Section {
     sample_count: 0,
     live: Bits.new(0),
@@ -706,32 +661,17 @@ simd fn Draft.finish(edit self, rare_worth: [u32], rare_bins: ProofOnly<List<Bin
   proof hits_are_right(here, rare_bins, rare_worth, rare_bins.size)
   proof repeats_are_right(here, rare_bins.size)
   proof layout.picked_repeats(here, -1, 0, here.size())
-  prove @frequent_repeats == repeats_in(here.picked(-1, 0, here.size()), here.plan.reach) by {
-    unfold has_marks
-  }
+  prove @frequent_repeats == repeats_in(here.picked(-1, 0, here.size()), here.plan.reach)
 
   live = @rare.inverted()
-  prove has_live(here, [], live) by {
-    unfold has_marks
-    unfold has_live
-  }
+  prove has_live(here, [], live)
 
   // The occurrences take the hits' place in memory.
   var occurrences = @hits.take()
   spec hits = occurrences
-  prove every hit in hits { hit.0 < here.size() and hit.1 < rare_worth.size }
   rare = ranked(occurrences, replace(edit @rare, Bits.new(0)))
   ids = ids_in_order(occurrences, rare, rare_worth.size)
-  for at, id in ids {
-    invariant occurrences.size == ids.size
-    invariant every done in 0..at { occurrences[done] == (ids[done], rare_worth[ids[done]]) }
-
-    occurrences[at] = (id, rare_worth[id])
-  }
-
-  prove every hit in hits {
-    occurrences.get(rare.bits.count_below(hit.0)) == (hit.1, rare_worth[hit.1])
-  }
+  for at, id in ids { occurrences[at] = (id, rare_worth[id]) }
 
   proof occurrences_are_right(here, rare_bins, rare_worth, hits, rare.bits, occurrences)
   repeats = merged(@frequent_repeats.take(), @rare_repeats.take())
@@ -758,10 +698,8 @@ inline fn ranked(hits: [Hit], take spare: Bits) -> Ranked {
   spec size = spare.size()
   var shared = spare
   shared.clear()
-  proof bits.count_between(shared, 0, size)
   for index, (position, _) in hits {
     invariant shared.size() == size and shared.count_below(size) <= index
-    invariant every at in 0..size { shared.holds(at) == hits[..index].any(hit => hit.0 == at) }
 
     spec before = shared
     shared.add(position)
@@ -788,7 +726,6 @@ inline fn ids_in_order(hits: [Hit], rare: Ranked, id_count: Size) -> List<u32> {
 
   var ids = List.filled(hits.size, u32(0))
   for index, (position, id) in hits {
-    invariant ids.size == hits.size and every one in ids { one < id_count }
     invariant every hit in hits[..index] { ids.get(rare.bits.count_below(hit.0)) == hit.1 }
 
     proof bits.count_between(rare.bits, position, rare.bits.size())
@@ -821,15 +758,9 @@ fn merged(take sorted: List<Repeat>, take others: List<Repeat>) -> List<Repeat> 
   spec (first, second) = (sorted, others)
   var all = sorted, rest = others, unmoved = all.size
   rest.sort_by_int(repeat => repeat.position)
-  prove are_apart(rest)
   prove are_rising(rest)
-  prove every repeat: Repeat { rest.has(repeat) == second.has(repeat) }
-  prove every a in first {
-    every b in rest { a.position != b.position }
-  }
 
   all.extend(rest)
-  proof nothing_is_merged(first, rest)
   for index, repeat in reverse rest {
     invariant 0 <= unmoved <= first.size
       and all.size == first.size + rest.size
@@ -845,17 +776,11 @@ fn merged(take sorted: List<Repeat>, take others: List<Repeat>) -> List<Repeat> 
       spec tail = all[unmoved + index + 1..]
       proof one_is_merged(first, rest, unmoved, index + 1, tail)
       all[unmoved + index] = all[unmoved - 1]
-      prove all[unmoved + index..] == [first[unmoved - 1]] + tail
       unmoved -= 1
     }
 
-    spec tail = all[unmoved + index + 1..]
-    proof one_is_merged(first, rest, unmoved, index + 1, tail)
     all[unmoved + index] = repeat
-    prove all[unmoved + index..] == [repeat] + tail
   }
 
-  proof all_is_merged(first, rest, unmoved, all[unmoved..])
-  prove all == first[..unmoved] + all[unmoved..]
   all
 }

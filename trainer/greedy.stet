@@ -42,8 +42,6 @@ pub fn gather(
   var queues = queues_of(samples, sections, counted, max(stretch_size, min_block_size))
   var gathered = List<u8>(), scratch = Scratch.new()
   spec (plan, first) = (counted.plan, queues)
-  prove plan.keys == task.keys
-  prove task.is_greedy([]) by { unfold task.is_greedy([]) }
   loop {
     invariant gathered.size <= budget
       and task.is_greedy(gathered)
@@ -53,10 +51,7 @@ pub fn gather(
       and are_sound(queues, counted, task.room(gathered) - overhang)
     decreases budget - gathered.size
 
-    if budget - gathered.size < substring_size {
-      proof no_room_is_left(task, gathered)
-      break
-    }
+    if budget - gathered.size < substring_size { break }
 
     width = min(stretch_size, budget - gathered.size) - overhang
     index = best_queue(edit queues, counted, width, edit scratch) else {
@@ -66,7 +61,6 @@ pub fn gather(
 
     block = queues[index].top_block()
     spec (earlier, ranked) = (counted, queues)
-    proof top_block_scores(queues[index], counted, width, block)
     stretch = queues[index].trimmed_top(counted, width, edit scratch)
     bytes = block.bytes[stretch.from..stretch.to + overhang]
     proof winner_is_best(task, gathered, first, ranked, counted, index, block, stretch)
@@ -167,7 +161,6 @@ fn blocks_of(
   all.reserve_exact(block_count(samples, keys, block_size))
   for index, sample in samples {
     invariant base == total_size(samples[..index]) and all.size <= base
-    invariant every block in all { block.is_in(section.shape()) and is_from(block, samples) }
     invariant every earlier in samples[..index] {
       have_starts(all, earlier, keys.count_in(earlier))
     }
@@ -192,7 +185,6 @@ fn blocks_of(
       }
 
       proof block_is_in(section.shape(), sample, base, from, block)
-      proof one_more_block(all, block, samples, index, from)
       all.push(block)
       from += starts
     }

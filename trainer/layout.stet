@@ -86,7 +86,6 @@ pub proof fn spots_of_sample(layout: Layout, index: Int) {
   claim layout.has_sample(sample, base)
 
   sample_is_laid_out(layout.plan.keys, layout.samples, index)
-  unfold Layout.spot
 }
 
 proof fn sample_is_laid_out(keys: Keys, samples: [[u8]], index: Int) {
@@ -100,11 +99,7 @@ proof fn sample_is_laid_out(keys: Keys, samples: [[u8]], index: Int) {
     spots_of(keys, samples)[position] == spot_in(keys.all_in(samples[index]), base, position - base)
   }
 
-  unfold spots_of(keys, samples)
-  if index + 1 < samples.size {
-    sample_is_laid_out(keys, samples[..samples.size - 1], index)
-    prove samples[..samples.size - 1][..index] == samples[..index]
-  }
+  if index + 1 < samples.size { sample_is_laid_out(keys, samples[..samples.size - 1], index) }
 }
 
 // ## One substring
@@ -141,7 +136,6 @@ pub proof fn tally_counts_samples(layout: Layout, key: u64, count: Int) {
     spots_of_sample(layout, count - 1)
     (sample, base) = (layout.samples[count - 1], total_size(layout.samples[..count - 1]))
     tally_in_sample(layout, key, layout.plan.keys.all_in(sample), base, sample.size)
-    prove first == layout.samples[..count - 1] + [sample]
   }
 }
 
@@ -157,13 +151,7 @@ proof fn tally_in_sample(layout: Layout, key: u64, sample: [u64], base: Int, siz
   claim count.samples == layout.count_before(key, base).samples + Int(has_key)
   claim (count.after_last > base) == has_key
 
-  if size > 0 {
-    tally_in_sample(layout, key, sample, base, size - 1)
-    prove layout.spot(base + size - 1) == spot_in(sample, base, size - 1)
-    if size <= sample.size {
-      prove sample[..size] == sample[..size - 1] + [sample[size - 1]]
-    }
-  }
+  if size > 0 { tally_in_sample(layout, key, sample, base, size - 1) }
 }
 
 // ## A part of one sample
@@ -211,7 +199,6 @@ pub proof fn repeat_is_previous(layout: Layout, first: Int, keys: [u64], at: Int
     }
 
   tally_has_last(layout, first, keys, keys[at], at)
-  prove layout.spot(first + at) is some(entry) and entry.key == keys[at] and entry.base <= first
 }
 
 proof fn tally_has_last(layout: Layout, first: Int, keys: [u64], key: u64, end: Int) {
@@ -272,18 +259,13 @@ pub proof fn picked_is_in_order(layout: Layout, low: Int, high: Int, end: Int) {
   }
 
   if end > 0 { picked_is_in_order(layout, low, high, end - 1) }
-  unfold is_in_order
 }
 
 pub proof fn picked_tally(layout: Layout, low: Int, high: Int, end: Int, key: u64) {
   claim tallied(layout.picked(low, high, end), key)
     == if low <= layout.plan.group(key) < high { layout.count_before(key, end) } else { Count {} }
 
-  if end > 0 {
-    picked_tally(layout, low, high, end - 1, key)
-    before = layout.picked(low, high, end - 1)
-    if layout.spot(end - 1) is some(entry) { prove (before + [entry])[..before.size] == before }
-  }
+  if end > 0 { picked_tally(layout, low, high, end - 1, key) }
 }
 
 // Whether these are just the repeats before `end` in some groups.
@@ -317,11 +299,7 @@ pub proof fn one_more_repeat(layout: Layout, low: Int, high: Int, position: Int)
         []
       }
 
-  if layout.spot(position) is some(entry) {
-    before = layout.picked(low, high, position)
-    picked_tally(layout, low, high, position, entry.key)
-    prove (before + [entry])[..before.size] == before
-  }
+  if layout.spot(position) is some(entry) { picked_tally(layout, low, high, position, entry.key) }
 }
 
 pub proof fn picked_repeats(layout: Layout, low: Int, high: Int, end: Int) {
@@ -353,12 +331,7 @@ pub proof fn section_is_part(layouts: [Layout], index: Int) {
     == total_size(before) + layouts[index].size()
     <= total_size(all_samples(layouts))
 
-  prove layouts[..index + 1][..index] == layouts[..index]
-  if index + 1 < layouts.size {
-    section_is_part(layouts[..layouts.size - 1], index)
-    prove layouts[..layouts.size - 1][..index] == layouts[..index]
-    prove layouts[..layouts.size - 1][..index + 1] == layouts[..index + 1]
-  }
+  if index + 1 < layouts.size { section_is_part(layouts[..layouts.size - 1], index) }
 }
 
 pub proof fn bin_counts_samples(

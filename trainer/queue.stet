@@ -57,8 +57,6 @@ pub fn Queue.new(take section: Section, take blocks: List<Block>, first_number: 
   })
 
   peaks = List.filled_by(ranks.size / group_size, group => highest(ranks.chunk(group, group_size)))
-  proof unfold are_ranks_of
-  proof unfold are_peaks_of
   Queue { section, blocks, first_number, ranks, top: highest(peaks), peaks }
 }
 
@@ -76,7 +74,6 @@ pub fn Queue.top_block(self) -> Block {
   claim never panics
   claim @block_of(@top) == result
 
-  proof top_is_ranked(self)
   @blocks[~u32.wrap(@top) - @first_number]
 }
 
@@ -102,10 +99,6 @@ pub fn Queue.trimmed_top(
 
   block = @top_block()
   spec score = score_in(@top)
-  prove block.is_in(@section.shape()) by { unfold are_limits_of }
-  proof if block.is_within(substrings, width, 0) {
-    blocks.limit_is_raised(block, substrings, width, 0, score - 1)
-  }
 
   stretch = blocks.trimmed_best_in(block, edit @section, substrings, width, edit scratch)
   proof if stretch.score < score {
@@ -126,8 +119,6 @@ pub fn Queue.settle(edit self, substrings: Substrings, width: Size, floor: Rank)
 
   var best = floor, scratch = Scratch.new()
   while @top > best {
-    invariant @is_sound(substrings, width) and @has_blocks_of(old self)
-    invariant best == floor or @earns(best, substrings, width)
     decreases if @top > best { @top } else { 0 }
 
     // Taking the highest first raises the best, which spares most of the others.
@@ -242,12 +233,10 @@ inline fn next_batch(
     group += peaks[group..].find_where(peak => peak > bar) else peaks.size - group
     prove every index in from * group_size..group * group_size { ranks[index] <= bar } by {
       peak_is_above(peaks, ranks, index)
-      prove peaks[from..][index / group_size - from] <= bar
     }
 
     if group == peaks.size { break }
     for k, rank in ranks.chunk(group, group_size) {
-      invariant 0 <= size < batch_size + k
       invariant lists_those_above(
         batch[..size],
         ranks,
@@ -256,9 +245,7 @@ inline fn next_batch(
         group * group_size + k,
       )
 
-      spec before = batch[..size]
       batch[size] = u32(group * group_size + k)
-      prove batch[..size] == before and batch[..size + 1] == before + [batch[size]]
       size += Int(rank > bar)
     }
 

@@ -65,10 +65,8 @@ pub fn Section.place(self, position: u32) -> Place {
   claim never panics
   claim result.position == position and @shape().has_place(result)
 
-  prove are_rising(@repeats) by { unfold are_all_repeats }
   repeat = @repeats.partition_point(repeat => repeat.position < position)
   proof if repeat > 0 { rises_from_zero(@repeats, repeat - 1) }
-  proof bits.count_between(@rare.bits, position, @rare.bits.size())
   Place { position, occurrence: @rare.rank(position), repeat: u32(repeat) }
 }
 
@@ -113,14 +111,6 @@ pub inline fn Substrings.look_up(
 
   // Worth never comes back, so later calls can pass over these.
   drop_worthless(edit section.live, place.position, count, worth)
-  proof only_worthless_are_dropped(
-    section.layout,
-    @covered_keys,
-    (old section).live,
-    section.live,
-    place.position,
-    keys[..count],
-  )
   prove every at in 0..count {
     worth_for(@plan, @covered_keys, keys[at]) == @scoring().worth(keys[at]) < 1 << 30
   } by {
@@ -244,13 +234,8 @@ inline fn drop_worthless(edit live: Bits, position: u32, count: Size, worth: [u3
   claim is_less_worthless(old live, live, position, worth[..count])
 
   for done in 0..count by row_size {
-    invariant is_less_worthless(old live, live, position, worth[..count])
-
     row = worth[done..done + row_size]
     worthless = masks.bitmask_x64(k => row[k] == 0) & first_of_row(count - done)
-    prove every k in 0..64 {
-      if has_bit(worthless, k) { done + k < count and worth[done + k] == 0 }
-    }
 
     live.remove_row(position + done, worthless)
   }
@@ -288,7 +273,7 @@ fn Substrings.id_of(self, key: u64) -> Size? {
   claim result == id_in(@plan, @bins, key)
 
   bin = @bins[bins.bin_of(key, @bins.size)]
-  prove is_rising(bin.keys) by { unfold has_ids }
+  prove is_rising(bin.keys)
   index = bin.keys.partition_point(other => other < key)
   if bin.keys.get(index) == key { bin.first_id + index } else { none }
 }

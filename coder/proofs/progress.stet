@@ -34,8 +34,6 @@ proof fn no_steps(dictionary: [u8], message: [u8], from: Progress) {
   require 0 <= from.written <= message.size
 
   claim advances(dictionary, message, from, from)
-
-  unfold advances
 }
 
 proof fn one_step(dictionary: [u8], message: [u8], from: Progress, count: Int, span: Span) {
@@ -51,9 +49,7 @@ proof fn one_step(dictionary: [u8], message: [u8], from: Progress, count: Int, s
     written: at + span.size,
   })
 
-  unfold starts_with_copy
   (leftovers, copied) = (message[from.written..at], message[at..at + span.size])
-  prove wire.is_copy(dictionary, span, copied)
   prove every rest: Rest {
     wire.reading(dictionary, step + rest.bytes).problem
         == wire.reading(dictionary, rest.bytes).problem
@@ -62,10 +58,6 @@ proof fn one_step(dictionary: [u8], message: [u8], from: Progress, count: Int, s
   } by {
     wire.step_reads_back(dictionary, leftovers, span, copied, rest.bytes)
   }
-
-  prove (from.bytes + step)[from.bytes.size..] == step
-  prove message[from.written..at + span.size] == leftovers + copied
-  unfold advances
 }
 
 proof fn more_steps(
@@ -80,31 +72,6 @@ proof fn more_steps(
   about advances(dictionary, message, from, middle), advances(dictionary, message, middle, to)
 
   claim advances(dictionary, message, from, to)
-
-  unfold advances
-  (first, second) = (middle.bytes[from.bytes.size..], to.bytes[middle.bytes.size..])
-  (first_text, second_text) =
-    (message[from.written..middle.written], message[middle.written..to.written])
-  prove to.bytes[from.bytes.size..] == first + second
-  prove message[from.written..to.written] == first_text + second_text
-  prove every rest: Rest {
-    wire.reading(dictionary, first + second + rest.bytes).problem
-        == wire.reading(dictionary, rest.bytes).problem
-      and wire.reading(dictionary, first + second + rest.bytes).message
-        == first_text + second_text + wire.reading(dictionary, rest.bytes).message
-  } by {
-    spelled_before(dictionary, second, second_text, Rest { bytes: rest.bytes })
-    spelled_before(dictionary, first, first_text, Rest { bytes: second + rest.bytes })
-  }
-}
-
-proof fn spelled_before(dictionary: [u8], steps: [u8], text: [u8], rest: Rest) {
-  require spells(dictionary, steps, text)
-
-  claim wire.reading(dictionary, steps + rest.bytes).problem
-    == wire.reading(dictionary, rest.bytes).problem
-  claim wire.reading(dictionary, steps + rest.bytes).message
-    == text + wire.reading(dictionary, rest.bytes).message
 }
 
 proof fn last_step(dictionary: [u8], message: [u8], from: Progress, to: Progress) {
@@ -115,12 +82,8 @@ proof fn last_step(dictionary: [u8], message: [u8], from: Progress, to: Progress
 
   claim from.bytes.is_prefix_of(all) and encodes(dictionary, all[from.bytes.size..], message)
 
-  unfold advances
   (steps, leftovers) = (to.bytes[from.bytes.size..], message[to.written..])
-  last = wire.leftover_bytes(leftovers, 0)
-  prove all[from.bytes.size..] == steps + last
   wire.last_step_reads_back(dictionary, leftovers)
-  spelled_before(dictionary, steps, message[..to.written], Rest { bytes: last })
   if leftovers.size >= 7 { wire.varint_sizes(leftovers.size - 7) }
 }
 
@@ -155,9 +118,6 @@ proof fn window_step(
     written: base + at + span.size,
   })
 
-  prove window[from.written - base..][..base + at - from.written]
-    == message[from.written..base + at]
-  prove starts_with_copy(message[base + at..], dictionary, span) by { unfold starts_with_copy }
   one_step(dictionary, message, from, base + at - from.written, span)
 }
 
@@ -166,6 +126,4 @@ proof fn next_mark(ahead: u64, run: u32) {
   require is_low(run), ahead & (1 << row_size) != 0
 
   claim run.count_ones() <= (ahead & ~u64(run)).trailing_zeros() <= row_size
-
-  unfold is_low
 }

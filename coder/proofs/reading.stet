@@ -14,7 +14,6 @@ pub proof fn cut_is_truncated(dictionary: [u8], encoded: [u8], size: Int) {
   step_is_local(dictionary.size, encoded, encoded[..size])
   if step.size <= size {
     cut_is_truncated(dictionary, encoded[step.size..], size - step.size)
-    prove encoded[..size][step.size..] == encoded[step.size..][..size - step.size]
   }
 }
 
@@ -35,7 +34,6 @@ proof fn step_is_local(dictionary_size: Int, encoded: [u8], other: [u8]) {
     found.problem == :truncated and found.count <= step.count and found.copied == 0
   }
 
-  unfold first_step
   if other.size > 0 {
     (leftover_code, copy_code) = (Int(encoded[0]) % 8, Int(encoded[0]) / 8)
     count = count_in(encoded[1..], leftover_code, 7)
@@ -43,10 +41,6 @@ proof fn step_is_local(dictionary_size: Int, encoded: [u8], other: [u8]) {
     at = 1 + count.size + count.value
     if at <= other.size and copy_code > 0 {
       count_is_local(encoded[at..], other[at..], copy_code, 31)
-      next = at + count_in(encoded[at..], copy_code, 31).size
-      if next <= other.size {
-        address_is_local(encoded[next..], other[next..], addressing_for(dictionary_size))
-      }
     }
   }
 }
@@ -82,13 +76,4 @@ proof fn value_is_local(bytes: [u8], other: [u8], size: Int) {
   claim leb128.value(other, size) == leb128.value(bytes, size)
 
   if size > 0 { value_is_local(bytes, other, size - 1) }
-}
-
-proof fn address_is_local(bytes: [u8], other: [u8], addressing: Addressing) {
-  spec address = address_in(bytes, addressing)
-  spec found = address_in(other, addressing)
-
-  require address.size <= bytes.size, agree(bytes, other, address.size)
-
-  claim if other.size >= address.size { found == address } else { found.size > other.size }
 }

@@ -36,11 +36,7 @@ pub proof fn step_reads_back(
   prove encoded[at + excess.size..] == address + rest
   size = at + excess.size + address.size
   prove first_step(dictionary.size, encoded)
-      == Step { size, from, count: leftovers.size, start: span.start, copied: span.size } by {
-    unfold first_step
-  }
-
-  prove encoded[size..] == rest
+    == Step { size, from, count: leftovers.size, start: span.start, copied: span.size }
 }
 
 pub proof fn last_step_reads_back(dictionary: [u8], leftovers: [u8]) {
@@ -49,10 +45,6 @@ pub proof fn last_step_reads_back(dictionary: [u8], leftovers: [u8]) {
   require leftovers.size <= 1 << 56
 
   claim reading(dictionary, encoded) == Reading { message: leftovers, problem: none }
-
-  count_reads_back(leftovers.size, 7, leftovers)
-  prove encoded[1..] == excess_bytes(leftovers.size, 7) + leftovers
-  unfold first_step
 }
 
 proof fn count_reads_back(count: Int, long: Int, rest: [u8]) {
@@ -61,8 +53,6 @@ proof fn count_reads_back(count: Int, long: Int, rest: [u8]) {
   require 0 <= count <= 1 << 56, 0 <= long
 
   claim count_in(excess + rest, min(count, long), long) == Field { value: count, size: excess.size }
-
-  if count >= long { leb128.reads_back(excess + rest, u64(count - long)) }
 }
 
 proof fn address_reads_back(dictionary_size: Int, start: Int, rest: [u8]) {
@@ -72,8 +62,6 @@ proof fn address_reads_back(dictionary_size: Int, start: Int, rest: [u8]) {
   require 0 <= start < dictionary_size < 1 << 32
 
   claim address_in(bytes + rest, addressing) == Field { value: start, size: bytes.size }
-
-  cases addressing.prefix_size
 }
 
 pub proof fn varint_sizes(n: Int) {
@@ -89,6 +77,4 @@ pub proof fn varint_sizes(n: Int) {
       + Int(n >= 1 << 42)
       + Int(n >= 1 << 49)
       + Int(n >= 1 << 56)
-
-  unfold leb128.encoding(n) 10
 }

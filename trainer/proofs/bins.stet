@@ -148,13 +148,13 @@ spec fn are_numbers_of(numbers: [u32], entries: [Entry], keys: [u64]) -> Bool {
 proof fn no_tallies(seen: [Seen]) {
   require seen.size == 1
 
-  claim has_tallies(seen, [], [], []) by { unfold has_tallies }
+  claim has_tallies(seen, [], [], [])
 }
 
 proof fn tallies_are_few(seen: [Seen], keys: [u64], earlier: [[Entry]], entries: [Entry]) {
   require has_tallies(seen, keys, earlier, entries)
 
-  claim keys.size <= joined(earlier).size + entries.size by { unfold has_tallies }
+  claim keys.size <= joined(earlier).size + entries.size
 }
 
 proof fn one_more_number(
@@ -199,9 +199,6 @@ proof fn one_more_key(
   }
 
   claim has_next_tallies(more_seen, more_keys, earlier, entries)
-
-  unfold has_tallies
-  unfold has_next_tallies
 }
 
 proof fn before_entry(
@@ -215,7 +212,7 @@ proof fn before_entry(
   require 0 <= at < entries.size, is_in_order(entries), 1 <= number < seen.size
   require has_next_tallies(seen, keys, earlier, entries[..at])
 
-  claim seen[number].is_after(earlier, entries[..at]) by { unfold has_next_tallies }
+  claim seen[number].is_after(earlier, entries[..at])
   claim tallied(entries[..at], seen[number].key).after_last
     <= entries[at].position
     < u32.max_value()
@@ -228,11 +225,7 @@ pub proof fn last_is_earlier(entries: [Entry], at: Int, key: u64) {
 
   claim tallied(entries[..at], key).after_last <= entries[at].position < u32.max_value()
 
-  unfold is_in_order
-  if at > 0 {
-    last_is_earlier(entries, at - 1, key)
-    prove entries[..at][..at - 1] == entries[..at - 1]
-  }
+  if at > 0 { last_is_earlier(entries, at - 1, key) }
 }
 
 proof fn one_more_tally(
@@ -255,25 +248,12 @@ proof fn one_more_tally(
     == sharers_in(earlier, entry.key) + tallied(entries, entry.key).adding(entry).samples
 
   claim has_keys(next, keys) and has_tallies(next, keys, earlier, entries + [entry])
-
-  prove (entries + [entry])[..entries.size] == entries
-
-  unfold has_next_tallies
-  prove every other in 1..next.size { next[other].is_after(earlier, entries + [entry]) } by {
-    prove next[other].key == keys[other - 1]
-  }
-
-  unfold has_tallies
 }
 
 proof fn next_section(seen: [Seen], keys: [u64], earlier: [[Entry]], entries: [Entry]) {
   require has_tallies(seen, keys, earlier, entries)
 
   claim has_tallies(seen, keys, earlier + [entries], [])
-
-  prove (earlier + [entries])[..earlier.size] == earlier
-
-  unfold has_tallies
 }
 
 proof fn tallies_are_final(seen: [Seen], keys: [u64], sections: [[Entry]]) {
@@ -286,11 +266,7 @@ proof fn tallies_are_final(seen: [Seen], keys: [u64], sections: [[Entry]]) {
   claim every key: u64 { keys.has(key) or sharers_in(sections, key) == 0 }
   claim every b in 1..seen.size {
     every a in 1..b { seen[a].key != seen[b].key }
-  } by {
-    prove every number in 1..seen.size { seen[number].key == keys[number - 1] }
   }
-
-  unfold has_tallies
 }
 
 proof fn joined_has(sections: [[Entry]], at: Int) {
@@ -302,10 +278,5 @@ proof fn joined_has(sections: [[Entry]], at: Int) {
   claim to == from + sections[at].size and to <= joined(sections).size
   claim joined(sections)[from..to] == sections[at]
 
-  prove sections[..at + 1][..at] == sections[..at]
-  if at + 1 < sections.size {
-    joined_has(sections[..sections.size - 1], at)
-    prove sections[..sections.size - 1][..at] == sections[..at]
-    prove sections[..sections.size - 1][..at + 1] == sections[..at + 1]
-  }
+  if at + 1 < sections.size { joined_has(sections[..sections.size - 1], at) }
 }

@@ -11,19 +11,6 @@ proof fn joined_words(low: u64, high: u64, shift: Int) {
   }
 }
 
-proof fn split_row(low: u64, high: u64, row: u64, shift: Int) {
-  require 0 <= shift < 64
-
-  claim every k in 0..64 {
-    has_bit(low & ~(row <<% shift), k) == (has_bit(low, k) and not has_bit(row, k - shift))
-  }
-
-  claim every k in 0..64 {
-    has_bit(high & ~((row >> 1) >> (63 - shift)), k)
-      == (has_bit(high, k) and not has_bit(row, k + 64 - shift))
-  }
-}
-
 proof fn lowest_member(rest: u64, row: u64, from: Int) {
   spec at = rest.trailing_zeros()
 
@@ -35,17 +22,6 @@ proof fn lowest_member(rest: u64, row: u64, from: Int) {
   } else {
     from <= at and has_bit(row, at) and is_rest_of(rest & (rest - 1), row, at + 1)
   }
-
-  prove every k in 0..64 {
-    if k < at { not has_bit(rest, k) }
-  }
-
-  prove rest == 0 or has_bit(rest, at)
-  prove every k in 0..64 {
-    has_bit(rest & (rest -% 1), k) == (k > at and has_bit(rest, k))
-  }
-
-  unfold is_rest_of
 }
 
 spec fn low_bits(word: u64, count: Int) -> u64 {
@@ -63,11 +39,6 @@ proof fn count_in_word(bits: Bits, word: Int, count: Int) {
   if count > 0 {
     count_in_word(bits, word, count - 1)
     one_more_bit(bits.words[word], count - 1)
-    prove bits.holds(64 * word + count - 1) == has_bit(bits.words[word], count - 1) by {
-      unfold Bits.holds
-    }
-
-    unfold bits.count_below(64 * word + count)
   }
 }
 
@@ -94,10 +65,7 @@ pub proof fn count_between(bits: Bits, from: Int, to: Int) {
     bits.count_below(to) == bits.count_below(from) + Int(bits.holds(from))
   }
 
-  if from < to {
-    count_between(bits, from, to - 1)
-    unfold bits.count_below(to)
-  }
+  if from < to { count_between(bits, from, to - 1) }
 }
 
 pub proof fn count_after_adding(bits: Bits, more: Bits, added: Int, end: Int) {
@@ -108,9 +76,5 @@ pub proof fn count_after_adding(bits: Bits, more: Bits, added: Int, end: Int) {
 
   claim more.count_below(end) <= bits.count_below(end) + Int(added < end)
 
-  if end > 0 {
-    count_after_adding(bits, more, added, end - 1)
-    count_between(bits, end - 1, end)
-    count_between(more, end - 1, end)
-  }
+  if end > 0 { count_after_adding(bits, more, added, end - 1) }
 }

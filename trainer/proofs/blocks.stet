@@ -36,25 +36,6 @@ spec fn Row.has_changes(self, changes: [Int], size: Int, done: Int) -> Bool {
     and every start in 0..changes.size - 1 { changes[start] == @change(start, size, done) }
 }
 
-proof fn net_is_sum(row: Row, from: Int, to: Int) {
-  require 0 <= from <= to <= row.worth.size
-  decreases to - from
-
-  claim row.net(from, to, 0) == row.worth[from..to].sum(one => Int(one))
-
-  if from < to { net_is_sum(row, from, to - 1) }
-}
-
-proof fn net_slides(row: Row, from: Int, last: Int) {
-  require 1 <= from <= last < row.worth.size
-
-  claim row.net(from, last + 1, 0) - row.net(from - 1, last, 0)
-    == Int(row.worth[last]) - row.worth[from - 1]
-
-  net_is_sum(row, from, last + 1)
-  net_is_sum(row, from - 1, last)
-}
-
 proof fn net_is_score(row: Row, scoring: Scoring, from: Int, to: Int) {
   require 0 <= from <= to <= row.worth.size <= row.keys.size, to - from <= row.reach
   require every at, one in row.worth { one == scoring.worth(row.keys[at]) }
@@ -62,14 +43,7 @@ proof fn net_is_score(row: Row, scoring: Scoring, from: Int, to: Int) {
 
   claim row.net(from, to, row.worth.size) == scoring.score(row.keys[from..to])
 
-  if from < to {
-    net_is_score(row, scoring, from, to - 1)
-    before = row.keys[from..to - 1]
-    prove row.keys[from..to][..to - from - 1] == before
-    previous = layout.last_before(row.keys, row.keys[to - 1], to - 1)
-    if previous >= from { prove before[previous - from] == row.keys[to - 1] }
-    prove before.has(row.keys[to - 1]) == (previous >= from)
-  }
+  if from < to { net_is_score(row, scoring, from, to - 1) }
 }
 
 // ## Repeats
@@ -90,8 +64,6 @@ proof fn next_repeat(repeats: [Repeat], first: Int, keys: [u64], reach: Int, ind
     0 <= from <= to
       and (to >= keys.size or previous_of(keys, to, reach) == max(repeat.previous - first, -1))
   }
-
-  unfold are_repeats_of
 }
 
 proof fn net_takes_off(row: Row, from: Int, to: Int, at: Int) {
@@ -138,7 +110,6 @@ proof fn one_repeat(row: Row, changes: [Int], size: Int, at: Int, from: Int, to:
         + if from < to { worth * Int(start == to) - worth * Int(start == from) } else { 0 }
   } by {
     net_takes_off(row, start, start + size, at)
-    if start > 0 { net_takes_off(row, start - 1, start - 1 + size, at) }
   }
 }
 
@@ -152,10 +123,7 @@ proof fn no_repeats_change_nothing(row: Row, changes: [Int], size: Int, from: In
 
   claim row.has_changes(changes, size, to)
 
-  if from < to {
-    no_repeats_change_nothing(row, changes, size, from, to - 1)
-    one_repeat(row, changes, size, to - 1, max(to - size, 0), 0)
-  }
+  if from < to { no_repeats_change_nothing(row, changes, size, from, to - 1) }
 }
 
 spec fn are_earlier_copies(previous: [Size?], stretch: Stretch, keys: [u64]) -> Bool {
@@ -188,10 +156,7 @@ proof fn whole_stretches_suffice(
   } by {
     start = min(from, keys.size - size)
     part_scores_no_more(scoring, keys[start..start + size], from - start, to - start)
-    prove keys[start..start + size][from - start..to - start] == keys[from..to]
   }
-
-  unfold scores_at_most
 }
 
 // A limit still holds when more is covered, when there's less room, and when it's raised.
@@ -211,13 +176,6 @@ pub proof fn limit_lasts(
     limit <= higher
 
   claim scores_at_most(later, keys, starts, narrower, higher)
-
-  unfold scores_at_most
-  prove every from in 0..starts {
-    every to in from..min(from + narrower, keys.size) + 1 { later.score(keys[from..to]) <= higher }
-  } by {
-    scores_only_fall(scoring, later, keys[from..to])
-  }
 }
 
 pub proof fn limit_is_raised(
@@ -229,7 +187,7 @@ pub proof fn limit_is_raised(
 ) {
   require block.is_within(substrings, width, limit), limit <= higher
 
-  claim block.is_within(substrings, width, higher) by { unfold scores_at_most }
+  claim block.is_within(substrings, width, higher)
 }
 
 pub proof fn any_score_fits(block: Block, substrings: Substrings, width: Int) {
@@ -244,6 +202,4 @@ pub proof fn any_score_fits(block: Block, substrings: Substrings, width: Int) {
   } by {
     score_fits(substrings, keys[from..to])
   }
-
-  unfold scores_at_most
 }

@@ -103,9 +103,6 @@ proof fn nothing_is_marked(draft: Draft, tallies: [Tally]) {
     every tally in tallies { tally == Tally {} }
 
   claim is_marking(draft.layout(), draft.rare, draft.bin_sizes, draft.frequent_repeats, tallies, 0)
-
-  unfold has_marks
-  unfold is_marking
 }
 
 proof fn before_marking(
@@ -121,12 +118,10 @@ proof fn before_marking(
 
   require 0 <= position, is_marking(here, rare, bin_sizes, repeats, tallies, position)
 
-  claim bin_sizes[bin_for(key, here.plan.bin_count)] <= position by { unfold has_marks }
+  claim bin_sizes[bin_for(key, here.plan.bin_count)] <= position
   claim if here.plan.frequent.owns(key) {
     here.count_before(key, position)
       == Count { samples: tally.samples, after_last: tally.after_last }
-  } by {
-    unfold is_marking
   }
 }
 
@@ -151,9 +146,6 @@ proof fn rare_is_marked(
     every at, size in next_sizes { size == bin_sizes[at] + Int(at == bin) }
 
   claim is_marking(here, next_rare, next_sizes, repeats, tallies, position + 1)
-
-  prove has_marks(here, next_rare, next_sizes, repeats, position + 1) by { unfold has_marks }
-  unfold is_marking
 }
 
 proof fn frequent_is_marked(
@@ -181,8 +173,6 @@ proof fn frequent_is_marked(
   claim is_marking(here, rare, bin_sizes, next_repeats, next_tallies, position + 1)
 
   layout.one_more_repeat(here, -1, 0, position)
-  prove has_marks(here, rare, bin_sizes, next_repeats, position + 1) by { unfold has_marks }
-  unfold is_marking
 }
 
 // No substring starts in the last few bytes of a sample.
@@ -203,9 +193,6 @@ proof fn gap_is_marked(
 
   if from < to {
     gap_is_marked(here, rare, bin_sizes, repeats, tallies, from, to - 1)
-    prove here.spot(to - 1) is none
-    prove has_marks(here, rare, bin_sizes, repeats, to) by { unfold has_marks }
-    unfold is_marking
   }
 }
 
@@ -218,9 +205,7 @@ proof fn all_is_marked(
 ) {
   require is_marking(here, rare, bin_sizes, repeats, tallies, here.size())
 
-  claim every slot, tally in tallies { tally.samples == slot_counts(here)[slot] } by {
-    unfold is_marking
-  }
+  claim every slot, tally in tallies { tally.samples == slot_counts(here)[slot] }
 }
 
 proof fn slot_total_adds_up(earlier: [[u8]], here: Layout, slot: Int) {

@@ -35,7 +35,6 @@ proof fn sizes_add_up(here: Layout, rare: Bits, bin_sizes: [u32], repeats: [Repe
       bin_sizes[low..high].sum(size => Int(size)) == start_of(here, low, high - low)
     }
   } by {
-    prove every bin, size in bin_sizes { size == here.bin(bin).size } by { unfold has_marks }
     range_adds_up(here, bin_sizes, low, high)
   }
 }
@@ -77,7 +76,7 @@ spec fn are_next(here: Layout, low: Int, high: Int, entries: [Entry], from: Int,
 }
 
 proof fn none_are_next(here: Layout, low: Int, high: Int, from: Int) {
-  claim are_next(here, low, high, [], from, from) by { unfold are_next }
+  claim are_next(here, low, high, [], from, from)
 }
 
 proof fn gap_is_next(
@@ -91,7 +90,7 @@ proof fn gap_is_next(
 ) {
   require are_next(here, low, high, entries, from, middle), is_gap(here, low, high, middle, to)
 
-  claim are_next(here, low, high, entries, from, to) by { unfold are_next }
+  claim are_next(here, low, high, entries, from, to)
 }
 
 proof fn one_is_next(here: Layout, low: Int, high: Int, entries: [Entry], from: Int, entry: Entry) {
@@ -103,8 +102,6 @@ proof fn one_is_next(here: Layout, low: Int, high: Int, entries: [Entry], from: 
   } else {
     are_next(here, low, high, entries, from, entry.position + 1)
   }
-
-  unfold are_next
 }
 
 // ## Placing them
@@ -139,8 +136,6 @@ proof fn nothing_is_placed(here: Layout, low: Int, entries: [Entry], ends: [Size
   prove every bin, end in ends { end <= entries.size } by {
     bins_are_apart(here, low, bin, ends.size, 0)
   }
-
-  unfold is_placed
 }
 
 proof fn gap_is_placed(here: Layout, low: Int, entries: [Entry], ends: [Size], from: Int, to: Int) {
@@ -149,14 +144,6 @@ proof fn gap_is_placed(here: Layout, low: Int, entries: [Entry], ends: [Size], f
     is_gap(here, low, low + ends.size, from, to)
 
   claim is_placed(here, low, entries, ends, to)
-
-  prove every bin in 0..ends.size {
-    here.picked(low + bin, low + bin + 1, to) == here.picked(low + bin, low + bin + 1, from)
-  } by {
-    layout.picked_grows(here, low + bin, low + bin + 1, from, to)
-  }
-
-  unfold is_placed
 }
 
 proof fn one_is_placed(here: Layout, low: Int, entries: [Entry], ends: [Size], entry: Entry) {
@@ -176,10 +163,8 @@ proof fn one_is_placed(here: Layout, low: Int, entries: [Entry], ends: [Size], e
       entry.position + 1,
     )
 
-  unfold is_placed
   end = entry.position + 1
   bins_are_apart(here, low, bin, ends.size, end)
-  prove ends[bin] < entries.size
   next = entries.with_item_at(ends[bin], entry)
   prove every other, stop in ends {
     other == bin
@@ -188,8 +173,6 @@ proof fn one_is_placed(here: Layout, low: Int, entries: [Entry], ends: [Size], e
     if other < bin { bins_are_apart(here, low, other, bin, entry.position) }
     if other > bin { bins_are_apart(here, low, bin, other, end) }
   }
-
-  prove next[start_of(here, low, bin)..ends[bin] + 1] == here.picked(low + bin, low + bin + 1, end)
 }
 
 proof fn all_is_placed(here: Layout, low: Int, entries: [Entry], ends: [Size]) {
@@ -197,11 +180,7 @@ proof fn all_is_placed(here: Layout, low: Int, entries: [Entry], ends: [Size]) {
 
   claim are_bins(here, low, entries, ends)
 
-  unfold is_placed
-  layout.picked_adds_up(here, low, low, low, here.size())
   prove every bin, end in ends { end == start_of(here, low, bin + 1) } by {
     layout.picked_adds_up(here, low, low + bin, low + bin + 1, here.size())
   }
-
-  unfold are_bins
 }

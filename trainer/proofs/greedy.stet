@@ -39,27 +39,12 @@ spec fn have_samples(queues: [Queue], keys: Keys, samples: [[u8]]) -> Bool {
     }
 }
 
-proof fn no_starts(all: [Block], sample: [u8]) {
-  claim have_starts(all, sample, 0) by { unfold have_starts }
-}
-
-proof fn one_more_block(all: [Block], block: Block, samples: [[u8]], index: Int, from: Int) {
-  require 0 <= index < samples.size,
-    0 <= from <= samples[index].size,
-    block.bytes == samples[index][from..],
-    have_starts(all, samples[index], from)
-
-  claim is_from(block, samples) by { unfold is_from }
-  claim have_starts(all + [block], samples[index], from + block.starts) by {
-    prove (all + [block])[all.size] == block
-    unfold have_starts
-  }
-}
+proof fn no_starts(all: [Block], sample: [u8]) { claim have_starts(all, sample, 0) }
 
 proof fn more_blocks(all: [Block], more: [Block], sample: [u8], count: Int) {
   require all.is_prefix_of(more), have_starts(all, sample, count)
 
-  claim have_starts(more, sample, count) by { unfold have_starts }
+  claim have_starts(more, sample, count)
 }
 
 proof fn block_is_in(shape: substrings.Shape, sample: [u8], base: Int, from: Int, block: Block) {
@@ -74,29 +59,14 @@ proof fn block_is_in(shape: substrings.Shape, sample: [u8], base: Int, from: Int
     shape.has_place(block.place)
 
   claim block.is_in(shape)
-
-  keys_of_part(keys, sample, from, sample.size)
-  unfold Block.is_in
 }
 
-proof fn no_queues(keys: Keys) {
-  claim have_samples([], keys, []) by { unfold have_samples }
-}
+proof fn no_queues(keys: Keys) { claim have_samples([], keys, []) }
 
 proof fn one_more_queue(queues: [Queue], one: Queue, keys: Keys, samples: [[u8]], own: [[u8]]) {
   require have_samples(queues, keys, samples), are_blocks_of(one.blocks, keys, own)
 
   claim have_samples(queues + [one], keys, samples + own)
-
-  prove every block: Block {
-    if is_from(block, samples) or is_from(block, own) { is_from(block, samples + own) }
-  } by {
-    unfold is_from
-  }
-
-  prove (queues + [one])[queues.size].blocks == one.blocks
-
-  unfold have_samples
 }
 
 // ## Queues
@@ -156,15 +126,6 @@ proof fn score_is_true(
     == counted.scoring().score(block.keys(counted)[from..to])
 
   keys_of_part(task.keys, block.bytes, from, to + task.keys.size - 1)
-  truth = scoring_of(task.keys, task.samples, dictionary)
-  scores_only_fall(truth, counted.scoring(), block.keys(counted)[from..to])
-  scores_only_fall(counted.scoring(), truth, block.keys(counted)[from..to])
-}
-
-proof fn no_room_is_left(task: Task, dictionary: [u8]) {
-  require task.room(dictionary) < task.keys.size
-
-  claim task.nothing_beats(dictionary, 0) by { unfold Task.nothing_beats }
 }
 
 proof fn tops_are_limits(
@@ -193,7 +154,6 @@ proof fn tops_are_limits(
       }
     }
   } by {
-    unfold have_samples
     count = task.keys.all_in(sample).size
     if to - from >= task.keys.size
         and first.find_where(one => have_starts(one.blocks, sample, count)) is some(at) {
@@ -201,8 +161,6 @@ proof fn tops_are_limits(
       blocks_are_limits(task, dictionary, counted, queues[at].blocks, sample, from, to, limit)
     }
   }
-
-  unfold Task.nothing_beats
 }
 
 proof fn blocks_are_limits(
@@ -226,22 +184,11 @@ proof fn blocks_are_limits(
 
   claim task.score(dictionary, sample[from..to]) <= limit
 
-  prove any block in all { has_start(block, sample, from) } by { unfold have_starts }
   if all.first_where(block => has_start(block, sample, from)) is some(block) {
     skipped = sample.size - block.bytes.size
     score_is_true(task, dictionary, counted, block, from - skipped, to - skipped - overhang)
-    prove block.bytes[from - skipped..to - skipped] == sample[from..to]
     prove block.is_within(counted, task.room(dictionary) - overhang, limit)
-    unfold blocks.scores_at_most
   }
-}
-
-proof fn top_block_scores(one: Queue, counted: Substrings, width: Int, block: Block) {
-  require one.is_sound(counted, width), one.block_of(one.top) == block
-
-  claim block.is_in(one.section.shape())
-
-  queue.top_is_a_limit(one, counted, width, score_in(one.top))
 }
 
 proof fn winner_is_best(
@@ -271,9 +218,7 @@ proof fn winner_is_best(
 
   score_is_true(task, dictionary, counted, block, stretch.from, stretch.to)
   tops_are_limits(task, dictionary, first, queues, counted, stretch.score)
-  prove first[index].blocks.has(block)
-  prove is_from(block, task.samples) by { unfold have_samples }
-  unfold is_from
+  prove is_from(block, task.samples)
   if task.samples.first_where(
     sample => block.bytes.size <= sample.size
       and block.bytes == sample[sample.size - block.bytes.size..]
@@ -281,7 +226,6 @@ proof fn winner_is_best(
     prove appears_at(sample, bytes, sample.size - block.bytes.size + stretch.from)
   }
 
-  prove task.is_best_next(dictionary, bytes)
   one_more_stretch(task, dictionary, bytes)
 }
 
@@ -292,8 +236,6 @@ proof fn one_more_stretch(task: Task, dictionary: [u8], stretch: [u8]) {
 
   prove (dictionary + stretch)[..dictionary.size] == dictionary
     and (dictionary + stretch)[dictionary.size..] == stretch
-
-  unfold task.is_greedy(dictionary + stretch)
 }
 
 proof fn stretch_is_in(
@@ -315,7 +257,6 @@ proof fn stretch_is_in(
   )
 
   keys_of_part(counted.keys, block.bytes, stretch.from, end)
-  unfold Block.is_in
 }
 
 proof fn next_round(
@@ -353,12 +294,4 @@ proof fn keys_of_join(keys: Keys, a: [u8], b: [u8]) {
 
   claim keys.all_in(a + b)
     == keys.all_in(a) + keys.all_in(a[from..] + b[..overhang]) + keys.all_in(b)
-
-  all = a + b
-  prove all[..a.size] == a
-    and all[a.size..] == b
-    and all[from..a.size + overhang] == a[from..] + b[..overhang]
-  if a.size >= overhang { keys_of_part(keys, all, 0, a.size) }
-  keys_of_part(keys, all, from, a.size + overhang)
-  keys_of_part(keys, all, a.size, all.size)
 }

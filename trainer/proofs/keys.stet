@@ -11,7 +11,6 @@ pub proof fn keys_are_substrings(keys: Keys, bytes: [u8], substring: [u8]) {
     (key == keys.of(substring)) == (bytes[at..at + keys.size] == substring)
   } by {
     only_equal_substrings_share_a_key(keys, bytes[at..at + keys.size], substring)
-    unfold Keys.all_in
   }
 }
 
@@ -19,8 +18,6 @@ pub proof fn keys_of_part(keys: Keys, bytes: [u8], from: Int, to: Int) {
   require 0 <= from, from + keys.size - 1 <= to <= bytes.size
 
   claim keys.all_in(bytes[from..to]) == keys.all_in(bytes)[from..to - keys.size + 1]
-
-  unfold Keys.all_in
 }
 
 proof fn key_is_loaded(keys: Keys, bytes: [u8], at: Int) {
@@ -31,11 +28,8 @@ proof fn key_is_loaded(keys: Keys, bytes: [u8], at: Int) {
   claim if at + 8 <= bytes.size { key == bytes.load_le64(at) *% keys.multiplier }
 
   word = bytes[at..min(at + 8, bytes.size)]
-  prove key == keys.of(word[..keys.size]) by { unfold Keys.all_in }
   number_splits(word, keys.size)
   rest_is_pushed_out(keys, little_endian(word[..keys.size]), little_endian(word[keys.size..]))
-  if at + 8 <= bytes.size { loads_64(bytes, at) }
-  unfold Keys.of
 }
 
 proof fn rest_is_pushed_out(keys: Keys, low: Int, high: Int) {
@@ -46,17 +40,7 @@ proof fn rest_is_pushed_out(keys: Keys, low: Int, high: Int) {
   claim u64(word) *% keys.multiplier == u64.wrap(low * Int(keys.multiplier))
 
   odd = Int(keys.multiplier) / pow256(8 - keys.size)
-  prove word * Int(keys.multiplier) == low * Int(keys.multiplier) + (1 << 64) * (high * odd) by {
-    cases keys.size
-  }
-
-  same_remainder(word * Int(keys.multiplier), low * Int(keys.multiplier), high * odd)
-}
-
-proof fn same_remainder(a: Int, b: Int, times: Int) {
-  require a == b + (1 << 64) * times
-
-  claim u64.wrap(a) == u64.wrap(b)
+  prove word * Int(keys.multiplier) == low * Int(keys.multiplier) + (1 << 64) * (high * odd)
 }
 
 proof fn number_splits(bytes: [u8], at: Int) {
@@ -72,10 +56,7 @@ proof fn key_is_undone(keys: Keys, substring: [u8]) {
   require substring.size == keys.size
 
   claim Int(keys.of(substring)) * 0xf1de_83e1_9937_733d % (1 << 64)
-      == little_endian(substring) * pow256(8 - keys.size) by {
-    unfold Keys.of
-    cases keys.size
-  }
+    == little_endian(substring) * pow256(8 - keys.size)
 }
 
 proof fn same_number(a: [u8], b: [u8]) {

@@ -57,7 +57,6 @@ pub proof fn section_has_repeats(section: Section, place: Place, keys: [u64]) {
   claim are_repeats_of(section.repeats_from(place), first, keys, here.plan.reach)
 
   repeats = section.repeats_from(place)
-  unfold are_all_repeats
   prove every repeat in repeats {
     repeat.position >= first
       and (repeat.position >= first + keys.size
@@ -68,18 +67,6 @@ pub proof fn section_has_repeats(section: Section, place: Place, keys: [u64]) {
       layout.repeat_is_previous(here, first, keys, repeat.position - first)
     }
   }
-
-  prove every at in 0..keys.size {
-    previous_of(keys, at, here.plan.reach) < 0
-      or repeats.any(repeat => repeat.position == first + at)
-  } by {
-    layout.repeat_is_previous(here, first, keys, at)
-    if here.repeat_at(first + at) is some(repeat) and section.repeats.find(repeat) is some(index) {
-      prove repeats[index - place.repeat] == repeat
-    }
-  }
-
-  unfold are_repeats_of
 }
 
 // ## Looking up
@@ -120,11 +107,6 @@ proof fn occurrence_has_it(counts: Substrings, section: Section, position: Int, 
     and id < counts.covered.size()
     and worth_for(counts.plan, counts.covered_keys, key)
       == if counts.covered.holds(id) { 0 } else { Int(worth) }
-
-  bits.count_between(section.rare.bits, position, position + 1)
-  unfold has_occurrences
-  unfold has_covered
-  unfold has_ids
 }
 
 proof fn one_table_has_it(counts: Substrings, section: Section, position: Int, key: u64) {
@@ -132,11 +114,6 @@ proof fn one_table_has_it(counts: Substrings, section: Section, position: Int, k
 
   claim section.rare.bits.holds(position)
     or counts.live_worth(section, position, key) == worth_for(counts.plan, counts.covered_keys, key)
-
-  unfold has_occurrences
-  unfold has_live
-  unfold has_worth
-  unfold has_ids
 }
 
 proof fn worth_is_scored(counts: Substrings, key: u64) {
@@ -164,31 +141,12 @@ spec fn is_less_worthless(before: Bits, live: Bits, first: Int, worth: [u32]) ->
   }
 }
 
-proof fn only_worthless_are_dropped(
-  here: Layout,
-  covered: [u64],
-  before: Bits,
-  live: Bits,
-  first: Int,
-  keys: [u64],
-) {
-  require has_live(here, covered, before), here.has_keys(first, keys)
-  require every at in 0..here.size() {
-    live.holds(at) == before.holds(at)
-      or (before.holds(at)
-        and keys.get(at - first) is some(key)
-        and worth_for(here.plan, covered, key) == 0)
-  }
-
-  claim has_live(here, covered, live) by { unfold has_live }
-}
-
 // ## Covering
 
 pub proof fn still_fits(earlier: Substrings, later: Substrings, more: [u64], section: Section) {
   require earlier.fits(section), later.is_after(earlier, more)
 
-  claim later.fits(section) by { unfold has_live }
+  claim later.fits(section)
 }
 
 proof fn one_is_covered(plan: Plan, covered: [u64], all: [Bin], worth: [u32], ids: Bits, key: u64) {
@@ -206,8 +164,6 @@ proof fn one_is_covered(plan: Plan, covered: [u64], all: [Bin], worth: [u32], id
     id < ids.size() and not plan.frequent.owns(key)
   } else {
     has_covered(plan, covered + [key], all, ids)
-  } by {
-    unfold has_covered
   }
 }
 
@@ -217,9 +173,6 @@ proof fn id_is_covered(plan: Plan, covered: [u64], all: [Bin], ids: Bits, more: 
     and every other in 0..ids.size() { more.holds(other) == (other == id or ids.holds(other)) }
 
   claim has_covered(plan, covered + [key], all, more)
-
-  unfold has_ids
-  unfold has_covered
 }
 
 proof fn dead_are_covered(
@@ -240,16 +193,6 @@ proof fn dead_are_covered(
     every position in first + from..first + to { not section.live.holds(position) }
 
   claim has_worth(plan, covered + keys[..to], worth)
-
-  prove every at in from..to {
-    not plan.frequent.owns(keys[at]) or worth_for(plan, covered, keys[at]) == 0
-  } by {
-    unfold has_live
-    prove section.layout.spot(first + at) is some(entry) and entry.key == keys[at]
-  }
-
-  prove keys[..to] == keys[..from] + keys[from..to]
-  unfold has_worth
 }
 
 proof fn live_is_covered(
@@ -272,10 +215,6 @@ proof fn live_is_covered(
     covered + keys[..at + 1],
     worth.with_item_at(plan.frequent.slot_of(keys[at]), 0),
   )
-
-  prove plan.frequent.owns(keys[at]) by { unfold has_live }
-  prove keys[..at + 1] == keys[..at] + [keys[at]]
-  unfold has_worth
 }
 
 // The occurrences between two positions have the ids of just the substrings there.
@@ -296,23 +235,12 @@ proof fn occurrences_have_ids(section: Section, all: [Bin], first: Int, keys: [u
       }
     }
 
-  bits.count_between(rare, first + count, rare.size())
   if count > 0 {
     occurrences_have_ids(section, all, first, keys, count - 1)
     (position, last) = (first + count - 1, keys[count - 1])
     bits.count_between(rare, position, position + 1)
-    prove keys[..count] == keys[..count - 1] + [last]
     prove id_at(section.layout, all, position) == id_in(plan, all, last)
-    prove rare.holds(position) == (id_in(plan, all, last) is not none) by { unfold has_occurrences }
-    if id_in(plan, all, last) is some(id) {
-      prove section.occurrences[to - 1].0 == id by { unfold has_occurrences }
-      prove section.occurrences[from..to]
-        == section.occurrences[from..to - 1] + [section.occurrences[to - 1]]
-      prove every key: u64 {
-        if id_in(plan, all, key) == id { key == last }
-      } by {
-        unfold has_ids
-      }
-    }
+    prove rare.holds(position) == (id_in(plan, all, last) is not none)
+    if id_in(plan, all, last) is some(id) { prove section.occurrences[to - 1].0 == id }
   }
 }

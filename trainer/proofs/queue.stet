@@ -39,9 +39,6 @@ proof fn peak_is_above(peaks: [Rank], ranks: [Rank], index: Int) {
   require are_peaks_of(peaks, ranks), 0 <= index < ranks.size
 
   claim ranks[index] <= peaks[index / group_size]
-
-  unfold are_peaks_of
-  prove group_of(ranks, index / group_size)[index % group_size] == ranks[index]
 }
 
 // Whether these are the indexes in `from..to` whose ranks are above the bar.
@@ -121,27 +118,17 @@ proof fn one_is_rescored(
     score_in(rank) == stretch.score and number_in(rank) == first_number + index
   }
 
-  claim are_ranks_of(ranks.with_item_at(index, rank), all.size, first_number) by {
-    unfold are_ranks_of
-  }
+  claim are_ranks_of(ranks.with_item_at(index, rank), all.size, first_number)
 
-  claim are_limits_of(ranks.with_item_at(index, rank), all, shape, counts, width) by {
-    unfold are_limits_of
-  }
+  claim are_limits_of(ranks.with_item_at(index, rank), all, shape, counts, width)
 
-  claim rank == 0 or is_earned(rank, all, first_number, counts, width) by {
-    unfold blocks.scores_at_most
-  }
+  claim rank == 0 or is_earned(rank, all, first_number, counts, width)
 }
 
 pub proof fn top_is_ranked(queue: Queue) {
   require queue.top != 0
 
   claim score_in(queue.top) > 0 and queue.block_of(queue.top) is not none
-
-  unfold are_peaks_of
-  unfold are_ranks_of
-  prove queue.ranks.has(queue.top)
 }
 
 proof fn top_is_above(queue: Queue, index: Int) {
@@ -159,21 +146,6 @@ pub proof fn top_is_at_least(queue: Queue, rank: Rank, counts: Substrings, width
 
   index = number_in(rank) - queue.first_number
   top_is_above(queue, index)
-  prove queue.blocks[index].is_within(counts, width, score_in(queue.ranks[index])) by {
-    unfold are_limits_of
-  }
-
-  if score_in(queue.ranks[index]) < score_in(rank) {
-    blocks.limit_is_raised(
-      queue.blocks[index],
-      counts,
-      width,
-      score_in(queue.ranks[index]),
-      score_in(rank) - 1,
-    )
-  }
-
-  unfold are_ranks_of
 }
 
 // No block of a queue scores more than its top says.
@@ -185,7 +157,6 @@ pub proof fn top_is_a_limit(queue: Queue, counts: Substrings, width: Int, limit:
   } by {
     unfold are_limits_of
     top_is_above(queue, index)
-    blocks.limit_is_raised(block, counts, width, score_in(queue.ranks[index]), limit)
   }
 }
 
@@ -199,8 +170,6 @@ pub proof fn starts_sound(queue: Queue, counts: Substrings, width: Int) {
   prove every block in queue.blocks { block.is_within(counts, width, u32.max_value()) } by {
     blocks.any_score_fits(block, counts, width)
   }
-
-  unfold are_limits_of
 }
 
 // Scores only ever fall, so the ranks are still limits in the next round.
@@ -217,7 +186,6 @@ pub proof fn stays_sound(
   claim queue.is_sound(later, narrower)
 
   still_fits(counts, later, more, queue.section)
-  unfold are_limits_of
   prove every index, block in queue.blocks {
     block.is_within(later, narrower, score_in(queue.ranks[index]))
   } by {

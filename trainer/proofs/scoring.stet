@@ -39,9 +39,6 @@ pub proof fn without_first(scoring: Scoring, stretch: [u64]) {
   if stretch.size > 1 {
     before = stretch[..stretch.size - 1]
     without_first(scoring, before)
-    prove before[1..] == stretch[1..][..stretch.size - 2]
-    prove before == [stretch[0]] + before[1..]
-    prove stretch[1..] == before[1..] + [stretch[stretch.size - 1]]
   }
 }
 
@@ -53,11 +50,9 @@ pub proof fn part_scores_no_more(scoring: Scoring, stretch: [u64], from: Int, to
 
   if to < stretch.size {
     part_scores_no_more(scoring, stretch[..stretch.size - 1], from, to)
-    prove stretch[..stretch.size - 1][from..to] == stretch[from..to]
   } else if from > 0 {
     without_first(scoring, stretch)
     part_scores_no_more(scoring, stretch[1..], from - 1, to - 1)
-    prove stretch[1..][from - 1..to - 1] == stretch[from..to]
   }
 }
 
@@ -77,7 +72,6 @@ proof fn score_is_matched(scoring: Scoring, stretch: [u64]) {
     before = stretch[..stretch.size - 1]
     score_is_matched(scoring, before)
     one_more_matches(scoring.samples, before, last)
-    prove stretch == before + [last]
   }
 }
 
@@ -93,15 +87,5 @@ proof fn one_more_matches(samples: [List<u64>], stretch: [u64], key: u64) {
     >= matches(samples, stretch)
       + if stretch.has(key) { 0 } else { samples.count(sample => sample.has(key)) }
 
-  if samples.last() is some(last) {
-    one_more_matches(samples[..samples.size - 1], stretch, key)
-    one_more_matches_in(last, stretch, key)
-  }
-}
-
-proof fn one_more_matches_in(sample: [u64], stretch: [u64], key: u64) {
-  claim sample.count(one => (stretch + [key]).has(one))
-    >= sample.count(one => stretch.has(one)) + Int(sample.has(key) and not stretch.has(key))
-
-  if sample.size > 0 { one_more_matches_in(sample[..sample.size - 1], stretch, key) }
+  if samples.last() is some(last) { one_more_matches(samples[..samples.size - 1], stretch, key) }
 }

@@ -79,8 +79,6 @@ proof fn bin_is_counted(
   } by {
     layout.bin_counts_samples(layouts, plan, sections, bin, key)
   }
-
-  unfold is_count_of
 }
 
 // Whether these are the first bins, and `worth` has that of each of their ids.
@@ -97,23 +95,6 @@ spec fn is_bin_of(plan: Plan, number: Int, bin: Bin, worth: [u32]) -> Bool {
   are_keys_of(plan, number, bin.keys)
     and bin.first_id + bin.keys.size <= worth.size
     and every at, key in bin.keys { worth[bin.first_id + at] == plan.sharers(key) }
-}
-
-proof fn one_more_bin(plan: Plan, layouts: [Layout], done: [Bin], worth: [u32], counted: Counted) {
-  require are_sections_of(plan, layouts),
-    are_bins_of(plan, done, worth),
-    worth.size <= entry_count(layouts, done.size)
-  require is_count_of(counted, plan, layouts, done.size)
-
-  claim worth.size + counted.worth.size <= entry_count(layouts, done.size + 1) < 1 << 32
-  claim are_bins_of(
-    plan,
-    done + [Bin { first_id: u32(worth.size), keys: counted.keys }],
-    worth + counted.worth,
-  )
-
-  unfold is_count_of
-  unfold are_bins_of
 }
 
 spec fn is_found_in(found: bins.Found, here: Layout, bin: Bin, number: Int) -> Bool {
@@ -141,11 +122,7 @@ proof fn found_is_in_bin(
   claim counted.found.size == layouts.size
     and is_found_in(counted.found[k], layouts[k], done[number], number)
 
-  prove done[number].first_id + counted.keys.size < 1 << 32 by { unfold are_bins_of }
-
   bin_hits_are_right(layouts[k], number, counted.keys, layouts[k].size())
-  unfold is_count_of
-  unfold is_found_in
 }
 
 // ## Hits and repeats
@@ -179,11 +156,7 @@ proof fn bin_hits_are_right(here: Layout, bin: Int, keys: [u64], end: Int) {
     }
   }
 
-  if end > 0 {
-    bin_hits_are_right(here, bin, keys, end - 1)
-    before = here.picked(bin, bin + 1, end - 1)
-    if here.spot(end - 1) is some(entry) { prove (before + [entry])[..before.size] == before }
-  }
+  if end > 0 { bin_hits_are_right(here, bin, keys, end - 1) }
 }
 
 // Whether these are the hits of the first `count` bins.
@@ -258,10 +231,6 @@ spec fn is_merged(first: [Repeat], second: [Repeat], a: Int, b: Int, tail: [Repe
     }
 }
 
-proof fn nothing_is_merged(first: [Repeat], second: [Repeat]) {
-  claim is_merged(first, second, first.size, second.size, []) by { unfold is_merged }
-}
-
 proof fn one_is_merged(first: [Repeat], second: [Repeat], a: Int, b: Int, tail: [Repeat]) {
   require 0 <= a <= first.size,
     0 < b <= second.size,
@@ -275,23 +244,6 @@ proof fn one_is_merged(first: [Repeat], second: [Repeat], a: Int, b: Int, tail: 
   } else {
     is_merged(first, second, a, b - 1, [second[b - 1]] + tail)
   }
-
-  if a > 0 { prove first[a - 1..] == [first[a - 1]] + first[a..] }
-  prove second[b - 1..] == [second[b - 1]] + second[b..]
-  unfold is_merged
-}
-
-proof fn all_is_merged(first: [Repeat], second: [Repeat], a: Int, tail: [Repeat]) {
-  require 0 <= a <= first.size, are_rising(first), is_merged(first, second, a, 0, tail)
-
-  claim are_rising(first[..a] + tail)
-  claim every repeat: Repeat {
-    (first[..a] + tail).has(repeat) == (first.has(repeat) or second.has(repeat))
-  }
-
-  prove first == first[..a] + first[a..]
-
-  unfold is_merged
 }
 
 // ## The finished tables
@@ -404,16 +356,6 @@ proof fn occurrences_are_right(
   }
 
   claim has_occurrences(here, all, rare, occurrences)
-
-  prove every key: u64 {
-    if id_in(here.plan, all, key) is some(id) {
-      id < worth.size < 1 << 32 and worth[id] == here.plan.sharers(key)
-    }
-  } by {
-    unfold are_bins_of
-  }
-
-  unfold has_occurrences
 }
 
 proof fn tables_are_ready(plan: Plan, worth: [u32], all: [Bin], rare_worth: [u32], covered: Bits) {
@@ -428,14 +370,8 @@ proof fn tables_are_ready(plan: Plan, worth: [u32], all: [Bin], rare_worth: [u32
 
   require rare_worth.size <= covered.size(), every id in 0..covered.size() { not covered.holds(id) }
 
-  claim has_ids(plan, all) by {
-    unfold are_bins_of
-    unfold has_ids
-  }
+  claim has_ids(plan, all)
 
-  claim has_worth(plan, [], worth) by { unfold has_worth }
-  claim has_covered(plan, [], all, covered) by {
-    unfold are_bins_of
-    unfold has_covered
-  }
+  claim has_worth(plan, [], worth)
+  claim has_covered(plan, [], all, covered)
 }
