@@ -57,7 +57,7 @@ pub TooFewSamples is Shown {
 pub fn train(samples: [[u8]], budget: Size, options: Options = Options {}) -> Trained
     fails TooFewSamples | TooLarge {
   // Only a total of sizes can overflow, and that takes over 2^55 bytes of samples.
-  claim never panics except [measure, prelude.Slice.sum]
+  claim never panics except [total, prelude.Slice.sum]
   claim terminates
   claim if succeeds { result.dictionary.bytes.size <= budget }
 
@@ -136,6 +136,7 @@ pub Savings is Shown {
 
 // Measures a dictionary on any messages, as when you want to know whether it has gone stale.
 pub fn measure(dictionary: Dictionary, messages: [[u8]]) -> Savings {
+  claim never panics except [total, prelude.Slice.sum]
   claim terminates
   claim result.messages == messages.size
   claim result.original_bytes == messages.sum(message => message.size)
@@ -146,7 +147,9 @@ pub fn measure(dictionary: Dictionary, messages: [[u8]]) -> Savings {
 
   Savings {
     messages: messages.size,
-    original_bytes: messages.sum(message => message.size),
-    encoded_bytes: messages.sum(message => dictionary.encode(message).size),
+    original_bytes: total(messages, message => message.size),
+    encoded_bytes: total(messages, message => dictionary.encode(message).size),
   }
 }
+
+inline fn total(messages: [[u8]], size_of: fn([u8]) -> Size) -> Size { messages.sum(size_of) }
