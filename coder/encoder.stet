@@ -52,6 +52,8 @@ pub simd fn encode<P: Position>(
   var pending = Pending.new(addressing), cursor = Cursor { written: 0, at: 0 }
   spec start = Progress { bytes: output, written: 0 }
   while message.size - cursor.at >= min_window_size {
+    // What's been written always spells the message up to the cursor, in no more bytes than it.
+    invariant advances(dictionary, message, start, progress(pending, output, cursor.written))
     decreases message.size - cursor.at
 
     cursor = encode_window(index, dictionary, message, cursor, edit pending, edit output)

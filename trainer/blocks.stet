@@ -303,6 +303,9 @@ fn trimmed(
   }
 
   while worth[from] == 0 or comes_again[from] {
+    // Neither end ever loses a point of the score, so something is always left.
+    invariant stretch.from <= from < to and scoring.score(keys[from..to]) == stretch.score
+
     proof without_first(scoring, keys[from..to])
     from += 1
   }

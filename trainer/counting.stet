@@ -340,7 +340,13 @@ fn count_rare(
     found_is_in_bin(plan, layouts, rare_bins, rare_worth, counts[index], low + index, k)
   }
 
-  drafts.parallel_each((section, edit draft) => { draft.add_found(section, counted, rare_bins) })
+  spec filled = drafts
+  drafts.parallel_each((section, edit draft) => {
+    // Each pass leaves the later drafts alone. Saying so makes the proof much quicker.
+    invariant every at in section..drafts.size { identical(drafts[at], filled[at]) }
+
+    draft.add_found(section, counted, rare_bins)
+  })
 }
 
 fn count_bin(

@@ -119,6 +119,8 @@ pub fn Queue.settle(edit self, substrings: Substrings, width: Size, floor: Rank)
 
   var best = floor, scratch = Scratch.new()
   while @top > best {
+    // Any best that's above the floor is a score that one of these blocks really has.
+    invariant best == floor or @earns(best, substrings, width)
     decreases if @top > best { @top } else { 0 }
 
     // Taking the highest first raises the best, which spares most of the others.

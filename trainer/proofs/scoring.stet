@@ -7,10 +7,6 @@ pub spec fn Scoring.leads_to(self, later: Scoring) -> Bool {
   later.samples == @samples and every key in @covered { later.covered.has(key) }
 }
 
-pub spec fn Scoring.covering(self, more: [u64]) -> Scoring {
-  Scoring { samples: @samples, covered: @covered + more }
-}
-
 pub proof fn scores_only_fall(earlier: Scoring, later: Scoring, stretch: [u64]) {
   require earlier.leads_to(later)
 
