@@ -340,11 +340,21 @@ fn count_rare(
     found_is_in_bin(plan, layouts, rare_bins, rare_worth, counts[index], low + index, k)
   }
 
+  // These steps say where each draft starts from, which makes the proof much quicker.
   spec filled = drafts
-  drafts.parallel_each((section, edit draft) => {
-    // Each pass leaves the later drafts alone. Saying so makes the proof much quicker.
-    invariant every at in section..drafts.size { identical(drafts[at], filled[at]) }
+  prove rare_bins[..rare_bins.size - counted.size] == old rare_bins
+  prove every k, draft in filled {
+    draft.has_found(old rare_bins) and draft.layout() == layouts[k]
+  }
 
+  drafts.parallel_each((section, edit draft) => {
+    invariant every at in section..drafts.size { identical(drafts[at], filled[at]) }
+    invariant every at in 0..section {
+      drafts[at].layout() == layouts[at] and drafts[at].is_ready(turn + 1, rare_bins)
+    }
+
+    // This pass's draft hasn't been touched yet.
+    prove identical(draft, filled[section])
     draft.add_found(section, counted, rare_bins)
   })
 }
