@@ -25,3 +25,5 @@
 - Copies come only from the dictionary, and never from earlier in the message.
 - The held-out share is rounded down, but is at least one sample, so training needs two.
 - A dictionary, and the total of its training samples, must each be under 4 GiB.
+- Stretches may overlap in their sample, so with budget to spare a dictionary can be larger than its
+  samples.

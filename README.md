@@ -61,22 +61,50 @@ takes about 2.5 bytes of memory for each byte of such traffic, and up to about 2
 An index takes 8 to 20 for each byte of a dictionary of up to 64 KiB, and 16 to 36 for a larger one.
 
 ## What's proved
+These hold for every input. The calls' claims are in smalldict.stet and coder/dictionary.stet, and
+the rules that take several calls are in proved.stet.
+
+**Coding**
+- Every message comes back exactly, to a receiver that has only the dictionary's bytes, with any
+  `max_bytes` that the message fits.
+- A message of up to 16 KiB grows by at most 3 bytes, and a longer one by at most 10.
+- Decoding accepts just the valid messages that fit `max_bytes`, and returns the bytes, or the
+  failure, that the format gives them. coder/format.stet is that format.
+- If some bytes decode, then cutting them short anywhere makes them fail as `:truncated`.
+- `encode_into` and `decode_into` keep what your buffer had, and a failure adds nothing to it.
+- Indexing, encoding and decoding always end, and never panic.
+
+**Training**
 - A dictionary that `train` returns is never larger than its budget.
+- It's a series of stretches of the training samples. Each scored something when it was added, and
+  no stretch that there was room for scored more. It only stops when none that fits would score.
+- In that score, a substring that the dictionary already has earns nothing, even if it was formed
+  where two stretches join. trainer/scoring.stet is the whole rule.
+- A trimmed stretch lies inside the stretch that won, and scores as much.
 - Each sample is either trained on or held out, and never both. The dictionary is gathered from the
   first group alone, and the reported savings are what `measure` gives for the second.
-- No input makes decoding panic, run forever or return more than `max_bytes`, short of running out
-  of memory. A `decode_into` that fails leaves your buffer as it was.
+- `measure` gives the number of messages, their total size, and the total size of what `encode`
+  returns for them.
+- `train` always ends. It only fails on fewer than two samples, or if the budget or the total of the
+  training samples is 4 GiB or more. It can only panic if a total of sizes overflows, which takes
+  petabytes of samples, and the same goes for `measure`.
+
+**Where the proofs stop.** They don't cover running out of memory, or how long a call takes. They
+take the standard library's claims as given, and that a parallel loop gives a plain loop's result.
+Nothing proves that a message shrinks: an encoder that never copied would keep every rule above.
+Many indexes and sums are still checked at run time, and `stet add` counts those as unproved guards.
+The claims above show that they don't fail in those calls.
+
+The lemmas are in coder/proofs/ and trainer/proofs/. `stet doc FILE --code` prints a file without its
+proofs. Proving everything from scratch takes about seven minutes on four cores.
 
 ## What's only tested
-- Every message decodes exactly from its own bytes and the dictionary's, and one that's cut short is
-  refused.
-- Each stretch is the best one left, and a covered substring earns nothing. The trainer is compared,
-  byte for byte, with a plain version that scores every stretch afresh.
-- The encoder and the decoder give the same bytes and the same failures as plain versions.
+- The encoder finds the copies that a plain version does, byte for byte. On the demo's events, its
+  output is within 5% of that from a full search.
+- The earliest stretch wins a tie, and trimming drops all that it can. The trainer is compared, byte
+  for byte, with a plain version that scores every stretch afresh.
 - The dictionary doesn't depend on how training is divided among the cores.
-- `train` succeeds on any two or more samples, if those that it trains on total under 4 GiB.
-- `measure` adds up the right sizes, and the reported savings are close to what new events save.
-- A message of up to 16 KiB grows by at most 3 bytes.
-- On the demo's events, the encoder's output is within 5% of that from a full search.
-
-Indexes and sums in the trainer and the encoder are checked at run time, where they aren't proved.
+- The held-out samples come from all over the list, and are listed in rising order.
+- The percentage and the text of a `Savings` are right, and the reported savings are close to what
+  new events save.
+- The format is the intended one: the coder is tried on messages that were worked out by hand.
