@@ -7,15 +7,26 @@ const sample_size = 1 << 22
 const tag_size = 8
 
 fn main() {
-  owned = tagged_samples(8192)
-  samples = owned.map(sample => sample[..])
-  usual = time_to_train(samples, 8191, Options {})
-  taken = time_to_train(samples, 8191, Options { stretch_size: 1 << 40 })
+  for spacing in [100, 2048, 8192] {
+    owned = tagged_samples(spacing)
 
-  // The margin is for a busy machine.
-  if taken > usual * 10 + 1s {
-    Log.line("{taken.ms()} ms, and {usual.ms()} ms by default")
-    panic("a long stretch size made training slow")
+    // These leave room for just one tag at a time: from the start, after a long stretch, and never.
+    for budget in [spacing - 1, sample_size / 2 - 1, 1 << 40] {
+      check_stretch_sizes(owned.map(sample => sample[..]), budget)
+    }
+  }
+}
+
+fn check_stretch_sizes(samples: [[u8]], budget: Size) {
+  usual = time_to_train(samples, budget, Options {})
+  for stretch_size in [1000, 50_000, budget, 1 << 40] {
+    taken = time_to_train(samples, budget, Options { stretch_size })
+
+    // The margin is for a busy machine.
+    if taken > usual * 10 + 1s {
+      Log.line("budget {budget}, stretch size {stretch_size}: {taken}, and {usual} by default")
+      panic("a long stretch size made training slow")
+    }
   }
 }
 
