@@ -3,8 +3,8 @@
 part of substrings
 
 // How finely the work is divided, which never changes an answer. Tests pass smaller sizes.
-pub data Grain { section_bytes: Size = 1 << 18, bin_bytes: Size = 1 << 16 }
-  where section_bytes > 0 and bin_bytes > 0
+pub data Grain { section_bytes: Size = 1 << 18, bin_bytes: Size = 1 << 16, block_bytes: Size = 256 }
+  where section_bytes > 0 and bin_bytes > 0 and block_bytes > 0
 
 // Each section needs its own tallies of the frequent substrings.
 const max_sections = 24

@@ -14,7 +14,9 @@ import ./queue { Queue, Rank, score_in }
 import ./scoring { Task, scores_only_fall, scoring_of }
 import ./substrings { Grain, Section, Substrings }
 
-const min_block_size = 256
+// A block is scored as a whole, so the samples are divided again once their blocks are this many
+// times too long for the room that's left.
+const max_oversize = 4
 
 // A round that needs only this many blocks scored isn't worth handing to other cores.
 const tries_alone = 8
@@ -39,9 +41,12 @@ pub fn gather(
   overhang = substring_size - 1
   var (counted, sections) =
     substrings.count(samples, substring_size, stretch_size - overhang, grain)
-  var queues = queues_of(samples, sections, counted, max(stretch_size, min_block_size))
+  longest = samples.max_by(sample => sample.size)?.size else 0
+  var block_size = max(min(min(stretch_size, budget), longest), grain.block_bytes)
+  var queues = queues_of(samples, sections, counted, block_size)
   var gathered = List<u8>(), scratch = Scratch.new()
-  spec (plan, first) = (counted.plan, queues)
+  spec plan = counted.plan
+  spec var first = queues
   loop {
     invariant gathered.size <= budget
       and task.is_greedy(gathered)
@@ -49,11 +54,23 @@ pub fn gather(
       and covers_just(counted, gathered)
     invariant have_blocks_of(queues, first)
       and are_sound(queues, counted, task.room(gathered) - overhang)
+    invariant are_apart(first)
+      and have_samples(first, counted.keys, samples)
+      and all_samples(layouts_of(first)) == samples
     decreases budget - gathered.size
 
-    if budget - gathered.size < substring_size { break }
+    room = min(stretch_size, budget - gathered.size)
+    if room < substring_size { break }
 
-    width = min(stretch_size, budget - gathered.size) - overhang
+    if block_size > max_oversize * max(room, grain.block_bytes) {
+      block_size = max(room, grain.block_bytes)
+      prove layouts_of(queues) == layouts_of(first)
+      queues = queues_of(samples, sections_of(queues), counted, block_size)
+      spec first = queues
+      proof less_room(queues, counted, room - overhang)
+    }
+
+    width = room - overhang
     index = best_queue(edit queues, counted, width, edit scratch) else {
       proof tops_are_limits(task, gathered, first, queues, counted, 0)
       break
@@ -117,6 +134,7 @@ fn queues_of(
   claim are_apart(result)
     and have_samples(result, counted.keys, samples)
     and are_sound(result, counted, counted.plan.reach)
+  claim layouts_of(result) == layouts
 
   var queues = List<Queue>(), done = 0, numbered: u32 = 0
   proof no_queues(counted.keys)
@@ -127,6 +145,7 @@ fn queues_of(
       and every one in queues { one.first_number + one.blocks.size <= numbered }
     invariant have_samples(queues, counted.keys, samples[..done])
       and are_sound(queues, counted, counted.plan.reach)
+    invariant layouts_of(queues) == layouts[..index]
 
     proof layout.section_is_part(layouts, index)
     own = samples[done..done + section.sample_count]
@@ -141,6 +160,15 @@ fn queues_of(
   }
 
   queues
+}
+
+fn sections_of(take queues: List<Queue>) -> List<Section> {
+  claim result.size == (old queues).size
+  claim every at, section in result { identical(section, (old queues)[at].section) }
+
+  var sections = List<Section>()
+  for one in take queues { sections.push(one.into_section()) }
+  sections
 }
 
 fn blocks_of(

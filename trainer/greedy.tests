@@ -72,7 +72,11 @@ fn random_samples(edit rng: random.Rng, count: Size, longest: Size) -> List<List
 }
 
 fn any_grain(edit rng: random.Rng) -> Grain {
-  Grain { section_bytes: 1 << rng.below(12), bin_bytes: 1 << rng.below(10) }
+  Grain {
+    section_bytes: 1 << rng.below(12),
+    bin_bytes: 1 << rng.below(10),
+    block_bytes: 1 << rng.below(9),
+  }
 }
 
 test "it gathers what the plain version does" (seed: u32, size: SubstringSize) {
@@ -91,6 +95,17 @@ test "and does so on samples of several blocks" {
   owned = random_samples(edit rng, 3, 900)
   samples = owned.map(sample => sample[..])
   expect gather(samples, budget, stretch_size, 6) == plain_gather(samples, budget, stretch_size, 6)
+}
+
+test "and when a long stretch leaves so little room that the samples are divided again" (
+  seed: u32,
+) {
+  var rng = random.new(seed)
+  owned = random_samples(edit rng, 4, 120)
+  samples = owned.map(sample => sample[..])
+  budget = rng.between(60, 74)
+  grain = Grain { ..any_grain(edit rng), block_bytes: 1 }
+  expect gather(samples, budget, 60, 4, grain) == plain_gather(samples, budget, 60, 4)
 }
 
 test "with room to spare, every shared substring is gathered" (seed: u32) {

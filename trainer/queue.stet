@@ -60,6 +60,8 @@ pub fn Queue.new(take section: Section, take blocks: List<Block>, first_number: 
   Queue { section, blocks, first_number, ranks, top: highest(peaks), peaks }
 }
 
+pub fn Queue.into_section(take self) -> Section { @section }
+
 inline fn highest(ranks: [Rank]) -> Rank {
   claim is_highest(result, ranks)
 

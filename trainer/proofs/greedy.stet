@@ -88,11 +88,21 @@ spec fn have_blocks_of(queues: [Queue], others: [Queue]) -> Bool {
   queues.size == others.size and every at, one in queues { one.has_blocks_of(others[at]) }
 }
 
+spec fn layouts_of(queues: [Queue]) -> List<layout.Layout> { queues.map(one => one.section.layout) }
+
 spec fn is_leader(index: Size?, queues: [Queue]) -> Bool {
   if index is some(at) {
     at < queues.size and queues[at].top != 0 and every one in queues { one.top <= queues[at].top }
   } else {
     every one in queues { one.top == 0 }
+  }
+}
+
+proof fn less_room(queues: [Queue], counted: Substrings, width: Int) {
+  require are_sound(queues, counted, counted.plan.reach), width <= counted.plan.reach
+
+  claim every one in queues { one.is_sound(counted, width) } by {
+    queue.stays_sound(one, counted, counted, [], counted.plan.reach, width)
   }
 }
 

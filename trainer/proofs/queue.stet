@@ -71,7 +71,9 @@ pub spec fn Queue.is_unscored(self) -> Bool {
 }
 
 pub spec fn Queue.has_blocks_of(self, other: Queue) -> Bool {
-  @blocks == other.blocks and @first_number == other.first_number
+  @blocks == other.blocks
+    and @first_number == other.first_number
+    and @section.layout == other.section.layout
 }
 
 pub spec fn Queue.block_of(self, rank: Rank) -> Block? {
