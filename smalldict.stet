@@ -72,11 +72,15 @@ pub fn train(samples: [[u8]], budget: Size, options: Options = Options {}) -> Tr
     ).is_done_by(result.dictionary.bytes)
   }
 
-  // It only refuses too few samples, or 4 GiB of them or of dictionary.
+  // It refuses just too few samples, or 4 GiB of them or of what it really gathered.
   claim (fails TooFewSamples) == (samples.size < 2)
-  claim if fails TooLarge {
+  claim if samples.size >= 2 {
     spec split = holdout.split(samples.size, options.held_out_percent, options.seed)
-    max(budget, chosen(samples, split.training).sum(sample => sample.size)) > coder.max_size
+    spec used = chosen(samples, split.training)
+    (fails TooLarge)
+      == (used.sum(sample => sample.size) >= 1 << 32
+        or greedy.gather(used, budget, options.stretch_size, options.substring_size).size
+          >= 1 << 32)
   }
 
   // The dictionary comes from one side of the split, and the savings from the other.
