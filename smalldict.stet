@@ -57,7 +57,7 @@ pub TooFewSamples is Shown {
 pub fn train(samples: [[u8]], budget: Size, options: Options = Options {}) -> Trained
     fails TooFewSamples | TooLarge {
   // Only a total of sizes can overflow, and that takes over 2^55 bytes of samples.
-  claim never panics except [total, prelude.Slice.sum]
+  claim never panics except [too_many_bytes, prelude.Slice.sum]
   claim terminates
   claim if succeeds { result.dictionary.bytes.size <= budget }
 
@@ -140,7 +140,7 @@ pub Savings is Shown {
 
 // Measures a dictionary on any messages, as when you want to know whether it has gone stale.
 pub fn measure(dictionary: Dictionary, messages: [[u8]]) -> Savings {
-  claim never panics except [total, prelude.Slice.sum]
+  claim never panics except [too_many_bytes, prelude.Slice.sum]
   claim terminates
   claim result.messages == messages.size
   claim result.original_bytes == messages.sum(message => message.size)
@@ -156,4 +156,13 @@ pub fn measure(dictionary: Dictionary, messages: [[u8]]) -> Savings {
   }
 }
 
-inline fn total(messages: [[u8]], size_of: fn([u8]) -> Size) -> Size { messages.sum(size_of) }
+inline fn total(messages: [[u8]], size_of: fn([u8]) -> Size) -> Size {
+  sum = messages.sum(size_of)
+  Size.of(sum) else too_many_bytes(sum)
+}
+
+fn too_many_bytes(count: Int) -> never {
+  proved require count > 1 << 56
+
+  panic("the messages total more than 64 PiB")
+}
