@@ -111,8 +111,11 @@ test "the index comes within 5% of a full search, on a trained dictionary" {
 fn expect_plain_bytes(bytes: [u8], messages: [[u8]]) {
   (dictionary, plain) = (Dictionary.new(bytes), PlainEncoder.new(bytes))
   for message in messages {
+    var buffer = copy "> ".bytes
+    dictionary.encode_into(message, edit buffer)
     encoded = dictionary.encode(message)
     expect encoded == plain.encode(message)
+    expect buffer == concat(["> ", encoded])
     expect dictionary.decode(encoded, message.size) == message
   }
 }
