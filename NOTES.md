@@ -3,9 +3,16 @@
 ## Open questions
 - **Should a held-out sample count if a training sample has the very same bytes?** It does today.
   Samples are held out by position, since real traffic repeats itself and those savings are real.
-  A list that was duplicated by accident will report more than new messages would save.
+  A list that was duplicated by accident will report more than new messages would save: 300
+  messages of the demo's traffic report 66%, and three copies of them 86%.
 - **Should a damaged message, or the wrong dictionary, always be noticed?** It isn't today. A
   checksum would be a large share of a tiny message, so that's left to whatever carries it.
+- **Should a stretch keep a run of one byte at its end?** It doesn't today, since the run's repeats
+  earn nothing. So records that end in 175 zeros save 60%, whatever the budget. Keeping the run
+  would save 86% on those, but 1 to 3 points less on fields that are padded with spaces.
+- **Should a dictionary leave out bytes that only one sample has?** It doesn't today, if they lie
+  between two shared parts of a stretch, so a secret in a sample can reach every receiver. Ending a
+  stretch there would change every dictionary, and still keep a secret that two samples share.
 
 ## Rules that must always hold
 1. My dictionary is never larger than the budget that I gave.

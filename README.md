@@ -35,11 +35,15 @@ fn main() {
 whatever carries your messages should guard them and say which dictionary they need. The format is
 described at the top of coder/wire.stet.
 
+**A dictionary quotes its samples.** A stretch keeps whatever lies between its shared parts, even a
+password that only one sample had. Train only on what every receiver may read.
+
 ## How it trains
 A tenth of the samples are set aside. In the rest, each substring of 6 bytes is worth the number of
 samples that share it. The stretch of up to 128 bytes whose substrings are worth the most goes into
 the dictionary, and those substrings are worth nothing from then on. That repeats until the budget
-is spent, or nothing that's shared is left.
+is spent, or nothing that's shared is left. A larger dictionary needs longer addresses, and can save
+less, so compare the savings at a few budgets.
 
 Training uses every core that's idle, and gives the same dictionary on any number of them.
 
@@ -57,8 +61,9 @@ messages of a service's made-up traffic, and then codes five million more. On a 
 | 67% | 1 s on four cores, or 2.5 s on one | 0.7 ms | 750 ns a message | 190 ns a message |
 
 A message with fewer copies is quicker: the demo's events take about 400 ns and 140 ns. Training
-takes about 2.5 bytes of memory for each byte of such traffic, and up to about 20 for other samples.
-An index takes 8 to 20 for each byte of a dictionary of up to 64 KiB, and 16 to 36 for a larger one.
+takes about 2.5 bytes of memory for each byte of such traffic, and up to about 25 for other samples.
+Tiny samples take more, since each needs up to about 64 bytes of its own. An index takes 8 to 20
+bytes for each byte of a dictionary of up to 64 KiB, and 16 to 36 for a larger one.
 
 ## What's proved
 These hold for every input. The calls' claims are in smalldict.stet and coder/dictionary.stet, and
@@ -85,9 +90,9 @@ the rules that take several calls are in proved.stet.
   first group alone, and the reported savings are what `measure` gives for the second.
 - `measure` gives the number of messages, their total size, and the total size of what `encode`
   returns for them.
-- `train` always ends. It only fails on fewer than two samples, or if the budget or the total of the
-  training samples is 4 GiB or more. It can only panic if a total of sizes overflows, which takes
-  petabytes of samples, and the same goes for `measure`.
+- `train` always ends. It fails just when there are fewer than two samples, or when the training
+  samples or the stretches that it gathered come to 4 GiB or more. It can only panic if a sum
+  overflows an Int or a total of sizes passes 64 PiB, and the same goes for `measure`.
 
 **Where the proofs stop.** They don't cover running out of memory, or how long a call takes. They
 take the standard library's claims as given, and that a parallel loop gives a plain loop's result.
@@ -99,11 +104,13 @@ The lemmas are in coder/proofs/ and trainer/proofs/. `stet doc FILE --code` prin
 proofs. Proving everything from scratch takes about seven minutes on four cores.
 
 ## What's only tested
-- The encoder finds the copies that a plain version does, byte for byte. On the demo's events, its
-  output is within 5% of that from a full search.
+- The encoder finds the copies that a plain version does, byte for byte, in `encode` and in
+  `encode_into`. On the demo's events, its output is within 5% of that from a full search, with
+  dictionaries of 512 bytes and 4 KiB. The gap grows with the dictionary, to about 10% at 64 KiB.
 - The earliest stretch wins a tie, and trimming drops all that it can. The trainer is compared, byte
   for byte, with a plain version that scores every stretch afresh.
 - The dictionary doesn't depend on how training is divided among the cores.
+- A long `stretch_size` doesn't make training many times slower.
 - The held-out samples come from all over the list, and are listed in rising order.
 - The percentage and the text of a `Savings` are right, and the reported savings are close to what
   new events save.
