@@ -1,0 +1,44 @@
+// The six codes that a compact message is written in.
+
+import ./code { Code, Length, symbol_count }
+
+// Each field of a message has a code of its own. Those that usually gain the most from being
+// learned come first, since a small budget only has room for the first few.
+pub type Field = leftover | copy_size | leftover_count | source | message_size | distance
+
+pub const field_count = 6
+
+// The lengths of the words in each field's code, for a dictionary that hasn't learned that one.
+const default_lengths: List<Length> = List.filled_by(field_count * symbol_count, at => {
+  default_length(Field.all[at / symbol_count], at % symbol_count)
+})
+
+table default_length(field: Field, symbol: Int) -> Length {
+  :leftover                     | _         => 8
+  :copy_size or :leftover_count | 0..=15    => 5
+  :copy_size or :leftover_count | 16..=39   => 6
+  :copy_size or :leftover_count | 40..=55   => 8
+  :copy_size or :leftover_count | 56..=63   => 9
+  :copy_size or :leftover_count | _         => 12
+  _                             | 0..=119   => 7
+  _                             | 120..=239 => 11
+  _                             | _         => 12
+}
+
+pub type Codebook { pub readonly codes: List<Code> } where codes.size == field_count
+
+// `learned` has the lengths for the first few fields, one code after another. Returns none if they
+// aren't all those of a code.
+pub fn Codebook.new(learned: [Length]) -> Codebook? {
+  require learned.size <= field_count * symbol_count
+
+  lengths = learned + default_lengths[learned.size..]
+  var codes = List<Code>()
+  for index in 0..field_count {
+    codes.push(try Code.new(lengths[index * symbol_count..(index + 1) * symbol_count]))
+  }
+
+  Codebook { codes }
+}
+
+pub inline fn Codebook.code(self, field: Field) -> read Code { @codes[Int(field)] }
