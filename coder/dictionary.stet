@@ -3,7 +3,7 @@
 import system
 import ./encoder
 import ./index { Index }
-import ./wire { Addressing, DecodeError }
+import ./wire { Addressing, DecodeError, Span }
 
 // Positions are kept in 32 bits, both in an address and in the index.
 pub const max_size = (1 << 32) - 1
@@ -112,5 +112,23 @@ pub fn Dictionary.decode_into(
   wire.decode(@bytes, encoded, edit output, max_bytes) catch problem {
     output.truncate(size_before)
     fail problem
+  }
+}
+
+// Returns false if no copy can start with these 4 bytes.
+internal inline fn Dictionary.may_have(self, key: u32) -> Bool {
+  match @index {
+    :narrow(index) => index.filter.may_have(key)
+    :wide(index) => index.filter.may_have(key)
+  }
+}
+
+// Returns a span of the dictionary that `rest` starts with, which may be empty.
+internal inline fn Dictionary.find(self, rest: [u8]) -> Span {
+  require rest.size >= wire.min_copy
+
+  match @index {
+    :narrow(index) => index.find(@bytes, rest)
+    :wide(index) => index.find(@bytes, rest)
   }
 }

@@ -15,7 +15,9 @@
 import cursor/low_bits { Writer }
 import /coder/wire { DecodeError, min_copy }
 import ./codebook { Codebook }
-import ./fields { put_number, put_symbol, read_number, read_symbol }
+import ./fields { number_cost, put_number, put_symbol, read_number, read_symbol }
+
+const usual_count_cost = 4
 
 // A copy from earlier in the message overlaps itself if its distance is less than its size.
 pub type Source = start(Size) | distance(Size)
@@ -53,6 +55,15 @@ inline fn put_copy(edit writer: Writer, book: Codebook, one: Match) {
       put_number(edit writer, book.code(:source), 0)
       put_number(edit writer, book.code(:distance), distance - 1)
     }
+  }
+}
+
+// Returns about how many bits a copy takes, with the count of leftovers that has to follow it.
+pub inline fn copy_cost(book: Codebook, one: Match) -> Int {
+  usual_count_cost + number_cost(book.code(:copy_size), one.size - min_copy) + match one.source {
+    :start(start) => number_cost(book.code(:source), start + 1)
+    :distance(distance) =>
+      number_cost(book.code(:source), 0) + number_cost(book.code(:distance), distance - 1)
   }
 }
 

@@ -1,0 +1,60 @@
+// A compact dictionary, with its index and its codes.
+
+import /coder/dictionary as plain { Dictionary, TooLarge }
+import /coder/wire { DecodeError }
+import ./codebook { Codebook }
+import ./header { LoadError }
+import ./matcher
+import ./packing
+
+// `bytes` is what you save or send. The rest is worked out from them once, and never changes.
+pub type CompactDictionary { pub readonly bytes: List<u8>, stretches: Dictionary, book: Codebook }
+
+// Loads the bytes of a compact dictionary. Damage may go unnoticed, and then it's another
+// dictionary.
+pub fn CompactDictionary.new(bytes: [u8]) -> CompactDictionary fails LoadError | TooLarge {
+  parsed = header.parse(bytes)
+  book = Codebook.new(parsed.learned) else fail LoadError.bad_code
+  stretches = Dictionary.new(bytes[parsed.size..])
+  CompactDictionary { bytes, stretches, book }
+}
+
+pub fn CompactDictionary.encode(self, message: [u8]) -> List<u8> {
+  var output = List<u8>()
+  @encode_into(message, edit output)
+  output
+}
+
+// Appends the encoded message to output, so that one buffer can serve many calls.
+pub fn CompactDictionary.encode_into(self, message: [u8], edit output: List<u8>) {
+  // The matcher keeps a message's positions in 32 bits, as the index does a dictionary's.
+  if message.size <= plain.max_size {
+    packed = packing.pack(@book, message, matcher.find_matches(@book, @stretches, message))
+
+    // Storing would add at least 2 bytes.
+    if packed.size <= message.size + 2 {
+      output.extend(packed)
+      return
+    }
+  }
+
+  packing.store(message, edit output)
+}
+
+// A few encoded bytes can stand for gigabytes, so max_bytes has no default.
+pub fn CompactDictionary.decode(self, encoded: [u8], max_bytes: Size) -> List<u8>
+    fails DecodeError {
+  var output = List<u8>()
+  @decode_into(encoded, edit output, max_bytes)
+  output
+}
+
+// Appends the decoded message to output. If it fails, output is left as it was.
+pub fn CompactDictionary.decode_into(self, encoded: [u8], edit output: List<u8>, max_bytes: Size)
+    fails DecodeError {
+  size_before = output.size
+  packing.decode(@book, @stretches.bytes, encoded, edit output, max_bytes) catch problem {
+    output.truncate(size_before)
+    fail problem
+  }
+}
