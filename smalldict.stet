@@ -5,17 +5,25 @@
 //
 //     receiver = smalldict.Dictionary.new(trained.dictionary.bytes)
 //     decoded = receiver.decode(encoded, max_bytes: 10_000)
+//
+// `train_compact` and `CompactDictionary` are used in the same way. They take longer to code a
+// message, and make ids, digits and repeats much cheaper.
 
 pub module
 
+import ./coder/compact/dictionary as compact
+import ./coder/compact/header
 import ./coder/dictionary as coder
 import ./coder/wire
 import ./trainer/greedy
 import ./trainer/holdout
 import ./trainer/keys
+import ./trainer/learning
 
 pub type Dictionary = coder.Dictionary
+pub type CompactDictionary = compact.CompactDictionary
 pub type DecodeError = wire.DecodeError
+pub type LoadError = header.LoadError
 pub type TooLarge = coder.TooLarge
 pub type Percent = holdout.Percent
 pub type SubstringSize = keys.SubstringSize
@@ -43,6 +51,9 @@ pub data Trained {
   // What the dictionary saves on those samples.
   savings: Savings,
 }
+
+// The same as Trained, for the compact kind.
+pub data CompactTrained { dictionary: CompactDictionary, held_out: List<Size>, savings: Savings }
 
 pub data TooFewSamples {}
 
@@ -99,15 +110,43 @@ pub fn train(samples: [[u8]], budget: Size, options: Options = Options {}) -> Tr
     result.savings == measure(result.dictionary, chosen(samples, result.held_out))
   }
 
+  (training, held_out) = divided(samples, options)
+  dictionary =
+    Dictionary.new(greedy.gather(training, budget, options.stretch_size, options.substring_size))
+  savings = measure(dictionary, chosen(samples, held_out))
+  Trained { dictionary, held_out, savings }
+}
+
+// Builds a compact dictionary that's saved in at most `budget` bytes. It keeps 48 bytes and an
+// eighth of the budget, but no more than 384 bytes, for the codes that it learns. The stretches are
+// those that `train` gathers with the rest. The same arguments always give the same result.
+pub fn train_compact(samples: [[u8]], budget: Size, options: Options = Options {}) -> CompactTrained
+    fails TooFewSamples | TooLarge {
+  (training, held_out) = divided(samples, options)
+  stretches = Dictionary.new(
+    greedy.gather(
+      training,
+      learning.stretch_budget(budget),
+      options.stretch_size,
+      options.substring_size,
+    )
+  )
+  saved = learning.learn(training, stretches, budget - stretches.bytes.size) + stretches.bytes
+
+  // The sender loads the saved bytes too, so it can't know anything that a receiver doesn't.
+  dictionary = CompactDictionary.new(saved) catch _ { panic("a trained dictionary didn't load") }
+  savings = measure(dictionary, chosen(samples, held_out))
+  CompactTrained { dictionary, held_out, savings }
+}
+
+// Returns the samples to train on, and the indexes of the others.
+inline fn divided(samples: [[u8]], options: Options) -> (List<[u8]>, List<Size>)
+    fails TooFewSamples | TooLarge {
   if samples.size < 2 { fail TooFewSamples {} }
   sides = holdout.split(samples.size, options.held_out_percent, options.seed)
   training = chosen(samples, sides.training)
   if training.sum(sample => sample.size) > coder.max_size { fail TooLarge {} }
-
-  dictionary =
-    Dictionary.new(greedy.gather(training, budget, options.stretch_size, options.substring_size))
-  savings = measure(dictionary, chosen(samples, sides.held_out))
-  Trained { dictionary, held_out: sides.held_out, savings }
+  (training, sides.held_out)
 }
 
 fn chosen(samples: [[u8]], indexes: [Size]) -> List<[u8]> {
@@ -138,8 +177,19 @@ pub Savings is Shown {
   }
 }
 
+// A dictionary of either kind.
+pub trait Encoder { encode(self, message: [u8]) -> List<u8> }
+
+pub coder.Dictionary is Encoder {
+  fn encode(self, message: [u8]) -> List<u8> { @encode(message) }
+}
+
+pub compact.CompactDictionary is Encoder {
+  fn encode(self, message: [u8]) -> List<u8> { @encode(message) }
+}
+
 // Measures a dictionary on any messages, as when you want to know whether it has gone stale.
-pub fn measure(dictionary: Dictionary, messages: [[u8]]) -> Savings {
+pub fn measure(dictionary: any Encoder, messages: [[u8]]) -> Savings {
   claim never panics except [too_many_bytes, prelude.Slice.sum]
   claim terminates
   claim result.messages == messages.size

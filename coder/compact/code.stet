@@ -31,7 +31,7 @@ pub fn Code.new(lengths: [Length]) -> Code? {
   var slots: List<Entry> = [Entry { symbol: 0, length: 0 }]
   for length in 1..max_length + 1 {
     // With one more bit, each word so far starts twice as many slots.
-    slots = slots + slots
+    slots.append(copy slots)
     if not place_words(length, edit words, edit slots) { return none }
   }
 

@@ -1,0 +1,156 @@
+// Trains and uses compact dictionaries, as a user of the package would.
+
+import codec
+import random
+import smalldict { CompactDictionary, CompactTrained, Options, measure, train, train_compact }
+import /demo/events { events }
+import /demo/traffic { Traffic }
+
+fn id_messages(count: Size, seed: Int) -> List<List<u8>> {
+  var rng = random.new(seed)
+  List.filled_by(count, _ => concat(["request_id={codec.hex(rng.bytes(16))} status=ok"]))
+}
+
+fn records(count: Size, seed: Int) -> List<List<u8>> {
+  var rng = random.new(seed)
+  List.filled_by(count, _ => concat(["record={codec.hex(rng.bytes(8))};", [u8(0); 176]]))
+}
+
+fn all_bytes() -> List<u8> { List.filled_by(256, byte => u8(byte)) }
+
+fn views(messages: [List<u8>]) -> List<[u8]> { messages.map(message => message[..]) }
+
+fn trained_on_ids(budget: Size = 4096) -> CompactTrained {
+  train_compact(views(id_messages(5000, 1)), budget)
+}
+
+fn trained_on_records() -> CompactTrained { train_compact(views(records(5000, 1)), 4096) }
+
+fn carries(dictionary: CompactDictionary, message: [u8]) -> Bool {
+  dictionary.decode(dictionary.encode(message), message.size) == message
+}
+
+test "ids take about half a byte a digit, and a receiver needs only the saved bytes" {
+  sender = trained_on_ids().dictionary
+  receiver = CompactDictionary.new(sender.bytes)
+  messages = id_messages(500, 2)
+  expect sender.bytes.size <= 4096
+  expect measure(sender, views(messages)).encoded_bytes <= 27 * 500
+  for message in messages {
+    encoded = sender.encode(message)
+    expect receiver.decode(encoded, 53) == message
+    expect receiver.encode(message) == encoded
+  }
+}
+
+test "the same samples are held out as for a plain dictionary, and have no part in it" {
+  var samples = id_messages(5000, 1)
+  before = train_compact(views(samples), 4096)
+  expect before.held_out == train(views(samples), 4096).held_out
+  expect before.savings.encoded_bytes
+    == before.held_out.sum(index => before.dictionary.encode(samples[index]).size)
+
+  for index in before.held_out { samples[index] = List.filled(53, u8('Z')) }
+  expect train_compact(views(samples), 4096).dictionary.bytes == before.dictionary.bytes
+}
+
+test "padding costs little" {
+  expect measure(trained_on_records().dictionary, views(records(500, 2))).encoded_bytes <= 20 * 500
+}
+
+test "a message that's unlike the samples grows by a few bytes, or shrinks if it repeats" {
+  var rng = random.new(1)
+  dictionary = trained_on_ids().dictionary
+  for (message, most) in [
+    (rng.bytes(40).repeat(10), 100),
+    (List<u8>(), 4),
+    (all_bytes(), 260),
+    (rng.bytes(16_384), 16_388),
+    (rng.bytes(1_000_000), 1_000_011),
+  ] {
+    encoded = dictionary.encode(message)
+    expect encoded.size <= most
+    expect dictionary.decode(encoded, message.size) == message
+  }
+}
+
+test "a million zeros are tiny, and need a limit of a million" {
+  dictionary = trained_on_ids().dictionary
+  zeros = List.filled(1_000_000, u8(0))
+  encoded = dictionary.encode(zeros)
+  expect encoded.size <= 20
+  expect dictionary.decode(encoded, 1_000_000) == zeros
+
+  var buffer = copy "abc".bytes
+  expect dictionary.decode_into(encoded, edit buffer, 999_999) fails :over_limit
+  expect buffer == "abc".bytes
+}
+
+test "a message is refused if it's cut short anywhere, or has a byte added" {
+  (dictionary, messages) = if each(true, false) {
+    (trained_on_ids().dictionary, id_messages(20, 2))
+  } else {
+    (trained_on_records().dictionary, records(20, 2))
+  }
+
+  for message in messages {
+    encoded = dictionary.encode(message)
+    for size in 0..encoded.size {
+      expect dictionary.decode(encoded[..size], 200) fails :truncated
+    }
+
+    expect dictionary.decode(encoded + [0], 200) fails :trailing_bytes
+  }
+}
+
+test "a small budget is kept, and still gives a dictionary" {
+  budget = each(0, 1, 100, 300, 1000)
+  saved = trained_on_ids(budget).dictionary.bytes
+  expect saved.size <= budget
+  expect carries(CompactDictionary.new(saved), id_messages(1, 2)[0])
+}
+
+test "any samples can be trained on, and the stretches are those of a smaller plain dictionary" (
+  samples: List<List<u8>>,
+  budget: Size,
+  options: Options,
+) {
+  twice = views(samples) + views(samples)
+  if twice.size < 2 {
+    expect train_compact(twice, budget, options) fails smalldict.TooFewSamples {}
+    return
+  }
+
+  compact = train_compact(twice, budget, options)
+  plain = train(twice, max(budget - min(48 + budget / 8, 384), 0), options)
+  expect compact.dictionary.bytes.size <= budget
+  expect compact.dictionary.bytes.ends_with(plain.dictionary.bytes)
+  expect compact.held_out == plain.held_out
+  for sample in samples { expect carries(compact.dictionary, sample) }
+}
+
+test "4 GiB of samples is too much" {
+  megabyte = List.filled(1 << 20, u8(0))
+  options = Options { held_out_percent: 50 }
+  expect train_compact(List.filled(8192, megabyte[..]), 100, options) fails smalldict.TooLarge {}
+}
+
+test "an id that comes four times is paid for about once" {
+  var rng = random.new(1)
+  (dictionary, id) = (trained_on_ids().dictionary, codec.hex(rng.bytes(16)))
+  once = dictionary.encode("request_id={id} a= b= c= status=ok")
+  expect dictionary.encode("request_id={id} a={id} b={id} c={id} status=ok").size <= once.size + 15
+}
+
+test "JSON takes at most three quarters of what it does with a plain dictionary" {
+  var traffic = Traffic.new(1)
+  texts = if each(true, false) { events(1000, 1) } else { traffic.messages(1000) }
+  samples = texts.map(text => text.bytes)
+  expect 4 * train_compact(samples, 4096).savings.encoded_bytes
+    <= 3 * train(samples, 4096).savings.encoded_bytes
+}
+
+test "a dictionary that quotes every sample whole still makes new ids cheap" {
+  dictionary = train_compact(views(id_messages(30, 1).repeat(4)), 4096).dictionary
+  expect measure(dictionary, views(id_messages(100, 2))).encoded_bytes <= 27 * 100
+}

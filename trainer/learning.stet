@@ -1,0 +1,101 @@
+// Learns a compact dictionary's codes, by counting the symbols that the samples are written with.
+
+import /coder/compact/code { Length, symbol_count }
+import /coder/compact/codebook { Codebook, Field, field_count }
+import /coder/compact/fields { Number, symbol_of }
+import /coder/compact/header
+import /coder/compact/matcher
+import /coder/compact/packing { Match }
+import /coder/dictionary { Dictionary }
+import /coder/wire { min_copy }
+
+// The codes decide which copies pay, and the copies decide the codes, so each round starts from the
+// codes of the one before.
+const rounds = 2
+
+const assumed_leftovers = 32.0
+
+// How much of a budget the stretches may take. The codes get all that they leave. For text, the
+// first code takes about 50 bytes, and all six about 150.
+pub fn stretch_budget(budget: Size) -> Size { max(budget - min(48 + budget / 8, 384), 0) }
+
+// Returns a header of at most `room` bytes, with as many learned codes as fit.
+pub fn learn(samples: [[u8]], stretches: Dictionary, room: Size) -> List<u8> {
+  if room == 0 { return [] }
+
+  var learned = List<Length>()
+  for _ in 0..rounds {
+    book = Codebook.new(learned) else panic("the learned lengths aren't those of a code")
+    var counts = Counts.new(stretches.bytes)
+    for sample in samples {
+      counts.add_message(sample, matcher.find_matches(book, stretches, sample))
+    }
+
+    learned = counts.lengths_within(room)
+  }
+
+  header.write(learned)
+}
+
+// How often each field has each symbol.
+type Counts { weights: List<F64> } where weights.size == field_count * symbol_count
+
+// Samples that the stretches quote whole have no leftovers, though new messages will. So the counts
+// start with a few leftovers' worth of the stretches' own bytes.
+fn Counts.new(stretches: [u8]) -> Counts {
+  var counts = Counts { weights: List.filled(field_count * symbol_count, 0.0) }
+  for byte in stretches {
+    counts.add_symbol(:leftover, byte, assumed_leftovers / F64(stretches.size))
+  }
+
+  counts
+}
+
+// Counts the fields that packing.pack would write.
+fn Counts.add_message(edit self, message: [u8], matches: [Match]) {
+  @add_number(:message_size, message.size)
+  var written: Size = 0
+  for one in matches {
+    @add_leftovers(message[written..one.at])
+    @add_number(:copy_size, one.size - min_copy)
+    match one.source {
+      :start(start) => @add_number(:source, start + 1)
+      :distance(distance) => {
+        @add_number(:source, 0)
+        @add_number(:distance, distance - 1)
+      }
+    }
+
+    written = one.at + one.size
+  }
+
+  if written < message.size { @add_leftovers(message[written..]) }
+}
+
+fn Counts.add_leftovers(edit self, leftovers: [u8]) {
+  @add_number(:leftover_count, leftovers.size)
+  for byte in leftovers { @add_symbol(:leftover, byte) }
+}
+
+fn Counts.add_number(edit self, field: Field, number: Number) {
+  @add_symbol(field, symbol_of(number))
+}
+
+fn Counts.add_symbol(edit self, field: Field, symbol: u8, weight: F64 = 1.0) {
+  @weights[Int(field) * symbol_count + symbol] += weight
+}
+
+// Returns the lengths of as many of the first codes as a header of `room` bytes can hold. It
+// stops at a field that no sample used, since the default code is a better guess for that.
+fn Counts.lengths_within(self, room: Size) -> List<Length> {
+  var learned = List<Length>()
+  for index in 0..field_count {
+    weights = @weights[index * symbol_count..(index + 1) * symbol_count]
+    if weights.all(weight => weight == 0.0) { break }
+    more = learned + code.lengths_for(weights)
+    if header.write(more).size > room { break }
+    learned = more
+  }
+
+  learned
+}
