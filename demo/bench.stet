@@ -1,8 +1,9 @@
-// Times training, indexing, encoding and decoding, and checks that every message comes back.
+// Times training, loading, encoding and decoding with both kinds of dictionary, and checks that
+// every message comes back.
 
 import cli
 import io
-import smalldict { Dictionary, SubstringSize }
+import smalldict { CompactDictionary, Dictionary, Options, Savings, SubstringSize }
 import ./events { events }
 
 // Times the package on made-up events, or on your own messages.
@@ -10,8 +11,8 @@ data Bench {
   file: cli.File?,        // one message on each line
   events: Size = 10_000,  // how many events to make up, if there's no file
   budget: Size = 16_384,
-  stretch_size: Size = smalldict.Options {}.stretch_size,
-  substring_size: SubstringSize = smalldict.Options {}.substring_size,
+  stretch_size: Size = Options {}.stretch_size,
+  substring_size: SubstringSize = Options {}.substring_size,
 } where stretch_size >= substring_size, "--stretch-size is below --substring-size"
 
 Bench is cli.Cli { file as "FILE" }
@@ -25,40 +26,73 @@ fn main() -> u8 {
   }
 
   messages = lines.lines()
-  options = smalldict.Options {
-    stretch_size: bench.stretch_size,
-    substring_size: bench.substring_size,
-  }
+  options = Options { stretch_size: bench.stretch_size, substring_size: bench.substring_size }
 
-  start = Clock.monotonic()
-  trained = smalldict.train(messages, bench.budget, options)
-  trained_at = Clock.monotonic()
-  dictionary = Dictionary.new(trained.dictionary.bytes)
-  indexed_at = Clock.monotonic()
-  Console.print("held out  {trained.savings}")
-  Console.print("train     {(trained_at - start).ms()} ms for {messages.size} samples")
-  Console.print(
-    "index     {(indexed_at - trained_at).micros()} us for {dictionary.bytes.size} bytes"
-  )
-  time_coder(dictionary, messages)
+  time_plain(messages, bench.budget, options)
+  time_compact(messages, bench.budget, options)
   0
 }
 
-fn time_coder(dictionary: Dictionary, messages: [[u8]]) {
-  encoded = messages.map(message => dictionary.encode(message))
+fn time_plain(messages: [[u8]], budget: Size, options: Options) {
+  (trained, training) = timed(() => smalldict.train(messages, budget, options))
+  (dictionary, indexing) = timed(() => Dictionary.new(trained.dictionary.bytes))
+  Console.print("plain")
+  print_setup(trained.savings, training, messages.size, indexing, dictionary.bytes.size)
+  time_coder(
+    messages,
+    (message, edit buffer) => dictionary.encode_into(message, edit buffer),
+    (encoded, edit buffer, size) => dictionary.decode_into(encoded, edit buffer, size),
+  )
+}
+
+fn time_compact(messages: [[u8]], budget: Size, options: Options) {
+  (trained, training) = timed(() => smalldict.train_compact(messages, budget, options))
+  (dictionary, indexing) = timed(() => CompactDictionary.new(trained.dictionary.bytes))
+  Console.print("\ncompact")
+  print_setup(trained.savings, training, messages.size, indexing, dictionary.bytes.size)
+  time_coder(
+    messages,
+    (message, edit buffer) => dictionary.encode_into(message, edit buffer),
+    (encoded, edit buffer, size) => dictionary.decode_into(encoded, edit buffer, size),
+  )
+}
+
+fn timed<T, E>(work: fn() -> T fails E) -> (T, Duration) fails E {
+  start = Clock.monotonic()
+  value = work()
+  (value, Clock.monotonic() - start)
+}
+
+fn print_setup(
+  savings: Savings,
+  training: Duration,
+  samples: Size,
+  indexing: Duration,
+  size: Size,
+) {
+  Console.print("held out  {savings}")
+  Console.print("train     {training.ms()} ms for {samples} samples")
+  Console.print("index     {indexing.micros()} us for {size} bytes")
+}
+
+fn time_coder<E>(
+  messages: [[u8]],
+  encode: fn([u8], edit List<u8>),
+  decode: fn([u8], edit List<u8>, Size) fails E,
+) fails E {
+  var encoded = List.filled(messages.size, List<u8>())
   for index, message in messages {
-    if dictionary.decode(encoded[index]) != message { panic("a message didn't come back") }
+    var decoded = List<u8>()
+    encode(message, edit encoded[index])
+    decode(encoded[index], edit decoded, message.size)
+    if decoded != message { panic("a message didn't come back") }
   }
 
-  time_each(
-    "encode",
-    messages,
-    (index, edit buffer) => dictionary.encode_into(messages[index], edit buffer),
-  )
+  time_each("encode", messages, (index, edit buffer) => encode(messages[index], edit buffer))
   time_each(
     "decode",
     messages,
-    (index, edit buffer) => dictionary.decode_into(encoded[index], edit buffer),
+    (index, edit buffer) => decode(encoded[index], edit buffer, messages[index].size),
   )
 }
 
