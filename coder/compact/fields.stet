@@ -35,12 +35,23 @@ pub inline fn put_number(edit writer: Writer, code: Code, number: Number) {
   writer.put(number, extra_bits(number))
 }
 
-// `at` counts bits.
-pub inline fn read_symbol(code: Code, encoded: [u8], edit at: Size) -> u8 fails DecodeError {
-  entry = code.slots[low_bits.peek_at(encoded, at) & (slot_count - 1)]
-  at += entry.length
-  if at > 8 * encoded.size { fail :truncated }
-  entry.symbol
+// Appends `count` symbols to output. `at` counts bits.
+pub inline fn read_symbols(
+  code: Code,
+  encoded: [u8],
+  edit at: Size,
+  count: Size,
+  edit output: List<u8>,
+) fails DecodeError {
+  var bits = low_bits.peek_at(encoded, at)
+  for _ in 0..count {
+    // The next symbol's bits are loaded from this one's position, so the load needn't wait for it.
+    entry = code.slots[bits & (slot_count - 1)]
+    bits = low_bits.peek_at(encoded, at) >> entry.length
+    at += entry.length
+    if at > 8 * encoded.size { fail :truncated }
+    output.push(entry.symbol)
+  }
 }
 
 pub inline fn read_number(code: Code, encoded: [u8], edit at: Size) -> Number fails DecodeError {

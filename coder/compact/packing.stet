@@ -15,7 +15,7 @@
 import cursor/low_bits { Writer }
 import /coder/wire { DecodeError, min_copy }
 import ./codebook { Codebook }
-import ./fields { number_cost, put_number, put_symbol, read_number, read_symbol }
+import ./fields { number_cost, put_number, put_symbol, read_number, read_symbols }
 
 const usual_count_cost = 4
 
@@ -26,7 +26,7 @@ pub type Source = start(Size) | distance(Size)
 pub data Match { at: Size, size: Size, source: Source }
 
 // The matches have to be in order, and apart. All other bytes are leftovers.
-pub fn pack(book: Codebook, message: [u8], matches: [Match]) -> List<u8> {
+pub simd fn pack(book: Codebook, message: [u8], matches: [Match]) -> List<u8> {
   var bytes = List<u8>()
   bytes.reserve(min(message.size, 256))
   var writer = Writer.append_to(bytes), written: Size = 0
@@ -120,9 +120,7 @@ inline fn read_leftovers(
 ) fails DecodeError {
   count = read_number(book.code(:leftover_count), encoded, edit at)
   if count > room { fail :bad_count }
-  for _ in 0..count {
-    output.push(read_symbol(book.code(:leftover), encoded, edit at))
-  }
+  read_symbols(book.code(:leftover), encoded, edit at, count, edit output)
 }
 
 // The message so far is `output[base..]`. What's before it is the caller's, and can't be copied.
