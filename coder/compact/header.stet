@@ -9,6 +9,8 @@
 //
 // No bytes at all are a dictionary too, which has no stretches and has learned nothing.
 
+part proofs/header
+
 import ./code { Length, max_length, symbol_count }
 import ./codebook { field_count }
 
@@ -33,14 +35,47 @@ pub LoadError is Shown {
 // `size` is how many of the saved bytes come before the stretches.
 pub data Header { learned: List<Length>, size: Size }
 
+spec fn lengths_of(byte: u8) -> List<Length> {
+  claim result.size >= 2
+
+  if byte < 144 {
+    [byte / 12 + 1, byte % 12 + 1]
+  } else {
+    List<Length>.filled(2 * (byte - 142), 12)
+  }
+}
+
+spec fn lengths_in(packed: [u8]) -> List<Length> { packed.flat_map(byte => lengths_of(byte)) }
+
+// Whether saved bytes start with this header.
+pub spec fn starts_with(saved: [u8], header: Header) -> Bool {
+  if saved.size == 0 { return header.size == 0 and header.learned.size == 0 }
+  1 <= header.size <= saved.size
+    and header.learned.size == (saved[0] - 0xf8) * symbol_count
+    and header.learned.size <= field_count * symbol_count
+    and header.learned == lengths_in(saved[1..][..header.size - 1])
+}
+
 pub fn write(learned: [Length]) -> List<u8> {
   require learned.size % symbol_count == 0, learned.size <= field_count * symbol_count
 
+  claim never panics
+  claim terminates
+  claim result.size >= 1 and starts_with(result, Header { learned, size: result.size })
+  claim if learned.size == 0 { result.size == 1 }
+
   var packed = List<u8>()
   for index in 0..learned.size / 2 {
+    invariant lengths_in(packed) == learned[..2 * index] and packed.size <= index
+
     pair = max_length * (learned[2 * index] - 1) + (learned[2 * index + 1] - 1)
     if pair == longest_pair and packed.last() is some(run) and longest_pair <= run < 255 {
+      proof one_more_byte(packed, packed.size - 1)
+      spec before = packed
       packed[packed.size - 1] = run + 1
+      proof one_more_byte(packed, packed.size - 1)
+      prove packed[..packed.size - 1] == before[..packed.size - 1]
+      prove lengths_of(run + 1) == lengths_of(run) + [12, 12]
     } else {
       packed.push(pair)
     }
@@ -51,13 +86,28 @@ pub fn write(learned: [Length]) -> List<u8> {
 }
 
 pub fn parse(saved: [u8]) -> Header fails LoadError {
+  claim never panics
+  claim terminates
+  claim if succeeds { starts_with(saved, result) }
+  claim every header: Header {
+    if starts_with(saved, header) { succeeds and result == header }
+  }
+
   first = saved.first() else return Header { learned: [], size: 0 }
   if not tag <= first <= tag + field_count { fail :not_compact }
 
   wanted = (Int(first) - tag) * symbol_count
   var learned = List<Length>(), size: Size = 1
   while learned.size < wanted {
+    invariant 1 <= size <= saved.size and learned == lengths_in(saved[1..][..size - 1])
+    invariant every header: Header {
+      if starts_with(saved, header) { size <= header.size }
+    }
+
+    decreases saved.size - size
+
     byte = saved.get(size) else fail :truncated
+    proof one_more_byte(saved[1..], size - 1)
     size += 1
     if byte < longest_pair {
       learned.push(byte / max_length + 1)
@@ -65,6 +115,12 @@ pub fn parse(saved: [u8]) -> Header fails LoadError {
     } else {
       learned.grow_by(2 * (Int(byte) - longest_pair + 1), max_length)
     }
+  }
+
+  prove every header: Header {
+    if starts_with(saved, header) { size == header.size }
+  } by {
+    more_bytes(saved[1..], size - 1, header.size - 1)
   }
 
   if learned.size > wanted { fail :bad_code }
