@@ -1,7 +1,8 @@
 // The rules that take more than one call to state. The package's users can't import this file.
 
+import ./coder/compact/dictionary as compact
 import ./coder/wire
-import ./smalldict { Dictionary }
+import ./smalldict { CompactDictionary, Dictionary }
 import ./trainer/keys { has_part, keys_are_substrings, keys_of_part }
 import ./trainer/scoring { Task, covered_scores_nothing, scoring_of }
 
@@ -44,6 +45,24 @@ pub proof fn cut_is_refused(dictionary: Dictionary, encoded: [u8], max_bytes: Si
   claim dictionary.decode(encoded[..size], max_bytes) fails :truncated
 
   wire.cut_is_truncated(dictionary.bytes, encoded, size)
+}
+
+// If some bytes decode as a compact message, then they're refused wherever they're cut short, and
+// whatever is added to them.
+pub proof fn compact_has_one_end(
+  dictionary: CompactDictionary,
+  encoded: [u8],
+  other: [u8],
+  max_bytes: Size,
+) {
+  require dictionary.decode(encoded, max_bytes) succeeds, other != encoded
+
+  claim if other.is_prefix_of(encoded) { dictionary.decode(other, max_bytes) fails :truncated }
+  claim if encoded.is_prefix_of(other) { dictionary.decode(other, max_bytes) fails :trailing_bytes }
+
+  if other.is_prefix_of(encoded) or encoded.is_prefix_of(other) {
+    compact.only_one_end(dictionary, encoded, other, max_bytes)
+  }
 }
 
 // `train` claims that each stretch has the best score, which it states by keys. In terms of bytes,

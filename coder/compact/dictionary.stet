@@ -3,16 +3,30 @@
 import /coder/dictionary as plain { Dictionary, TooLarge }
 import /coder/wire { DecodeError }
 import ./codebook { Codebook }
+import ./format
 import ./header { LoadError }
 import ./matcher
 import ./packing
 
 // `bytes` is what you save or send. The rest is worked out from them once, and never changes.
 pub type CompactDictionary { pub readonly bytes: List<u8>, stretches: Dictionary, book: Codebook }
+  claim header.parse(@bytes) returns parsed
+    and @stretches.bytes == @bytes[parsed.size..]
+    and Codebook.new(parsed.learned) == some(@book)
+
+// What the format says these bytes mean, or why they're refused.
+pub spec fn CompactDictionary.meaning(self, encoded: [u8], max_bytes: Int) -> List<u8>
+    fails DecodeError {
+  format.meaning(@book, @stretches.bytes, encoded, max_bytes)
+}
 
 // Loads the bytes of a compact dictionary. Damage may go unnoticed, and then it's another
 // dictionary.
 pub fn CompactDictionary.new(bytes: [u8]) -> CompactDictionary fails LoadError | TooLarge {
+  claim never panics
+  claim terminates
+  claim if succeeds { result.bytes == bytes }
+
   parsed = header.parse(bytes)
   book = Codebook.new(parsed.learned) else fail LoadError.bad_code
   stretches = Dictionary.new(bytes[parsed.size..])
@@ -44,6 +58,14 @@ pub fn CompactDictionary.encode_into(self, message: [u8], edit output: List<u8>)
 // A few encoded bytes can stand for gigabytes, so max_bytes has no default.
 pub fn CompactDictionary.decode(self, encoded: [u8], max_bytes: Size) -> List<u8>
     fails DecodeError {
+  claim never panics
+  claim terminates
+  claim if succeeds { result.size <= max_bytes }
+
+  // It accepts just the valid messages that fit, and returns what the format says they mean.
+  claim if succeeds { result == @meaning(encoded, max_bytes) }
+  claim if fails problem { @meaning(encoded, max_bytes) fails problem }
+
   var output = List<u8>()
   @decode_into(encoded, edit output, max_bytes)
   output
@@ -52,9 +74,32 @@ pub fn CompactDictionary.decode(self, encoded: [u8], max_bytes: Size) -> List<u8
 // Appends the decoded message to output. If it fails, output is left as it was.
 pub fn CompactDictionary.decode_into(self, encoded: [u8], edit output: List<u8>, max_bytes: Size)
     fails DecodeError {
+  claim never panics
+  claim terminates
+  claim output.size <= old output.size + max_bytes
+  claim if fails { output == old output }
+
+  // It does what `decode` does, and keeps what the buffer had.
+  claim if succeeds { output == old output + @meaning(encoded, max_bytes) }
+  claim if fails problem { @meaning(encoded, max_bytes) fails problem }
+
   size_before = output.size
   packing.decode(@book, @stretches.bytes, encoded, edit output, max_bytes) catch problem {
     output.truncate(size_before)
     fail problem
   }
+}
+
+pub proof fn only_one_end(
+  dictionary: CompactDictionary,
+  encoded: [u8],
+  other: [u8],
+  max_bytes: Int,
+) {
+  require dictionary.meaning(encoded, max_bytes) succeeds, format.agree(encoded, other)
+
+  claim if other.size < encoded.size { dictionary.meaning(other, max_bytes) fails :truncated }
+  claim if other.size > encoded.size { dictionary.meaning(other, max_bytes) fails :trailing_bytes }
+
+  format.only_one_end(dictionary.book, dictionary.stretches.bytes, encoded, other, max_bytes)
 }

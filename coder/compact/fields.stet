@@ -4,9 +4,12 @@
 // then its other bits as they are. So each number below 16 is its own symbol, and after that each
 // doubling takes eight symbols.
 
+part proofs/fields
+
 import cursor/low_bits { Writer }
 import /coder/wire { DecodeError }
 import ./code { Code, slot_count }
+import ./format { Part, Value, number_in, symbol_in, with_symbols }
 
 // The numbers that the 256 symbols reach.
 pub type Number = Int where 0 <= it < 1 << 34
@@ -35,6 +38,13 @@ pub inline fn put_number(edit writer: Writer, code: Code, number: Number) {
   writer.put(number, extra_bits(number))
 }
 
+// The message so far, if it starts at `base` in the buffer.
+pub spec fn part_in(output: [u8], base: Int, at: Int) -> Part {
+  require 0 <= base <= output.size
+
+  Part { bytes: output[base..], end: at }
+}
+
 // Appends `count` symbols to output. `at` counts bits.
 pub inline fn read_symbols(
   code: Code,
@@ -43,8 +53,27 @@ pub inline fn read_symbols(
   count: Size,
   edit output: List<u8>,
 ) fails DecodeError {
+  proved require at <= 8 * encoded.size
+
+  spec whole = with_symbols(code, encoded, count, Part { bytes: [], end: old at })
+  claim never panics
+  claim (old output).is_prefix_of(output) and output.size <= old output.size + count
+  claim if succeeds { whole == part_in(output, old output.size, at) }
+  claim if fails problem { problem == :truncated and (whole fails problem) }
+
+  proof peeked(code, encoded, at)
   var bits = low_bits.peek_at(encoded, at)
-  for _ in 0..count {
+  for done in 0..count {
+    spec rest = with_symbols(code, encoded, count - done, part_in(output, old output.size, at))
+
+    invariant at <= 8 * encoded.size
+      and bits & (slot_count - 1) == low_bits.number_at(encoded, at, 12)
+    invariant (old output).is_prefix_of(output) and output.size == old output.size + done
+    invariant if rest succeeds { whole == rest }
+    invariant if rest fails problem { whole fails problem }
+
+    proof peeked(code, encoded, at)
+
     // The next symbol's bits are loaded from this one's position, so the load needn't wait for it.
     entry = code.slots[bits & (slot_count - 1)]
     bits = low_bits.peek_at(encoded, at) >> entry.length
@@ -55,9 +84,22 @@ pub inline fn read_symbols(
 }
 
 pub inline fn read_number(code: Code, encoded: [u8], edit at: Size) -> Number fails DecodeError {
+  proved require at <= 8 * encoded.size
+
+  claim never panics
+  claim if succeeds {
+    number_in(code, encoded, old at) == Value { value: result, end: at }
+  }
+
+  claim if fails problem {
+    problem == :truncated and (number_in(code, encoded, old at) fails problem)
+  }
+
   bits = low_bits.peek_at(encoded, at)
   entry = code.slots[bits & (slot_count - 1)]
   extra = max(Int(entry.symbol) / 8 - 1, 0)
+  proof peeked(code, encoded, at)
+  proof low_bits.buffer_has_number(bits >> entry.length, encoded, at + entry.length, 45, extra)
   at += entry.length + extra
   if at > 8 * encoded.size { fail :truncated }
   ((entry.symbol - 8 * extra) << extra) + Int((bits >> entry.length) & ((u64(1) << extra) - 1))

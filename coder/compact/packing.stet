@@ -15,7 +15,8 @@
 import cursor/low_bits { Writer }
 import /coder/wire { DecodeError, min_copy }
 import ./codebook { Codebook }
-import ./fields { number_cost, put_number, put_symbol, read_number, read_symbols }
+import ./fields { number_cost, part_in, put_number, put_symbol, read_number, read_symbols }
+import ./format { Part, finished, meaning, unpacked, with_copy, with_leftovers }
 
 const usual_count_cost = 4
 
@@ -80,6 +81,14 @@ pub fn decode(
   edit output: List<u8>,
   max_bytes: Size,
 ) fails DecodeError {
+  spec read = meaning(book, stretches, encoded, max_bytes)
+  claim never panics
+  claim terminates
+  claim (old output).is_prefix_of(output)
+  claim output.size <= old output.size + max_bytes
+  claim if succeeds { output == old output + read }
+  claim if fails problem { read fails problem }
+
   first = encoded.first() else fail :truncated
   if first % 2 == 1 {
     wire.decode([], encoded[1..], edit output, max_bytes)
@@ -95,6 +104,17 @@ simd fn unpack(
   edit output: List<u8>,
   max_bytes: Size,
 ) fails DecodeError {
+  proved require encoded.size > 0
+
+  spec read = unpacked(book, stretches, encoded, max_bytes)
+  claim never panics
+  claim terminates
+  claim (old output).is_prefix_of(output)
+  claim output.size <= old output.size + max_bytes
+  claim if succeeds { output == old output + read }
+  claim if fails problem { read fails problem }
+  claim if fails :over_limit { output == old output }
+
   var at: Size = 1
   size = read_number(book.code(:message_size), encoded, edit at)
   if size > max_bytes { fail :over_limit }
@@ -102,28 +122,49 @@ simd fn unpack(
   // The size may be a lie, so a long message only gets memory as its bytes turn up.
   output.reserve(min(size, 4096))
   base = output.size
+  spec first = Part { bytes: [], end: at }
   while output.size < base + size {
-    read_leftovers(book, encoded, edit at, edit output, base + size - output.size)
+    spec whole = finished(book, stretches, encoded, size, first)
+    spec rest = finished(book, stretches, encoded, size, part_in(output, base, at))
+
+    invariant (old output).is_prefix_of(output) and at <= 8 * encoded.size
+    invariant if rest succeeds { whole == rest }
+    invariant if rest fails problem { whole fails problem }
+    decreases base + size - output.size
+
+    read_leftovers(book, encoded, edit at, edit output, base, size)
     if output.size == base + size { break }
-    read_copy(book, stretches, encoded, edit at, edit output, base, base + size - output.size)
+    read_copy(book, stretches, encoded, edit at, edit output, base, size)
   }
 
   if at + 8 <= 8 * encoded.size { fail :trailing_bytes }
 }
 
+// The message so far is `output[base..]`.
 inline fn read_leftovers(
   book: Codebook,
   encoded: [u8],
   edit at: Size,
   edit output: List<u8>,
-  room: Size,
+  base: Size,
+  message_size: Size,
 ) fails DecodeError {
+  proved require at <= 8 * encoded.size and base <= output.size <= base + message_size
+
+  spec read = with_leftovers(book, encoded, message_size, part_in(old output, base, old at))
+  claim never panics
+  claim terminates
+  claim (old output).is_prefix_of(output)
+  claim if succeeds { read == part_in(output, base, at) and at <= 8 * encoded.size }
+  claim if fails problem { read fails problem }
+  claim never fails :over_limit
+
   count = read_number(book.code(:leftover_count), encoded, edit at)
-  if count > room { fail :bad_count }
+  if output.size + count > base + message_size { fail :bad_count }
   read_symbols(book.code(:leftover), encoded, edit at, count, edit output)
 }
 
-// The message so far is `output[base..]`. What's before it is the caller's, and can't be copied.
+// What's before the message in output is the caller's, and can't be copied.
 inline fn read_copy(
   book: Codebook,
   stretches: [u8],
@@ -131,10 +172,20 @@ inline fn read_copy(
   edit at: Size,
   edit output: List<u8>,
   base: Size,
-  room: Size,
+  message_size: Size,
 ) fails DecodeError {
+  proved require at <= 8 * encoded.size and base <= output.size <= base + message_size
+
+  spec read = with_copy(book, stretches, encoded, message_size, part_in(old output, base, old at))
+  claim never panics
+  claim terminates
+  claim (old output).is_prefix_of(output)
+  claim if succeeds { read == part_in(output, base, at) and at <= 8 * encoded.size }
+  claim if fails problem { read fails problem }
+  claim never fails :over_limit
+
   size = read_number(book.code(:copy_size), encoded, edit at) + min_copy
-  if size > room { fail :bad_count }
+  if output.size + size > base + message_size { fail :bad_count }
   source = read_number(book.code(:source), encoded, edit at)
   if source > 0 {
     start = source - 1
@@ -144,17 +195,34 @@ inline fn read_copy(
     distance = read_number(book.code(:distance), encoded, edit at) + 1
     if distance > output.size - base { fail :outside_dictionary }
     repeat(edit output, distance, size)
+    proof format.is_repeated(output[base..], old output.size - base, distance, size)
+    prove output[base..][..old output.size - base] == (old output)[base..]
   }
 }
 
 // Appends `size` bytes, each of which is the same as the one `distance` before it.
 fn repeat(edit output: List<u8>, distance: Size, size: Size) {
+  require 1 <= distance <= output.size
+
+  claim never panics
+  claim terminates
+  claim (old output).is_prefix_of(output) and output.size == old output.size + size
+  claim every k in old output.size..output.size { output[k] == output[k - distance] }
+
   (from, end) = (output.size - distance, output.size + size)
   var to = output.size
   output.grow_by(size, 0)
 
   // Each pass copies all that's there so far, so a long run takes few.
   while to < end {
+    invariant old output.size <= to <= end
+      and output.size == end
+      and (old output).is_prefix_of(output)
+    invariant every k in old output.size..to { output[k] == output[k - distance] }
+    invariant to == end
+      or every k in from..from + distance { output[k] == output[k + to - old output.size] }
+    decreases end - to
+
     count = min(to - from, end - to)
     output.copy_items(from, to, count)
     to += count

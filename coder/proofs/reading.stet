@@ -17,6 +17,17 @@ pub proof fn cut_is_truncated(dictionary: [u8], encoded: [u8], size: Int) {
   }
 }
 
+// With an empty dictionary, as for a compact message that's stored, there's only a last step.
+pub proof fn more_is_trailing(encoded: [u8], longer: [u8]) {
+  require reading([], encoded).problem is none
+  require encoded.size < longer.size, encoded.is_prefix_of(longer)
+
+  claim reading([], longer).problem == :trailing_bytes
+  claim reading([], longer).message.size == reading([], encoded).message.size
+
+  step_is_local(0, encoded, longer)
+}
+
 // Whether two texts have the same first `size` bytes, as far as both go.
 spec fn agree(a: [u8], b: [u8], size: Int) -> Bool {
   every i in 0..min(size, min(a.size, b.size)) { a[i] == b[i] }
