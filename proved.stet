@@ -47,6 +47,48 @@ pub proof fn cut_is_refused(dictionary: Dictionary, encoded: [u8], max_bytes: Si
   wire.cut_is_truncated(dictionary.bytes, encoded, size)
 }
 
+// A compact dictionary's bytes always load, and the receiver gets each message back, with any limit
+// that it fits. That goes for every dictionary, whether it was trained or loaded from any bytes at
+// all.
+pub fn compact_comes_back(sender: CompactDictionary, message: [u8], max_bytes: Size) -> Bool {
+  require message.size <= max_bytes
+
+  claim never panics
+  claim terminates
+  claim succeeds and result
+
+  receiver = CompactDictionary.new(sender.bytes)
+  receiver.decode(sender.encode(message), max_bytes) == message
+}
+
+pub fn compact_comes_back_in_buffers(
+  sender: CompactDictionary,
+  message: [u8],
+  sent: [u8],
+  received: [u8],
+) -> Bool {
+  claim never panics
+  claim terminates
+  claim succeeds and result
+
+  var encoded = copy sent, decoded = copy received
+  sender.encode_into(message, edit encoded)
+  CompactDictionary.new(sender.bytes).decode_into(encoded[sent.size..], edit decoded, message.size)
+  encoded[..sent.size] == sent
+    and decoded[..received.size] == received
+    and decoded[received.size..] == message
+}
+
+pub proof fn compact_keeps_the_limit(
+  dictionary: CompactDictionary,
+  message: [u8],
+  max_bytes: Size,
+) {
+  require message.size > max_bytes
+
+  claim dictionary.decode(dictionary.encode(message), max_bytes) fails :over_limit
+}
+
 // If some bytes decode as a compact message, then they're refused wherever they're cut short, and
 // whatever is added to them.
 pub proof fn compact_has_one_end(

@@ -2,7 +2,7 @@
 
 import system
 import ./encoder
-import ./index { Index }
+import ./index { Index, starts_with_copy }
 import ./wire { Addressing, DecodeError, Span }
 
 // Positions are kept in 32 bits, both in an address and in the index.
@@ -126,6 +126,8 @@ internal inline fn Dictionary.may_have(self, key: u32) -> Bool {
 // Returns a span of the dictionary that `rest` starts with, which may be empty.
 internal inline fn Dictionary.find(self, rest: [u8]) -> Span {
   require rest.size >= wire.min_copy
+
+  claim starts_with_copy(rest, @bytes, result)
 
   match @index {
     :narrow(index) => index.find(@bytes, rest)

@@ -21,6 +21,7 @@ pub data Entry { symbol: u8, length: u8 }
 pub type Code { pub readonly words: List<Word>, pub readonly slots: List<Entry> }
   where words.size == symbol_count and slots.size == slot_count
   claim is_table(@words, @slots)
+  claim every word in @words { word.bits < 1 << Int(word.length) }
 
 // Whether each slot has a word that it starts with, and starts with no other.
 pub spec fn is_table(words: [Word], slots: [Entry]) -> Bool {

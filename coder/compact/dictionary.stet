@@ -20,6 +20,13 @@ pub spec fn CompactDictionary.meaning(self, encoded: [u8], max_bytes: Int) -> Li
   format.meaning(@book, @stretches.bytes, encoded, max_bytes)
 }
 
+// Whether these bytes are a valid message that reads as this one, and are at most a few bytes
+// longer.
+pub spec fn CompactDictionary.encodes(self, encoded: [u8], message: [u8]) -> Bool {
+  packing.spells(@book, @stretches.bytes, encoded, message)
+    and encoded.size <= message.size + if message.size <= 16_384 { 4 } else { 10 }
+}
+
 // Loads the bytes of a compact dictionary. Damage may go unnoticed, and then it's another
 // dictionary.
 pub fn CompactDictionary.new(bytes: [u8]) -> CompactDictionary fails LoadError | TooLarge {
@@ -34,6 +41,10 @@ pub fn CompactDictionary.new(bytes: [u8]) -> CompactDictionary fails LoadError |
 }
 
 pub fn CompactDictionary.encode(self, message: [u8]) -> List<u8> {
+  claim never panics
+  claim terminates
+  claim @encodes(result, message)
+
   var output = List<u8>()
   @encode_into(message, edit output)
   output
@@ -41,9 +52,19 @@ pub fn CompactDictionary.encode(self, message: [u8]) -> List<u8> {
 
 // Appends the encoded message to output, so that one buffer can serve many calls.
 pub fn CompactDictionary.encode_into(self, message: [u8], edit output: List<u8>) {
+  claim never panics
+  claim terminates
+  claim (old output).is_prefix_of(output)
+  claim @encodes(output[old output.size..], message)
+
   // The matcher keeps a message's positions in 32 bits, as the index does a dictionary's.
   if message.size <= plain.max_size {
-    packed = packing.pack(@book, message, matcher.find_matches(@book, @stretches, message))
+    packed = packing.pack(
+      @book,
+      @stretches.bytes,
+      message,
+      matcher.find_matches(@book, @stretches, message),
+    )
 
     // Storing would add at least 2 bytes.
     if packed.size <= message.size + 2 {

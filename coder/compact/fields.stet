@@ -28,14 +28,59 @@ pub inline fn number_cost(code: Code, number: Number) -> Int {
   Int(code.words[symbol_of(number)].length) + extra_bits(number)
 }
 
+pub spec data Encoded { bytes: List<u8> }
+
+// Whether some bytes begin with the bits that have been written. Each write claims what a reader
+// will find in any such bytes.
+pub spec fn begins(writer: Writer, all: Encoded) -> Bool {
+  opaque
+
+  claim if result { writer.position() <= 8 * all.bytes.size }
+
+  writer.position() <= 8 * all.bytes.size and every at in 0..writer.position() {
+    low_bits.bit_at(all.bytes, at)
+      == low_bits.written_bit(writer.out, writer.out.size, writer.buffer, at)
+  }
+}
+
+// Whether a reader finds this symbol, or this number, in the bits `from..to`.
+pub spec fn has_symbol(code: Code, encoded: [u8], from: Int, to: Int, symbol: Int) -> Bool {
+  opaque
+  symbol_in(code, encoded, from) returns read and read == Value { value: symbol, end: to }
+}
+
+pub spec fn has_number(code: Code, encoded: [u8], from: Int, to: Int, number: Int) -> Bool {
+  opaque
+  number_in(code, encoded, from) returns read and read == Value { value: number, end: to }
+}
+
 pub inline fn put_symbol(edit writer: Writer, code: Code, symbol: u8) {
+  spec from = (old writer).position()
+  claim never panics
+  claim every all: Encoded {
+    if begins(writer, all) {
+      begins(old writer, all) and has_symbol(code, all.bytes, from, writer.position(), symbol)
+    }
+  }
+
   word = code.words[symbol]
   writer.put(word.bits, word.length)
+  proof symbol_reads_back(code, symbol, old writer, writer)
 }
 
 pub inline fn put_number(edit writer: Writer, code: Code, number: Number) {
+  spec from = (old writer).position()
+  claim never panics
+  claim every all: Encoded {
+    if begins(writer, all) {
+      begins(old writer, all) and has_number(code, all.bytes, from, writer.position(), number)
+    }
+  }
+
   put_symbol(edit writer, code, symbol_of(number))
+  spec middle = writer
   writer.put(number, extra_bits(number))
+  proof number_reads_back(code, number, from, middle, writer)
 }
 
 // The message so far, if it starts at `base` in the buffer.

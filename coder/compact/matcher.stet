@@ -5,7 +5,7 @@
 import /coder/dictionary { Dictionary }
 import /coder/wire { Span, min_copy }
 import ./codebook { Codebook }
-import ./packing { Match, copy_cost }
+import ./packing { Match, are_matches, copy_cost, end_of, is_match }
 
 // Earlier positions are kept in a hash table that's sized for the message, up to this many bits.
 const max_table_bits = 18
@@ -13,11 +13,20 @@ const max_table_bits = 18
 pub simd fn find_matches(book: Codebook, stretches: Dictionary, message: [u8]) -> List<Match> {
   require message.size < 1 << 32
 
+  claim never panics
+  claim terminates
+  claim are_matches(stretches.bytes, message, result)
+
   bits = min(u64(message.size).bit_width() + 1, max_table_bits)
   var latest = List.filled(1 << bits, u32(0)), matches = List<Match>()
   var written: Size = 0, at: Size = 0
   matches.reserve(16)
   while message.le32(at) is some(key) {
+    invariant are_matches(stretches.bytes, message, matches)
+    invariant written == end_of(matches, matches.size) and written <= at
+    invariant latest.size == 1 << bits and every position in latest { position <= at }
+    decreases message.size - at
+
     earlier: Size = replace(edit latest[slot(key, bits)], u32(at))
     is_repeat = message.load_le32(earlier) == key and earlier < at
     var best = Match { at, size: 0, source: :start(0) }, best_saving = 0
@@ -51,6 +60,12 @@ inline fn slot(key: u32, bits: Int) -> Int { Int((key *% 0x9e37_79b1) >> (32 - b
 
 // A table can miss the first bytes of a match, so these two look back as far as `written`.
 inline fn from_stretches(stretches: Dictionary, message: [u8], written: Size, at: Size) -> Match? {
+  proved require written <= at <= message.size - min_copy
+
+  claim if result is some(one) {
+    is_match(stretches.bytes, message, one) and written <= one.at and at < one.at + one.size
+  }
+
   found = stretches.find(message[at..])
   if found.size < min_copy { return none }
   back = message[written..at].common_suffix(stretches.bytes[..found.start]).size
@@ -58,6 +73,11 @@ inline fn from_stretches(stretches: Dictionary, message: [u8], written: Size, at
 }
 
 inline fn from_earlier(message: [u8], written: Size, at: Size, earlier: Size) -> Match {
+  proved require written <= at <= message.size - min_copy and earlier < at
+  proved require message.load_le32(earlier) == message.load_le32(at)
+
+  claim is_match([], message, result) and written <= result.at and at < result.at + result.size
+
   size = message[at..].common_prefix(message[earlier..]).size
   back = message[written..at].common_suffix(message[..earlier]).size
   Match { at: at - back, size: size + back, source: :distance(at - earlier) }

@@ -12,11 +12,16 @@
 // After a 1 the message is stored. From the next byte on, it's as an empty plain dictionary would
 // encode it. In both forms, the bits that fill up a byte are written as 0s and never read.
 
+part proofs/packing
+
 import cursor/low_bits { Writer }
 import /coder/wire { DecodeError, min_copy }
+import ./code { Code }
 import ./codebook { Codebook }
-import ./fields { number_cost, part_in, put_number, put_symbol, read_number, read_symbols }
-import ./format { Part, finished, meaning, unpacked, with_copy, with_leftovers }
+import ./fields {
+  Encoded, begins, number_cost, part_in, put_number, put_symbol, read_number, read_symbols,
+}
+import ./format { Part, finished, meaning, unpacked, with_copy, with_leftovers, with_symbols }
 
 const usual_count_cost = 4
 
@@ -26,35 +31,158 @@ pub type Source = start(Size) | distance(Size)
 // The `size` bytes of a message that begin `at` a position, and where else they can be found.
 pub data Match { at: Size, size: Size, source: Source }
 
-// The matches have to be in order, and apart. All other bytes are leftovers.
-pub simd fn pack(book: Codebook, message: [u8], matches: [Match]) -> List<u8> {
+// Whether these bytes mean this message, with any limit that it fits, and are refused with any
+// other.
+pub spec fn spells(book: Codebook, stretches: [u8], encoded: [u8], message: [u8]) -> Bool {
+  encoded.size > 0 and every limit: Int {
+    if message.size <= limit {
+      meaning(book, stretches, encoded, limit) returns read and read == message
+    } else {
+      meaning(book, stretches, encoded, limit) fails :over_limit
+    }
+  }
+}
+
+// Whether the source really has the match's bytes.
+pub spec fn is_match(stretches: [u8], message: [u8], one: Match) -> Bool {
+  end = one.at + one.size
+  one.size >= min_copy and end <= message.size and match one.source {
+    :start(start) => start + one.size <= stretches.size
+      and every k in one.at..end { message[k] == stretches[k - one.at + start] }
+    :distance(distance) => 1 <= distance <= one.at
+      and every k in one.at..end { message[k] == message[k - distance] }
+  }
+}
+
+// Whether they're all real, in order and apart.
+pub spec fn are_matches(stretches: [u8], message: [u8], matches: [Match]) -> Bool {
+  every index, one in matches {
+    is_match(stretches, message, one) and end_of(matches, index) <= one.at
+  }
+}
+
+// Where the first `count` matches end.
+pub spec fn end_of(matches: [Match], count: Int) -> Int {
+  if 0 < count <= matches.size { matches[count - 1].at + matches[count - 1].size } else { 0 }
+}
+
+// Every byte that's outside the matches is a leftover.
+pub simd fn pack(book: Codebook, stretches: [u8], message: [u8], matches: [Match]) -> List<u8> {
+  proved require max(message.size, stretches.size) < 1 << 32
+  proved require are_matches(stretches, message, matches)
+
+  claim never panics
+  claim terminates
+  claim spells(book, stretches, result, message)
+
   var bytes = List<u8>()
   bytes.reserve(min(message.size, 256))
   var writer = Writer.append_to(bytes), written: Size = 0
+  spec empty = writer
   writer.put(0, 1)
+  proof fields.reads_back(empty, writer)
   put_number(edit writer, book.code(:message_size), message.size)
-  for one in matches {
-    put_leftovers(edit writer, book, message[written..one.at])
-    put_copy(edit writer, book, one)
+
+  for index, one in matches {
+    invariant written == end_of(matches, index) and written <= message.size
+    invariant every all: Encoded {
+      if begins(writer, all) {
+        reaches(book, stretches, all.bytes, message.size, part_at(message, written, writer))
+      }
+    }
+
+    spec before = part_at(message, written, writer)
+    put_leftovers(edit writer, book, message, written, one.at)
+    spec middle = part_at(message, one.at, writer)
+    put_copy(edit writer, book, stretches, message, one)
     written = one.at + one.size
+    proof one_more_step(
+      book,
+      stretches,
+      message.size,
+      before,
+      middle,
+      part_at(message, written, writer),
+    )
   }
 
-  if written < message.size { put_leftovers(edit writer, book, message[written..]) }
+  spec before = part_at(message, written, writer)
+  if written < message.size {
+    put_leftovers(edit writer, book, message, written, message.size)
+  }
+
+  spec unaligned = writer
+  writer.align()
+  prove begins(unaligned, Encoded { bytes: writer.out })
+  proof last_step(book, stretches, writer.out, before, part_at(message, message.size, unaligned))
   writer.finish()
 }
 
-inline fn put_leftovers(edit writer: Writer, book: Codebook, leftovers: [u8]) {
+inline fn put_leftovers(edit writer: Writer, book: Codebook, message: [u8], from: Size, to: Size) {
+  proved require from <= to <= message.size < 1 << 32
+
+  spec before = part_at(message, from, old writer)
+  claim never panics
+  claim every all: Encoded {
+    if begins(writer, all) {
+      begins(old writer, all)
+        and has_leftovers(book, all.bytes, message.size, before, part_at(message, to, writer))
+    }
+  }
+
+  leftovers = message[from..to]
   put_number(edit writer, book.code(:leftover_count), leftovers.size)
-  for byte in leftovers { put_symbol(edit writer, book.code(:leftover), byte) }
+  table = book.code(:leftover)
+  spec counted = writer
+  for done, byte in leftovers {
+    invariant every all: Encoded {
+      if begins(writer, all) {
+        begins(counted, all)
+          and has_symbols(table, all.bytes, counted.position(), part_at(leftovers, done, writer))
+      }
+    }
+
+    spec last = writer
+    put_symbol(edit writer, table, byte)
+    proof one_more_symbol(table, counted.position(), leftovers, done, last, writer)
+  }
 }
 
-inline fn put_copy(edit writer: Writer, book: Codebook, one: Match) {
+inline fn put_copy(
+  edit writer: Writer,
+  book: Codebook,
+  stretches: [u8],
+  message: [u8],
+  one: Match,
+) {
+  proved require max(message.size, stretches.size) < 1 << 32 and is_match(stretches, message, one)
+
+  spec before = part_at(message, one.at, old writer)
+  claim never panics
+  claim every all: Encoded {
+    if begins(writer, all) {
+      begins(old writer, all)
+        and has_copy(
+          book,
+          stretches,
+          all.bytes,
+          message.size,
+          before,
+          part_at(message, one.at + one.size, writer),
+        )
+    }
+  }
+
   put_number(edit writer, book.code(:copy_size), one.size - min_copy)
   match one.source {
-    :start(start) => put_number(edit writer, book.code(:source), start + 1)
+    :start(start) => {
+      put_number(edit writer, book.code(:source), start + 1)
+      prove message[..one.at + one.size] == message[..one.at] + stretches[start..start + one.size]
+    }
     :distance(distance) => {
       put_number(edit writer, book.code(:source), 0)
       put_number(edit writer, book.code(:distance), distance - 1)
+      proof format.is_repeated(message, one.at, distance, one.size)
     }
   }
 }
@@ -69,8 +197,21 @@ pub inline fn copy_cost(book: Codebook, one: Match) -> Int {
 }
 
 pub fn store(message: [u8], edit output: List<u8>) {
+  claim never panics
+  claim (old output).is_prefix_of(output)
+  claim every book: Codebook {
+    every stretches: Encoded {
+      spells(book, stretches.bytes, output[old output.size..], message)
+    }
+  }
+
+  claim output.size - old output.size <= message.size + if message.size <= 16_384 { 4 } else { 10 }
+
   output.push(1)
   wire.put_last_step(edit output, message)
+  proof wire.last_step_reads_back([], message)
+  proof if message.size >= 7 { wire.varint_sizes(message.size - 7) }
+  prove output[old output.size..][1..] == wire.leftover_bytes(message, 0)
 }
 
 // Appends the message to output. If it fails, a part of the message may have been appended.

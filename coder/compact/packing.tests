@@ -22,14 +22,15 @@ fn decoded(encoded: [u8], max_bytes: Size = 100) -> Text fails DecodeError {
 
 test "a message is its size, and then leftovers and copies in turn" {
   encoded = packed([8, 2, 'a', ' ', 1, 7, 1, '!'])
-  expect pack(flat_book(), "a world!", [Match { at: 2, size: 5, source: :start(6) }]) == encoded
+  expect pack(flat_book(), "hello world", "a world!", [Match { at: 2, size: 5, source: :start(6) }])
+    == encoded
   expect decoded(encoded) == "a world!"
 }
 
 test "a copy may overlap itself, and may end the message" {
   encoded = packed([13, 3, 'a', 'b', 'c', 6, 0, 2])
   matches = [Match { at: 3, size: 10, source: :distance(3) }]
-  expect pack(flat_book(), "abcabcabcabca", matches) == encoded
+  expect pack(flat_book(), "hello world", "abcabcabcabca", matches) == encoded
   expect decoded(encoded) == "abcabcabcabca"
 }
 
@@ -39,7 +40,7 @@ test "a number's low bits follow its symbol" {
 }
 
 test "the empty message is just its size" {
-  expect pack(flat_book(), "", []) == [0, 0]
+  expect pack(flat_book(), "hello world", "", []) == [0, 0]
   expect decoded([0, 0], max_bytes: 0) == ""
 }
 
@@ -71,7 +72,8 @@ test "so is a message that's longer than it said" {
 
 test "none of a message that's over the limit is built" {
   zeros = List.filled(1000, u8(0))
-  encoded = pack(flat_book(), zeros, [Match { at: 1, size: 998, source: :distance(1) }])
+  encoded =
+    pack(flat_book(), "hello world", zeros, [Match { at: 1, size: 998, source: :distance(1) }])
   var output = List<u8>()
   expect decode(flat_book(), "", encoded, edit output, 999) fails :over_limit
   expect output == []

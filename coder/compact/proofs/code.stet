@@ -10,6 +10,9 @@ spec fn is_placed(word: Word, symbol: Int, length: Int, next: Int) -> Bool {
 // Whether each slot has just the placed word that it starts with, or else is free.
 spec fn has_placed(words: [Word], slots: [Entry], length: Int, next: Int) -> Bool {
   words.size == symbol_count
+    and (every symbol, word in words {
+      if is_placed(word, symbol, length, next) { word.bits < 1 << Int(word.length) }
+    })
     and (every slot, entry in slots {
       entry.length == 0
         or (entry.length == words[entry.symbol].length
