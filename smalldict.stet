@@ -122,21 +122,73 @@ pub fn train(samples: [[u8]], budget: Size, options: Options = Options {}) -> Tr
 // those that `train` gathers with the rest. The same arguments always give the same result.
 pub fn train_compact(samples: [[u8]], budget: Size, options: Options = Options {}) -> CompactTrained
     fails TooFewSamples | TooLarge {
-  (training, held_out) = divided(samples, options)
-  stretches = Dictionary.new(
-    greedy.gather(
-      training,
-      learning.stretch_budget(budget),
-      options.stretch_size,
-      options.substring_size,
-    )
-  )
-  saved = learning.learn(training, stretches, budget - stretches.bytes.size) + stretches.bytes
+  claim never panics except [too_many_bytes, prelude.Slice.sum]
+  claim terminates
+  claim if succeeds { result.dictionary.bytes.size <= budget }
 
-  // The sender loads the saved bytes too, so it can't know anything that a receiver doesn't.
-  dictionary = CompactDictionary.new(saved) catch _ { panic("a trained dictionary didn't load") }
+  // The stretches are gathered as in `train`, and it fails in the same cases.
+  spec left = max(budget - min(48 + budget / 8, 384), 0)
+  claim (fails TooFewSamples) == (samples.size < 2)
+  claim if samples.size >= 2 {
+    spec split = holdout.split(samples.size, options.held_out_percent, options.seed)
+    spec used = chosen(samples, split.training)
+    (fails TooLarge)
+      == (used.sum(sample => sample.size) >= 1 << 32
+        or greedy.gather(used, left, options.stretch_size, options.substring_size).size >= 1 << 32)
+  }
+
+  claim if succeeds {
+    spec split = holdout.split(samples.size, options.held_out_percent, options.seed)
+    spec used = chosen(samples, split.training)
+    greedy.task_of(used, left, options.stretch_size, options.substring_size)
+      .is_done_by(result.dictionary.stretch_bytes())
+  }
+
+  // All of the saved bytes come from one side of the split, and the savings from the other.
+  claim if succeeds {
+    spec split = holdout.split(samples.size, options.held_out_percent, options.seed)
+    result.held_out == split.held_out
+      and result.dictionary.bytes
+        == compact_from(chosen(samples, split.training), budget, options).bytes
+  }
+
+  claim if succeeds {
+    result.savings == measure(result.dictionary, chosen(samples, result.held_out))
+  }
+
+  (training, held_out) = divided(samples, options)
+  dictionary = compact_from(training, budget, options)
   savings = measure(dictionary, chosen(samples, held_out))
   CompactTrained { dictionary, held_out, savings }
+}
+
+fn compact_from(training: [[u8]], budget: Size, options: Options) -> CompactDictionary
+    fails TooLarge {
+  proved require training.sum(sample => sample.size) < 1 << 32
+
+  spec gathered = greedy.gather(
+    training,
+    learning.stretch_budget(budget),
+    options.stretch_size,
+    options.substring_size,
+  )
+  claim never panics
+  claim terminates
+  claim fails == (gathered.size >= 1 << 32)
+  claim if succeeds {
+    result.bytes.size <= budget and result.stretch_bytes() == gathered
+  }
+
+  left = learning.stretch_budget(budget)
+  stretches =
+    Dictionary.new(greedy.gather(training, left, options.stretch_size, options.substring_size))
+  learned = learning.learn(training, stretches, budget - stretches.bytes.size)
+  proof header.stretches_may_follow(learned, stretches.bytes)
+
+  // The sender loads the saved bytes too, so it can't know anything that a receiver doesn't.
+  CompactDictionary.new(learned + stretches.bytes) catch _ {
+    panic("a trained dictionary didn't load")
+  }
 }
 
 // Returns the samples to train on, and the indexes of the others.

@@ -1,7 +1,7 @@
 // Learns a compact dictionary's codes, by counting the symbols that the samples are written with.
 
 import /coder/compact/code { Length, symbol_count }
-import /coder/compact/codebook { Codebook, Field, field_count }
+import /coder/compact/codebook { Codebook, Field, are_codes, field_count }
 import /coder/compact/fields { Number, symbol_of }
 import /coder/compact/header
 import /coder/compact/matcher
@@ -21,14 +21,26 @@ pub fn stretch_budget(budget: Size) -> Size { max(budget - min(48 + budget / 8, 
 
 // Returns a header of at most `room` bytes, with as many learned codes as fit.
 pub fn learn(samples: [[u8]], stretches: Dictionary, room: Size) -> List<u8> {
+  proved require every sample in samples { sample.size < 1 << 32 }
+
+  claim never panics
+  claim terminates
+  claim result.size <= room and (result.size == 0) == (room == 0)
+  claim any whole: header.Header {
+    header.starts_with(result, whole) and whole.size == result.size and are_codes(whole.learned)
+  }
+
+  prove header.starts_with([], header.Header { learned: [], size: 0 })
   if room == 0 { return [] }
 
   var learned = List<Length>()
   for _ in 0..rounds {
+    invariant are_codes(learned) and (learned.size == 0 or header.write(learned).size <= room)
+
     book = Codebook.new(learned) else panic("the learned lengths aren't those of a code")
     var counts = Counts.new(stretches.bytes)
     for sample in samples {
-      counts.add_message(sample, matcher.find_matches(book, stretches, sample))
+      counts.add_message(stretches.bytes, sample, matcher.find_matches(book, stretches, sample))
     }
 
     learned = counts.lengths_within(room)
@@ -52,10 +64,17 @@ fn Counts.new(stretches: [u8]) -> Counts {
 }
 
 // Counts the fields that packing.pack would write.
-fn Counts.add_message(edit self, message: [u8], matches: [Match]) {
+fn Counts.add_message(edit self, stretches: [u8], message: [u8], matches: [Match]) {
+  proved require max(message.size, stretches.size) < 1 << 32
+  proved require packing.are_matches(stretches, message, matches)
+
+  claim never panics
+
   @add_number(:message_size, message.size)
   var written: Size = 0
-  for one in matches {
+  for index, one in matches {
+    invariant written == packing.end_of(matches, index) and written <= message.size
+
     @add_leftovers(message[written..one.at])
     @add_number(:copy_size, one.size - min_copy)
     match one.source {
@@ -88,8 +107,14 @@ fn Counts.add_symbol(edit self, field: Field, symbol: u8, weight: F64 = 1.0) {
 // Returns the lengths of as many of the first codes as a header of `room` bytes can hold. It
 // stops at a field that no sample used, since the default code is a better guess for that.
 fn Counts.lengths_within(self, room: Size) -> List<Length> {
+  claim never panics
+  claim are_codes(result) and (result.size == 0 or header.write(result).size <= room)
+
   var learned = List<Length>()
   for index in 0..field_count {
+    invariant learned.size == index * symbol_count and are_codes(learned)
+    invariant learned.size == 0 or header.write(learned).size <= room
+
     weights = @weights[index * symbol_count..(index + 1) * symbol_count]
     if weights.all(weight => weight == 0.0) { break }
     more = learned + code.lengths_for(weights)

@@ -14,6 +14,8 @@ pub type CompactDictionary { pub readonly bytes: List<u8>, stretches: Dictionary
     and @stretches.bytes == @bytes[parsed.size..]
     and Codebook.new(parsed.learned) == some(@book)
 
+pub spec fn CompactDictionary.stretch_bytes(self) -> List<u8> { @stretches.bytes }
+
 // What the format says these bytes mean, or why they're refused.
 pub spec fn CompactDictionary.meaning(self, encoded: [u8], max_bytes: Int) -> List<u8>
     fails DecodeError {
@@ -33,6 +35,15 @@ pub fn CompactDictionary.new(bytes: [u8]) -> CompactDictionary fails LoadError |
   claim never panics
   claim terminates
   claim if succeeds { result.bytes == bytes }
+
+  // It accepts any header of complete codes, with any stretches after it that aren't too large.
+  claim every first: header.Header {
+    if header.starts_with(bytes, first)
+        and codebook.are_codes(first.learned)
+        and bytes.size - first.size < 1 << 32 {
+      succeeds and result.stretch_bytes() == bytes[first.size..]
+    }
+  }
 
   parsed = header.parse(bytes)
   book = Codebook.new(parsed.learned) else fail LoadError.bad_code

@@ -22,3 +22,15 @@ proof fn more_bytes(packed: [u8], size: Int, more: Int) {
     one_more_byte(packed, more - 1)
   }
 }
+
+pub proof fn stretches_may_follow(saved: [u8], stretches: [u8]) {
+  require saved.size > 0 or stretches.size == 0
+
+  claim every header: Header {
+    if starts_with(saved, header) { starts_with(saved + stretches, header) }
+  } by {
+    if 1 <= header.size <= saved.size {
+      prove (saved + stretches)[1..][..header.size - 1] == saved[1..][..header.size - 1]
+    }
+  }
+}
