@@ -90,62 +90,91 @@ pub spec fn part_in(output: [u8], base: Int, at: Int) -> Part {
   Part { bytes: output[base..], end: at }
 }
 
-// Appends `count` symbols to output. `at` counts bits.
+// How many bits have been read, and the slot for the next few. Each read gets the next slot from a
+// load at its own position, so that the load needn't wait to learn how long this field is.
+pub data Cursor { at: Size, slot: Int where 0 <= it < slot_count }
+
+pub spec fn Cursor.is_in(self, encoded: [u8]) -> Bool {
+  @at <= 8 * encoded.size and @slot == low_bits.number_at(encoded, @at, 12)
+}
+
+pub inline fn Cursor.new(encoded: [u8], at: Size) -> Cursor {
+  proved require at <= 8 * encoded.size
+
+  claim result.at == at and result.is_in(encoded)
+
+  bits = low_bits.peek_at(encoded, at)
+  proof low_bits.buffer_has_number(bits, encoded, at, 64 - (at & 7), 12)
+  Cursor { at, slot: Int(bits & (slot_count - 1)) }
+}
+
+// Moves past a field of `count` bits, and returns the bits from its start on.
+inline fn Cursor.advance(edit self, encoded: [u8], count: Int) -> u64 fails DecodeError {
+  proved require @at <= 8 * encoded.size and 0 <= count <= 42
+
+  claim (fails :truncated) == (old @at + count > 8 * encoded.size)
+    and (succeeds or fails :truncated)
+  claim if succeeds { @at == old @at + count and @is_in(encoded) }
+  claim if succeeds { result == low_bits.peek_at(encoded, old @at) }
+
+  bits = low_bits.peek_at(encoded, @at)
+  if @at + count > 8 * encoded.size { fail :truncated }
+  proof peeked(encoded, @at, count, 12)
+  self = Cursor { at: @at + count, slot: Int((bits >> count) & (slot_count - 1)) }
+  bits
+}
+
+// Appends `count` symbols to output.
 pub inline fn read_symbols(
   code: Code,
   encoded: [u8],
-  edit at: Size,
+  edit cursor: Cursor,
   count: Size,
   edit output: List<u8>,
 ) fails DecodeError {
-  proved require at <= 8 * encoded.size
+  proved require cursor.is_in(encoded)
 
-  spec whole = with_symbols(code, encoded, count, Part { bytes: [], end: old at })
+  spec whole = with_symbols(code, encoded, count, Part { bytes: [], end: old cursor.at })
   claim never panics
   claim (old output).is_prefix_of(output) and output.size <= old output.size + count
-  claim if succeeds { whole == part_in(output, old output.size, at) }
+  claim if succeeds {
+    whole == part_in(output, old output.size, cursor.at) and cursor.is_in(encoded)
+  }
+
   claim if fails problem { problem == :truncated and (whole fails problem) }
 
-  proof peeked(code, encoded, at)
-  var bits = low_bits.peek_at(encoded, at)
   for done in 0..count {
-    spec rest = with_symbols(code, encoded, count - done, part_in(output, old output.size, at))
+    spec rest =
+      with_symbols(code, encoded, count - done, part_in(output, old output.size, cursor.at))
 
-    invariant at <= 8 * encoded.size
-      and bits & (slot_count - 1) == low_bits.number_at(encoded, at, 12)
+    invariant cursor.is_in(encoded)
     invariant (old output).is_prefix_of(output) and output.size == old output.size + done
     invariant if rest succeeds { whole == rest }
     invariant if rest fails problem { whole fails problem }
 
-    proof peeked(code, encoded, at)
-
-    // The next symbol's bits are loaded from this one's position, so the load needn't wait for it.
-    entry = code.slots[bits & (slot_count - 1)]
-    bits = low_bits.peek_at(encoded, at) >> entry.length
-    at += entry.length
-    if at > 8 * encoded.size { fail :truncated }
+    proof format.word_is_symbol(code, encoded, cursor.at, 0)
+    entry = code.slots[cursor.slot]
+    _ = cursor.advance(encoded, entry.length)
     output.push(entry.symbol)
   }
 }
 
-pub inline fn read_number(code: Code, encoded: [u8], edit at: Size) -> Number fails DecodeError {
-  proved require at <= 8 * encoded.size
+pub inline fn read_number(code: Code, encoded: [u8], edit cursor: Cursor) -> Number
+    fails DecodeError {
+  proved require cursor.is_in(encoded)
 
+  spec read = number_in(code, encoded, old cursor.at)
   claim never panics
   claim if succeeds {
-    number_in(code, encoded, old at) == Value { value: result, end: at }
+    read == Value { value: result, end: cursor.at } and cursor.is_in(encoded)
   }
 
-  claim if fails problem {
-    problem == :truncated and (number_in(code, encoded, old at) fails problem)
-  }
+  claim if fails problem { problem == :truncated and (read fails problem) }
 
-  bits = low_bits.peek_at(encoded, at)
-  entry = code.slots[bits & (slot_count - 1)]
+  proof format.word_is_symbol(code, encoded, cursor.at, 0)
+  entry = code.slots[cursor.slot]
   extra = max(Int(entry.symbol) / 8 - 1, 0)
-  proof peeked(code, encoded, at)
-  proof low_bits.buffer_has_number(bits >> entry.length, encoded, at + entry.length, 45, extra)
-  at += entry.length + extra
-  if at > 8 * encoded.size { fail :truncated }
+  proof peeked(encoded, cursor.at, entry.length, extra)
+  bits = cursor.advance(encoded, entry.length + extra)
   ((entry.symbol - 8 * extra) << extra) + Int((bits >> entry.length) & ((u64(1) << extra) - 1))
 }

@@ -19,7 +19,7 @@ import /coder/wire { DecodeError, min_copy }
 import ./code { Code }
 import ./codebook { Codebook }
 import ./fields {
-  Encoded, begins, number_cost, part_in, put_number, put_symbol, read_number, read_symbols,
+  Cursor, Encoded, begins, number_cost, part_in, put_number, put_symbol, read_number, read_symbols,
 }
 import ./format { Part, finished, meaning, unpacked, with_copy, with_leftovers, with_symbols }
 
@@ -256,53 +256,56 @@ simd fn unpack(
   claim if fails problem { read fails problem }
   claim if fails :over_limit { output == old output }
 
-  var at: Size = 1
-  size = read_number(book.code(:message_size), encoded, edit at)
+  var cursor = Cursor.new(encoded, 1)
+  size = read_number(book.code(:message_size), encoded, edit cursor)
   if size > max_bytes { fail :over_limit }
 
   // The size may be a lie, so a long message only gets memory as its bytes turn up.
   output.reserve(min(size, 4096))
   base = output.size
-  spec first = Part { bytes: [], end: at }
+  spec first = Part { bytes: [], end: cursor.at }
   while output.size < base + size {
     spec whole = finished(book, stretches, encoded, size, first)
-    spec rest = finished(book, stretches, encoded, size, part_in(output, base, at))
+    spec rest = finished(book, stretches, encoded, size, part_in(output, base, cursor.at))
 
-    invariant (old output).is_prefix_of(output) and at <= 8 * encoded.size
+    invariant (old output).is_prefix_of(output) and cursor.is_in(encoded)
     invariant if rest succeeds { whole == rest }
     invariant if rest fails problem { whole fails problem }
     decreases base + size - output.size
 
-    read_leftovers(book, encoded, edit at, edit output, base, size)
+    read_leftovers(book, encoded, edit cursor, edit output, base, size)
     if output.size == base + size { break }
-    read_copy(book, stretches, encoded, edit at, edit output, base, size)
+    read_copy(book, stretches, encoded, edit cursor, edit output, base, size)
   }
 
-  if at + 8 <= 8 * encoded.size { fail :trailing_bytes }
+  if cursor.at + 8 <= 8 * encoded.size { fail :trailing_bytes }
 }
 
 // The message so far is `output[base..]`.
 inline fn read_leftovers(
   book: Codebook,
   encoded: [u8],
-  edit at: Size,
+  edit cursor: Cursor,
   edit output: List<u8>,
   base: Size,
   message_size: Size,
 ) fails DecodeError {
-  proved require at <= 8 * encoded.size and base <= output.size <= base + message_size
+  proved require cursor.is_in(encoded) and base <= output.size <= base + message_size
 
-  spec read = with_leftovers(book, encoded, message_size, part_in(old output, base, old at))
+  spec read = with_leftovers(book, encoded, message_size, part_in(old output, base, old cursor.at))
   claim never panics
   claim terminates
   claim (old output).is_prefix_of(output)
-  claim if succeeds { read == part_in(output, base, at) and at <= 8 * encoded.size }
+  claim if succeeds {
+    read == part_in(output, base, cursor.at) and cursor.is_in(encoded)
+  }
+
   claim if fails problem { read fails problem }
   claim never fails :over_limit
 
-  count = read_number(book.code(:leftover_count), encoded, edit at)
+  count = read_number(book.code(:leftover_count), encoded, edit cursor)
   if output.size + count > base + message_size { fail :bad_count }
-  read_symbols(book.code(:leftover), encoded, edit at, count, edit output)
+  read_symbols(book.code(:leftover), encoded, edit cursor, count, edit output)
 }
 
 // What's before the message in output is the caller's, and can't be copied.
@@ -310,30 +313,34 @@ inline fn read_copy(
   book: Codebook,
   stretches: [u8],
   encoded: [u8],
-  edit at: Size,
+  edit cursor: Cursor,
   edit output: List<u8>,
   base: Size,
   message_size: Size,
 ) fails DecodeError {
-  proved require at <= 8 * encoded.size and base <= output.size <= base + message_size
+  proved require cursor.is_in(encoded) and base <= output.size <= base + message_size
 
-  spec read = with_copy(book, stretches, encoded, message_size, part_in(old output, base, old at))
+  spec read =
+    with_copy(book, stretches, encoded, message_size, part_in(old output, base, old cursor.at))
   claim never panics
   claim terminates
   claim (old output).is_prefix_of(output)
-  claim if succeeds { read == part_in(output, base, at) and at <= 8 * encoded.size }
+  claim if succeeds {
+    read == part_in(output, base, cursor.at) and cursor.is_in(encoded)
+  }
+
   claim if fails problem { read fails problem }
   claim never fails :over_limit
 
-  size = read_number(book.code(:copy_size), encoded, edit at) + min_copy
+  size = read_number(book.code(:copy_size), encoded, edit cursor) + min_copy
   if output.size + size > base + message_size { fail :bad_count }
-  source = read_number(book.code(:source), encoded, edit at)
+  source = read_number(book.code(:source), encoded, edit cursor)
   if source > 0 {
     start = source - 1
     if start + size > stretches.size { fail :outside_dictionary }
     output.extend(stretches[start..start + size])
   } else {
-    distance = read_number(book.code(:distance), encoded, edit at) + 1
+    distance = read_number(book.code(:distance), encoded, edit cursor) + 1
     if distance > output.size - base { fail :outside_dictionary }
     repeat(edit output, distance, size)
     proof format.is_repeated(output[base..], old output.size - base, distance, size)
