@@ -70,10 +70,15 @@ test "so is a message that's longer than it said" {
   expect decoded(packed([4, 0, 1, 1])) fails :bad_count
 }
 
-test "none of a message that's over the limit is built" {
+test "none of a message that's over the limit is built, in either form" {
   zeros = List.filled(1000, u8(0))
-  encoded =
+  var encoded =
     pack(flat_book(), "hello world", zeros, [Match { at: 1, size: 998, source: :distance(1) }])
+  if each(false, true) {
+    encoded.clear()
+    store(zeros, edit encoded)
+  }
+
   var output = List<u8>()
   expect decode(flat_book(), "", encoded, edit output, 999) fails :over_limit
   expect output == []
