@@ -28,6 +28,12 @@ The first six hold for both kinds of dictionary, plain and compact.
 - With a compact dictionary, a message of up to 16 KiB grows by at most 4 bytes, and a longer one by
   at most 11.
 - Compact decoding always takes a limit, and refuses a message that's over it without building it.
+- A compact message that's over the limit and also cut short is refused as over the limit, if
+  enough of it is there to give its size.
+- A compact copy from before the message's start is refused as `:outside_dictionary`, and a message
+  that runs past its stated size as `:bad_count`.
+- A compact dictionary carries a message of 4 GiB or more, but doesn't shrink it.
+- No bytes at all load as a compact dictionary, since that's what a budget of 0 gives.
 - There's no checksum, so a damaged message or dictionary, or the wrong one, may go unnoticed.
 - A held-out sample counts even if a training sample has the same bytes.
 - The held-out share is rounded down, but is at least one sample, so training needs two.

@@ -1,7 +1,8 @@
 # smalldict
 A message of 200 bytes is too short to repeat itself, but it resembles its neighbors. This Stet
 package trains a shared dictionary on sample messages, and then writes each new message as copies
-from that dictionary and leftover bytes.
+from that dictionary and leftover bytes. A dictionary is plain by default, and a
+[compact](#compact-dictionaries) one saves more but takes longer.
 
 Add it to a program with `stet add PATH/TO/smalldict local/smalldict`.
 
@@ -29,7 +30,7 @@ fn main() {
 | `dictionary.encode(message)` | Returns the encoded message. |
 | `dictionary.decode(encoded, max_bytes)` | Returns the message, or fails with a `DecodeError`. Without `max_bytes` there's no limit. |
 | `encode_into`, `decode_into` | The same, but they append to a buffer that you can reuse. |
-| `measure(dictionary, messages)` | Returns the savings on any messages. |
+| `measure(dictionary, messages)` | Returns the savings on any messages, with either kind of dictionary. |
 
 **There's no checksum.** A flipped bit, or another dictionary, can decode to the wrong bytes, so
 whatever carries your messages should guard them and say which dictionary they need. The format is
@@ -38,6 +39,53 @@ described at the top of coder/wire.stet.
 **A dictionary quotes its samples.** A stretch keeps whatever lies between its shared parts, even a
 password that only one sample had. Train only on what every receiver may read.
 
+**Don't train on a list that was duplicated by accident.** A held-out sample counts even if a
+training sample has the same bytes, so the report is inflated: 300 messages of the demo's traffic
+report 66% saved, and three copies of them 86%.
+
+## Compact dictionaries
+A compact dictionary also learns which leftover bytes are common, and which sizes and sources of
+copies, and writes those in fewer bits. It can copy from earlier in the same message too. So a hex
+digit costs about four bits, and a repeated id or a run of padding costs a few bytes. The three
+warnings above go for it as well.
+
+```stet
+trained = smalldict.train_compact(samples, budget: 4096)
+encoded = trained.dictionary.encode(message)
+
+receiver = smalldict.CompactDictionary.new(trained.dictionary.bytes)
+decoded = receiver.decode(encoded, max_bytes: 10_000)
+```
+
+| Call | How it differs from the plain one |
+|-|-|
+| `train_compact(samples, budget, options)` | It takes the same options and holds out the same samples. The budget covers all of `dictionary.bytes`. |
+| `CompactDictionary.new(bytes)` | Fails with a `LoadError` if the bytes aren't a usable compact dictionary. Some damage goes unnoticed, such as any to the stretches. |
+| `encode`, `encode_into` | A message that the codes would make longer is sent as it is, with a few bytes more. |
+| `decode`, `decode_into` | `max_bytes` is required, since 15 bytes can stand for 4 GiB. A message starts with its size, so none of one that's over the limit is built. |
+
+**Which to choose.** Choose compact if you pay by the byte, and your messages have ids, numbers,
+repeats or padding. Choose plain if time matters more, or if what varies is compressed or encrypted,
+which no code can shrink. Neither kind can read the other's messages. `tmp/bench`, below, shows both
+on your own. These are 10,000 made-up messages of each sort, with the plain kind first:
+
+| Messages | Budget | Encoded bytes | `encode`, ns | `decode`, ns |
+|-|-|-|-|-|
+| The demo's JSON events, 203 bytes | 16 KiB | 32 → 22 | 330 → 660 | 100 → 190 |
+| A service's traffic, 197 bytes | 64 KiB | 65 → 50 | 570 → 1,540 | 130 → 400 |
+| An id of 32 hex digits, 53 bytes | 4 KiB | 38 → 20 | 170 → 380 | 60 → 180 |
+| A record padded with zeros, 200 bytes | 4 KiB | 79 → 13 | 690 → 370 | 330 → 150 |
+
+**How the budget is divided.** 48 bytes and an eighth of the budget, but no more than 384 bytes, are
+kept for what's learned. The stretches are those that `train` would gather with the rest: 40 bytes
+of a budget of 100, 827 of 1,000, and 3,712 of 4,096. Whatever they don't use is left for learning
+too. There are six codes to learn, and that for leftover bytes comes first. As many are saved as
+fit, and the others are built-in defaults. For text, the first takes about 50 bytes and all six up to
+about 150. With a budget of 0 the dictionary has no bytes, and only repeats within a message shrink.
+
+The format of a message is at the top of coder/compact/packing.stet, and that of a dictionary in
+coder/compact/header.stet.
+
 ## How it trains
 A tenth of the samples are set aside. In the rest, each substring of 6 bytes is worth the number of
 samples that share it. The stretch of up to 128 bytes whose substrings are worth the most goes into
@@ -45,16 +93,20 @@ the dictionary, and those substrings are worth nothing from then on. That repeat
 is spent, or nothing that's shared is left. A larger dictionary needs longer addresses, and can save
 less, so compare the savings at a few budgets.
 
-Training uses every core that's idle, and gives the same dictionary on any number of them.
+A compact dictionary then encodes the training samples twice, and fits its codes to what it wrote.
+That's done on one core, and adds about 3 µs for each sample of 200 bytes.
+
+Gathering uses every core that's idle, and gives the same dictionary on any number of them.
 
 ## Demo and speed
     stet build demo/main.stet -o tmp/demo && tmp/demo
     stet build demo/load.stet -o tmp/load && tmp/load
     stet build demo/bench.stet -o tmp/bench && tmp/bench
 
-The demo trains on made-up JSON events of about 200 bytes. To try your own messages, give
-`tmp/bench` a file that has one on each line. `tmp/load` trains a 64 KiB dictionary on 200,000
-messages of a service's made-up traffic, and then codes five million more. On a shared 2 GHz Xeon:
+The demo trains on made-up JSON events of about 200 bytes. To try both kinds on your own messages,
+give `tmp/bench` a file that has one on each line. `tmp/load` trains a plain 64 KiB dictionary on
+200,000 messages of a service's made-up traffic, and then codes five million more. On a shared 2 GHz
+Xeon:
 
 | Saved | Training | Indexing | `encode` | `decode` |
 |-|-|-|-|-|
@@ -63,34 +115,43 @@ messages of a service's made-up traffic, and then codes five million more. On a 
 A message with fewer copies is quicker: the demo's events take about 400 ns and 140 ns. Training
 takes about 2.5 bytes of memory for each byte of such traffic, and up to about 25 for other samples.
 Tiny samples take more, since each needs up to about 64 bytes of its own. An index takes 8 to 20
-bytes for each byte of a dictionary of up to 64 KiB, and 16 to 36 for a larger one.
+bytes for each byte of a dictionary of up to 64 KiB, and 16 to 36 for a larger one. A compact
+dictionary also keeps a second copy of its stretches, and 54 KiB of tables.
 
 ## What's proved
-These hold for every input. The calls' claims are in smalldict.stet and coder/dictionary.stet, and
-the rules that take several calls are in proved.stet.
+These hold for every input. Unless one names a kind, it's for both. The calls' claims are in
+smalldict.stet, coder/dictionary.stet and coder/compact/dictionary.stet, and the rules that take
+several calls are in proved.stet.
 
 **Coding**
 - Every message comes back exactly, to a receiver that has only the dictionary's bytes, with any
   `max_bytes` that the message fits.
-- A message of up to 16 KiB grows by at most 3 bytes, and a longer one by at most 10.
+- A message of up to 16 KiB grows by at most 3 bytes, or 4 with a compact dictionary, and a longer
+  one by at most 10.
 - Decoding accepts just the valid messages that fit `max_bytes`, and returns the bytes, or the
-  failure, that the format gives them. coder/format.stet is that format.
+  failure, that the format gives them. coder/format.stet and coder/compact/format.stet are those
+  formats.
 - If some bytes decode, then cutting them short anywhere makes them fail as `:truncated`.
 - `encode_into` and `decode_into` keep what your buffer had, and a failure adds nothing to it.
-- Indexing, encoding and decoding always end, and never panic.
+- Loading, encoding and decoding always end, and never panic.
+- All of that holds for any bytes that load as a compact dictionary, however damaged they are.
+- A compact message with bytes added fails as `:trailing_bytes`, and one that's longer than
+  `max_bytes` as `:over_limit`. Unless it was sent as it is, none of it has been built by then.
 
 **Training**
-- A dictionary that `train` returns is never larger than its budget.
+- A dictionary that training returns is never larger than its budget.
 - It's a series of stretches of the training samples. Each scored something when it was added, and
   no stretch that there was room for scored more. It only stops when none that fits would score.
+  In a compact dictionary that's true of the stretches, with their share of the budget.
 - In that score, a substring that the dictionary already has earns nothing, even if it was formed
   where two stretches join. trainer/scoring.stet is the whole rule.
 - A trimmed stretch lies inside the stretch that won, and scores as much.
-- Each sample is either trained on or held out, and never both. The dictionary is gathered from the
-  first group alone, and the reported savings are what `measure` gives for the second.
+- Each sample is either trained on or held out, and never both. All of the dictionary's bytes come
+  from the first group alone, and the reported savings are what `measure` gives for the second. Both
+  kinds have the same groups.
 - `measure` gives the number of messages, their total size, and the total size of what `encode`
   returns for them.
-- `train` always ends. It fails just when there are fewer than two samples, or when the training
+- Training always ends. It fails just when there are fewer than two samples, or when the training
   samples or the stretches that it gathered come to 4 GiB or more. It can only panic if a sum
   overflows an Int or a total of sizes passes 64 PiB, and the same goes for `measure`.
 
@@ -104,7 +165,7 @@ The lemmas are in coder/proofs/ and trainer/proofs/. `stet doc FILE --code` prin
 proofs. Proving everything from scratch takes about seven minutes on four cores.
 
 ## What's only tested
-- The encoder finds the copies that a plain version does, byte for byte, in `encode` and in
+- The plain encoder finds the copies that a simple version does, byte for byte, in `encode` and in
   `encode_into`. On the demo's events, its output is within 5% of that from a full search, with
   dictionaries of 512 bytes and 4 KiB. The gap grows with the dictionary, to about 10% at 64 KiB.
 - The earliest stretch wins a tie, and trimming drops all that it can. The trainer is compared, byte
@@ -114,4 +175,8 @@ proofs. Proving everything from scratch takes about seven minutes on four cores.
 - The held-out samples come from all over the list, and are listed in rising order.
 - The percentage and the text of a `Savings` are right, and the reported savings are close to what
   new events save.
-- The format is the intended one: the coder is tried on messages that were worked out by hand.
+- The formats are the intended ones: each coder is tried on messages that were worked out by hand.
+- A compact dictionary makes ids, repeats, padding and common copies cheap, and the demo's JSON takes
+  at most three quarters of the plain kind's bytes at 4 KiB. Its speed is only measured by hand.
+- It saves as many codes as fit, and gives the right reason for bytes that it won't load.
+- None of a compact message that was sent as it is gets built if it's over the limit.
