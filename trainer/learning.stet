@@ -35,6 +35,7 @@ pub fn learn(samples: [[u8]], stretches: Dictionary, room: Size) -> List<u8> {
 
   var learned = List<Length>()
   for _ in 0..rounds {
+    // Each round ends with codes that load and fit.
     invariant are_codes(learned) and (learned.size == 0 or header.write(learned).size <= room)
 
     book = Codebook.new(learned) else panic("the learned lengths aren't those of a code")
@@ -113,7 +114,6 @@ fn Counts.lengths_within(self, room: Size) -> List<Length> {
   var learned = List<Length>()
   for index in 0..field_count {
     invariant learned.size == index * symbol_count and are_codes(learned)
-    invariant learned.size == 0 or header.write(learned).size <= room
 
     weights = @weights[index * symbol_count..(index + 1) * symbol_count]
     if weights.all(weight => weight == 0.0) { break }

@@ -100,8 +100,8 @@ fn place_words(lengths: [Length], length: Length, edit words: [Word], edit slots
 
   var slot = 0
   for symbol in 0..symbol_count {
+    // A free slot starts with no word, so giving it to a new one keeps the words apart.
     invariant has_placed(words, slots, length, symbol)
-    invariant every at, word in words { word.length == lengths[at] }
     invariant 0 <= slot <= slots.size and every at in 0..slot { slots[at].length != 0 }
     invariant free_count(slots)
       == free_count(old slots) - lengths[..symbol].count(each => each == length)
@@ -129,11 +129,9 @@ pub fn lengths_for(weights: [F64]) -> List<Length> {
 
   var lengths = List<Length>.filled(symbol_count, max_length), spare = slot_count - symbol_count
   while best_to_shorten(weights, lengths, spare) is some(symbol) {
-    invariant lengths.size == symbol_count and spare >= 0
     invariant lengths.sum(length => need(length)) + spare == slot_count
     decreases spare
 
-    prove need(lengths[symbol]) < lengths.sum(length => need(length))
     spare -= share(lengths[symbol])
     lengths[symbol] -= 1
   }
@@ -153,11 +151,6 @@ fn best_to_shorten(weights: [F64], lengths: [Length], spare: Int) -> Size? {
 
   var best: Size? = none, best_saving = 0.0
   for symbol, length in lengths {
-    invariant match best {
-      some(at) => at < symbol and need(lengths[at]) <= spare
-      none => every at in 0..symbol { need(lengths[at]) > spare }
-    }
-
     if share(length) > spare { continue }
     saving = weights[symbol] / F64(share(length))
     if best is none or saving > best_saving { (best, best_saving) = (symbol, saving) }

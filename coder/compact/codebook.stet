@@ -73,8 +73,6 @@ pub fn Codebook.new(learned: [Length]) -> Codebook? {
   lengths = learned + default_lengths[learned.size..]
   var codes = List<Code>()
   for index in 0..field_count {
-    invariant codes.size == index
-
     prove if are_codes(learned) {
       is_code_at(if index < learned.size / symbol_count { learned } else { default_lengths }, index)
     }

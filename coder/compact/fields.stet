@@ -152,7 +152,6 @@ pub inline fn read_symbols(
     invariant if rest succeeds { whole == rest }
     invariant if rest fails problem { whole fails problem }
 
-    proof format.word_is_symbol(code, encoded, cursor.at, 0)
     entry = code.slots[cursor.slot]
     _ = cursor.advance(encoded, entry.length)
     output.push(entry.symbol)
@@ -171,7 +170,6 @@ pub inline fn read_number(code: Code, encoded: [u8], edit cursor: Cursor) -> Num
 
   claim if fails problem { problem == :truncated and (read fails problem) }
 
-  proof format.word_is_symbol(code, encoded, cursor.at, 0)
   entry = code.slots[cursor.slot]
   extra = max(Int(entry.symbol) / 8 - 1, 0)
   proof peeked(encoded, cursor.at, entry.length, extra)

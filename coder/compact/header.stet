@@ -71,11 +71,8 @@ pub fn write(learned: [Length]) -> List<u8> {
     pair = max_length * (learned[2 * index] - 1) + (learned[2 * index + 1] - 1)
     if pair == longest_pair and packed.last() is some(run) and longest_pair <= run < 255 {
       proof one_more_byte(packed, packed.size - 1)
-      spec before = packed
       packed[packed.size - 1] = run + 1
       proof one_more_byte(packed, packed.size - 1)
-      prove packed[..packed.size - 1] == before[..packed.size - 1]
-      prove lengths_of(run + 1) == lengths_of(run) + [12, 12]
     } else {
       packed.push(pair)
     }
@@ -100,14 +97,10 @@ pub fn parse(saved: [u8]) -> Header fails LoadError {
   var learned = List<Length>(), size: Size = 1
   while learned.size < wanted {
     invariant 1 <= size <= saved.size and learned == lengths_in(saved[1..][..size - 1])
-    invariant every header: Header {
-      if starts_with(saved, header) { size <= header.size }
-    }
 
     decreases saved.size - size
 
     byte = saved.get(size) else fail :truncated
-    proof one_more_byte(saved[1..], size - 1)
     size += 1
     if byte < longest_pair {
       learned.push(byte / max_length + 1)

@@ -22,6 +22,7 @@ pub simd fn find_matches(book: Codebook, stretches: Dictionary, message: [u8]) -
   var written: Size = 0, at: Size = 0
   matches.reserve(16)
   while message.le32(at) is some(key) {
+    // The tables only guess, and each match is compared with the message before it's kept.
     invariant are_matches(stretches.bytes, message, matches)
     invariant written == end_of(matches, matches.size) and written <= at
     invariant latest.size == 1 << bits and every position in latest { position <= at }

@@ -78,32 +78,19 @@ pub simd fn pack(book: Codebook, stretches: [u8], message: [u8], matches: [Match
   var bytes = List<u8>()
   bytes.reserve(min(message.size, 256))
   var writer = Writer.append_to(bytes), written: Size = 0
-  spec empty = writer
   writer.put(0, 1)
-  proof fields.reads_back(empty, writer)
   put_number(edit writer, book.code(:message_size), message.size)
 
-  for index, one in matches {
-    invariant written == end_of(matches, index) and written <= message.size
+  for one in matches {
     invariant every all: Encoded {
       if begins(writer, all) {
         reaches(book, stretches, all.bytes, message.size, part_at(message, written, writer))
       }
     }
 
-    spec before = part_at(message, written, writer)
     put_leftovers(edit writer, book, message, written, one.at)
-    spec middle = part_at(message, one.at, writer)
     put_copy(edit writer, book, stretches, message, one)
     written = one.at + one.size
-    proof one_more_step(
-      book,
-      stretches,
-      message.size,
-      before,
-      middle,
-      part_at(message, written, writer),
-    )
   }
 
   spec before = part_at(message, written, writer)
@@ -175,10 +162,7 @@ inline fn put_copy(
 
   put_number(edit writer, book.code(:copy_size), one.size - min_copy)
   match one.source {
-    :start(start) => {
-      put_number(edit writer, book.code(:source), start + 1)
-      prove message[..one.at + one.size] == message[..one.at] + stretches[start..start + one.size]
-    }
+    :start(start) => put_number(edit writer, book.code(:source), start + 1)
     :distance(distance) => {
       put_number(edit writer, book.code(:source), 0)
       put_number(edit writer, book.code(:distance), distance - 1)
@@ -209,9 +193,7 @@ pub fn store(message: [u8], edit output: List<u8>) {
 
   output.push(1)
   wire.put_last_step(edit output, message)
-  proof wire.last_step_reads_back([], message)
   proof if message.size >= 7 { wire.varint_sizes(message.size - 7) }
-  prove output[old output.size..][1..] == wire.leftover_bytes(message, 0)
 }
 
 // Appends the message to output. If it fails, a part of the message may have been appended.
@@ -268,7 +250,6 @@ simd fn unpack(
     spec whole = finished(book, stretches, encoded, size, first)
     spec rest = finished(book, stretches, encoded, size, part_in(output, base, cursor.at))
 
-    invariant (old output).is_prefix_of(output) and cursor.is_in(encoded)
     invariant if rest succeeds { whole == rest }
     invariant if rest fails problem { whole fails problem }
     decreases base + size - output.size
@@ -344,7 +325,6 @@ inline fn read_copy(
     if distance > output.size - base { fail :outside_dictionary }
     repeat(edit output, distance, size)
     proof format.is_repeated(output[base..], old output.size - base, distance, size)
-    prove output[base..][..old output.size - base] == (old output)[base..]
   }
 }
 
@@ -366,6 +346,8 @@ fn repeat(edit output: List<u8>, distance: Size, size: Size) {
     invariant old output.size <= to <= end
       and output.size == end
       and (old output).is_prefix_of(output)
+
+    // What's been copied repeats, and is a whole number of periods until the last pass.
     invariant every k in old output.size..to { output[k] == output[k - distance] }
     invariant to == end
       or every k in from..from + distance { output[k] == output[k + to - old output.size] }

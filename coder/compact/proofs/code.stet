@@ -48,28 +48,10 @@ proof fn need_at_the_ends(lengths: [Length]) {
   claim need_from(lengths, max_length + 1) == 0
 }
 
-proof fn high_bit_is_ignored(slot: Int, word: Word, length: Length) {
-  require word.length < length, slot >= 1 << (length - 1)
-
-  claim starts_with(slot, word) == starts_with(slot - (1 << (length - 1)), word) by {
-    cases length, word.length
-  }
-}
-
 proof fn doubling_keeps_words(words: [Word], slots: [Entry], length: Length) {
   require slots.size == 1 << (length - 1), has_placed(words, slots, length - 1, symbol_count)
 
   claim has_placed(words, slots + slots, length, 0)
-
-  prove every slot in slots.size..2 * slots.size {
-    every word in words {
-      if word.length < length {
-        starts_with(slot, word) == starts_with(slot - slots.size, word)
-      }
-    }
-  } by {
-    high_bit_is_ignored(slot, word, length)
-  }
 }
 
 proof fn whole_slot_is_word(word: Word) {
@@ -80,7 +62,7 @@ proof fn whole_slot_is_word(word: Word) {
 proof fn needs_are_multiples(lengths: [Length], longest: Length) {
   require every length in lengths { length <= longest }
 
-  claim lengths.sum(length => need(length)) % need(longest) == 0 by { cases longest }
+  claim lengths.sum(length => need(length)) % need(longest) == 0
 
   if lengths.size > 0 { needs_are_multiples(lengths[..lengths.size - 1], longest) }
 }
@@ -92,8 +74,5 @@ proof fn nothing_is_spare(lengths: [Length], spare: Int) {
 
   claim spare == 0
 
-  if lengths.max() is some(longest) {
-    needs_are_multiples(lengths, longest)
-    prove spare == 0 by { cases longest }
-  }
+  if lengths.max() is some(longest) { needs_are_multiples(lengths, longest) }
 }

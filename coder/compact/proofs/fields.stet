@@ -59,7 +59,7 @@ proof fn symbol_reads_back(table: Code, symbol: u8, before: Writer, after: Write
       begins(before, all) and has_symbol(table, all.bytes, from, after.position(), symbol)
     }
   } by {
-    prove word.bits % pow2(word.length) == word.bits by { cases word.length }
+    prove word.bits % pow2(word.length) == word.bits
     reads_back(before, after)
     format.word_is_symbol(table, all.bytes, from, symbol)
   }

@@ -14,7 +14,6 @@ pub proof fn word_is_symbol(table: Code, encoded: [u8], at: Int, symbol: u8) {
   slot = number_at(encoded, at, 12)
   low_bits.number_splits(encoded, at, word.length, 12 - word.length)
   prove slot % (1 << word.length) == number_at(encoded, at, word.length) by { cases word.length }
-  prove code.starts_with(slot, word) == (entry.symbol == symbol)
 }
 
 pub proof fn is_repeated(longer: [u8], size: Int, distance: Int, count: Int) {
@@ -39,10 +38,6 @@ proof fn bits_are_local(encoded: [u8], other: [u8], at: Int, count: Int) {
   claim if at + count <= 8 * min(encoded.size, other.size) {
     number_at(encoded, at, count) == number_at(other, at, count)
   }
-
-  if at + count <= 8 * min(encoded.size, other.size) {
-    low_bits.same_bits_give_same_number(encoded, at, other, at, count)
-  }
 }
 
 proof fn symbol_is_local(table: Code, encoded: [u8], other: [u8], at: Int) {
@@ -60,7 +55,6 @@ proof fn symbol_is_local(table: Code, encoded: [u8], other: [u8], at: Int) {
   word_is_symbol(table, encoded, at, theirs.symbol)
   word_is_symbol(table, other, at, theirs.symbol)
   bits_are_local(encoded, other, at, ours.length)
-  bits_are_local(encoded, other, at, theirs.length)
 }
 
 proof fn number_is_local(table: Code, encoded: [u8], other: [u8], at: Int) {
@@ -106,7 +100,6 @@ proof fn leftovers_are_local(book: Codebook, encoded: [u8], other: [u8], size: I
     if more.end <= 8 * other.size { found == more } else { found fails :truncated }
   }
 
-  number_is_local(book.code(:leftover_count), encoded, other, done.end)
   if number_in(book.code(:leftover_count), encoded, done.end) returns count
       and count.end <= 8 * other.size {
     symbols_are_local(book.code(:leftover), encoded, other, count.value, Part {
@@ -133,12 +126,6 @@ proof fn copy_is_local(
   }
 
   number_is_local(book.code(:copy_size), encoded, other, done.end)
-  if number_in(book.code(:copy_size), encoded, done.end) returns excess {
-    number_is_local(book.code(:source), encoded, other, excess.end)
-    if number_in(book.code(:source), encoded, excess.end) returns source {
-      number_is_local(book.code(:distance), encoded, other, source.end)
-    }
-  }
 }
 
 proof fn rest_is_local(
@@ -183,15 +170,12 @@ pub proof fn only_one_end(
   claim if other.size > encoded.size { found fails :trailing_bytes }
 
   if other.size == 0 { return }
-  prove other[0] == encoded[0]
   if encoded[0] % 2 == 0 {
-    number_is_local(book.code(:message_size), encoded, other, 1)
     size = number_in(book.code(:message_size), encoded, 1)
     if size.end <= 8 * other.size {
       rest_is_local(book, stretches, encoded, other, size.value, Part { bytes: [], end: size.end })
     }
   } else if other.size < encoded.size {
-    prove other[1..] == encoded[1..][..other.size - 1]
     wire.cut_is_truncated([], encoded[1..], other.size - 1)
   } else if other.size > encoded.size {
     wire.more_is_trailing(encoded[1..], other[1..])

@@ -6,8 +6,6 @@ proof fn one_more_byte(packed: [u8], size: Int) {
   require 0 <= size < packed.size
 
   claim lengths_in(packed[..size + 1]) == lengths_in(packed[..size]) + lengths_of(packed[size])
-
-  prove packed[..size + 1] == packed[..size] + [packed[size]]
 }
 
 // Each byte adds some lengths, so a header can only end in one place.
@@ -17,10 +15,7 @@ proof fn more_bytes(packed: [u8], size: Int, more: Int) {
 
   claim lengths_in(packed[..size]).size + (more - size) <= lengths_in(packed[..more]).size
 
-  if size < more {
-    more_bytes(packed, size, more - 1)
-    one_more_byte(packed, more - 1)
-  }
+  if size < more { more_bytes(packed, size, more - 1) }
 }
 
 pub proof fn stretches_may_follow(saved: [u8], stretches: [u8]) {
@@ -28,9 +23,5 @@ pub proof fn stretches_may_follow(saved: [u8], stretches: [u8]) {
 
   claim every header: Header {
     if starts_with(saved, header) { starts_with(saved + stretches, header) }
-  } by {
-    if 1 <= header.size <= saved.size {
-      prove (saved + stretches)[1..][..header.size - 1] == saved[1..][..header.size - 1]
-    }
   }
 }

@@ -74,7 +74,6 @@ proof fn one_more_symbol(
     }
   } by {
     symbols_go_on(table, all.bytes, done, Part { bytes: [], end: at })
-    prove symbols[..done + 1] == symbols[..done] + [symbols[done]]
   }
 }
 
@@ -91,25 +90,6 @@ spec fn reaches(book: Codebook, stretches: [u8], encoded: [u8], size: Int, done:
     }
 }
 
-proof fn one_more_step(
-  book: Codebook,
-  stretches: [u8],
-  size: Int,
-  before: Part,
-  middle: Part,
-  after: Part,
-) {
-  claim every all: Encoded {
-    if reaches(book, stretches, all.bytes, size, before)
-        and has_leftovers(book, all.bytes, size, before, middle)
-        and has_copy(book, stretches, all.bytes, size, middle, after) {
-      reaches(book, stretches, all.bytes, size, after)
-    }
-  } by {
-    unfold finished(book, stretches, all.bytes, size, before)
-  }
-}
-
 proof fn last_step(book: Codebook, stretches: [u8], encoded: [u8], before: Part, whole: Part) {
   spec size = whole.bytes.size
 
@@ -118,7 +98,4 @@ proof fn last_step(book: Codebook, stretches: [u8], encoded: [u8], before: Part,
     or (has_leftovers(book, encoded, size, before, whole) and before.bytes.size < size)
 
   claim spells(book, stretches, encoded, whole.bytes)
-
-  prove finished(book, stretches, encoded, size, before) == whole
-  prove encoded.size > 0 and encoded[0] % 2 == 0
 }
