@@ -136,7 +136,7 @@ several calls are in proved.stet.
 - Loading, encoding and decoding always end, and never panic.
 - All of that holds for any bytes that load as a compact dictionary, however damaged they are.
 - A compact message with bytes added fails as `:trailing_bytes`, and one that's longer than
-  `max_bytes` as `:over_limit`. Unless it was sent as it is, none of it has been built by then.
+  `max_bytes` as `:over_limit`.
 
 **Training**
 - A dictionary that training returns is never larger than its budget.
@@ -179,4 +179,4 @@ proofs. Proving everything from scratch takes about seven minutes on four cores.
 - A compact dictionary makes ids, repeats, padding and common copies cheap, and the demo's JSON takes
   at most three quarters of the plain kind's bytes at 4 KiB. Its speed is only measured by hand.
 - It saves as many codes as fit, and gives the right reason for bytes that it won't load.
-- None of a compact message that was sent as it is gets built if it's over the limit.
+- A compact message that's over the limit is refused before any of it is built.
