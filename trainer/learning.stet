@@ -1,13 +1,13 @@
 // Learns a compact dictionary's codes, by counting the symbols that the samples are written with.
 
-import /coder/compact/code { Length, symbol_count }
-import /coder/compact/codebook { Codebook, Field, are_codes, field_count }
-import /coder/compact/fields { Number, symbol_of }
-import /coder/compact/header
-import /coder/compact/matcher
-import /coder/compact/packing { Match }
-import /coder/dictionary { Dictionary }
-import /coder/wire { min_copy }
+import ../coder/compact/code { Length, symbol_count }
+import ../coder/compact/codebook { Codebook, Field, are_codes, field_count }
+import ../coder/compact/fields { Number, symbol_of }
+import ../coder/compact/header
+import ../coder/compact/matcher
+import ../coder/compact/packing { Match }
+import ../coder/dictionary { Dictionary }
+import ../coder/wire { min_copy }
 
 // The codes decide which copies pay, and the copies decide the codes, so each round starts from the
 // codes of the one before.

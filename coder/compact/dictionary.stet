@@ -1,7 +1,7 @@
 // A compact dictionary, with its index and its codes.
 
-import /coder/dictionary as plain { Dictionary, TooLarge }
-import /coder/wire { DecodeError }
+import ../dictionary as plain { Dictionary, TooLarge }
+import ../wire { DecodeError }
 import ./codebook { Codebook }
 import ./format
 import ./header { LoadError }

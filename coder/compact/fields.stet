@@ -7,7 +7,7 @@
 part proofs/fields
 
 import cursor/low_bits { Writer }
-import /coder/wire { DecodeError }
+import ../wire { DecodeError }
 import ./code { Code, slot_count }
 import ./format { Part, Value, number_in, symbol_in, with_symbols }
 

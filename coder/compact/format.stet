@@ -4,7 +4,7 @@
 part proofs/format
 
 import cursor/low_bits { number_at }
-import /coder/wire { DecodeError }
+import ../wire { DecodeError }
 import ./code { Code }
 import ./codebook { Codebook }
 

@@ -2,8 +2,8 @@
 // one from earlier in the message, and takes the better if it costs fewer bits than leftovers
 // would.
 
-import /coder/dictionary { Dictionary }
-import /coder/wire { Span, min_copy }
+import ../dictionary { Dictionary }
+import ../wire { Span, min_copy }
 import ./codebook { Codebook }
 import ./packing { Match, are_matches, copy_cost, end_of, is_match }
 

@@ -15,7 +15,7 @@
 part proofs/packing
 
 import cursor/low_bits { Writer }
-import /coder/wire { DecodeError, min_copy }
+import ../wire { DecodeError, min_copy }
 import ./code { Code }
 import ./codebook { Codebook }
 import ./fields {
