@@ -68,6 +68,7 @@ pub spec fn end_of(matches: [Match], count: Int) -> Int {
 
 // Every byte that's outside the matches is a leftover.
 pub simd fn pack(book: Codebook, stretches: [u8], message: [u8], matches: [Match]) -> List<u8> {
+  require matches.last_items(1).all(last => last.at + last.size <= message.size)
   proved require max(message.size, stretches.size) < 1 << 32
   proved require are_matches(stretches, message, matches)
 
