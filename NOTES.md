@@ -1,20 +1,28 @@
 # Notes
 
 ## Open questions
-None.
+- Which messages should a budget be chosen on? The ticket says only that the dictionary wasn't built
+  from them. The held-out samples would then have a part in training, against rule 3, and the
+  reported savings would be the luckiest of several. So budgets are compared on a tenth of the
+  training samples, with dictionaries built from the rest. The catch is that, where budgets come
+  close, the chosen one may not be the one whose reported savings are highest.
 
 ## Rules that must always hold
-The first six hold for both kinds of dictionary, plain and compact.
+All but the seventh hold for both kinds of dictionary, plain and compact.
 1. My dictionary is never larger than the budget that I gave.
 2. My budget goes to the best stretch each time, and a substring that the dictionary already has
    earns nothing more.
-3. The savings that I'm told were measured on samples that had no part in training.
+3. The savings that I'm told were measured on samples that had no part in training, nor in
+   choosing the budget.
 4. Every message comes back exactly, from its encoded bytes and the dictionary's bytes alone.
 5. No input crashes the decoder or makes it write more than I allowed, and a message that was cut
    short is refused.
 6. A message that resembles nothing grows by only a few bytes.
 7. Whatever bytes I load as a compact dictionary, nothing crashes: either they're refused, or every
    message that I encode with them comes back exactly.
+8. If training chooses my budget, I get just what ordinary training gives for that budget, byte for
+   byte, with the same samples and options.
+9. A chosen budget is the one that I gave, or a smaller power of two from 64 up.
 
 ## Other rules
 - A substring counts once for each sample that has it, and is worth nothing if only one does.
@@ -40,3 +48,9 @@ The first six hold for both kinds of dictionary, plain and compact.
 - A dictionary, and the total of its training samples, must each be under 4 GiB.
 - Stretches may overlap in their sample, so with budget to spare a dictionary can be larger than its
   samples.
+- The chosen budget is the one that gives the fewest encoded bytes, not counting the dictionary, and
+  the smaller wins a tie.
+- Budgets are compared on a tenth of the training samples whatever the held-out share is, rounded
+  down but at least one. The seed decides which.
+- With just one training sample there's nothing to compare budgets on, so the smallest is chosen.
+- Choosing fails as too large if the stretches for any budget that it tries come to 4 GiB.
