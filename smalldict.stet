@@ -15,6 +15,7 @@ import ./coder/compact/dictionary as compact
 import ./coder/compact/header
 import ./coder/dictionary as coder
 import ./coder/wire
+import ./trainer/budgets
 import ./trainer/greedy
 import ./trainer/holdout
 import ./trainer/keys
@@ -40,6 +41,10 @@ pub data Options {
 
   // Decides which samples those are.
   seed: Int = 0,
+
+  // Makes the budget an upper limit, since a larger dictionary can save less. Training then tries
+  // it and each smaller power of two from 64 up, and uses the one that encodes to the fewest bytes.
+  choose_budget: Bool = false,
 } where stretch_size >= substring_size
 
 pub data Trained {
@@ -50,10 +55,18 @@ pub data Trained {
 
   // What the dictionary saves on those samples.
   savings: Savings,
+
+  // The budget that it was trained with, which is the one given unless `choose_budget` was set.
+  budget: Size,
 }
 
 // The same as Trained, for the compact kind.
-pub data CompactTrained { dictionary: CompactDictionary, held_out: List<Size>, savings: Savings }
+pub data CompactTrained {
+  dictionary: CompactDictionary,
+  held_out: List<Size>,
+  savings: Savings,
+  budget: Size,
+}
 
 pub data TooFewSamples {}
 
@@ -111,10 +124,10 @@ pub fn train(samples: [[u8]], budget: Size, options: Options = Options {}) -> Tr
   }
 
   (training, held_out) = divided(samples, options)
-  dictionary =
-    Dictionary.new(greedy.gather(training, budget, options.stretch_size, options.substring_size))
+  final_budget = budget_for(:plain, training, budget, options)
+  dictionary = plain_from(training, final_budget, options)
   savings = measure(dictionary, chosen(samples, held_out))
-  Trained { dictionary, held_out, savings }
+  Trained { dictionary, held_out, savings, budget: final_budget }
 }
 
 // Builds a compact dictionary that's saved in at most `budget` bytes. It keeps 48 bytes and an
@@ -157,9 +170,50 @@ pub fn train_compact(samples: [[u8]], budget: Size, options: Options = Options {
   }
 
   (training, held_out) = divided(samples, options)
-  dictionary = compact_from(training, budget, options)
+  final_budget = budget_for(:compact, training, budget, options)
+  dictionary = compact_from(training, final_budget, options)
   savings = measure(dictionary, chosen(samples, held_out))
-  CompactTrained { dictionary, held_out, savings }
+  CompactTrained { dictionary, held_out, savings, budget: final_budget }
+}
+
+type Kind = plain | compact
+
+// The share of the training samples that budgets are compared on. It doesn't follow
+// `held_out_percent`, since a large one would leave the trials little to be built from.
+const trial_percent = 10
+
+// Returns the budget to train with. It mustn't see the held-out samples, or the savings on them
+// would be the luckiest of several. So it sets aside some of the training samples in their place.
+fn budget_for(kind: Kind, training: [[u8]], budget: Size, options: Options) -> Size fails TooLarge {
+  proved require training.sum(sample => sample.size) < 1 << 32
+
+  if not options.choose_budget { return budget }
+  candidates = budgets.up_to(budget)
+  if candidates.size == 1 or training.size < 2 { return candidates[0] }
+
+  sides = holdout.split(training.size, trial_percent, options.seed)
+  (sources, unseen) = (chosen(training, sides.training), chosen(training, sides.held_out))
+
+  // The candidates rise, and min_by returns the first of those that tie.
+  candidates.min_by(candidate => trial_bytes(kind, sources, unseen, candidate, options))
+    else panic("there was no budget to try")
+}
+
+// Returns the encoded size of `unseen`, with a dictionary that's built from `sources`.
+fn trial_bytes(kind: Kind, sources: [[u8]], unseen: [[u8]], budget: Size, options: Options) -> Size
+    fails TooLarge {
+  proved require sources.sum(sample => sample.size) < 1 << 32
+
+  match kind {
+    :plain => measure(plain_from(sources, budget, options), unseen).encoded_bytes
+    :compact => measure(compact_from(sources, budget, options), unseen).encoded_bytes
+  }
+}
+
+fn plain_from(training: [[u8]], budget: Size, options: Options) -> Dictionary fails TooLarge {
+  proved require training.sum(sample => sample.size) < 1 << 32
+
+  Dictionary.new(greedy.gather(training, budget, options.stretch_size, options.substring_size))
 }
 
 fn compact_from(training: [[u8]], budget: Size, options: Options) -> CompactDictionary
@@ -179,9 +233,7 @@ fn compact_from(training: [[u8]], budget: Size, options: Options) -> CompactDict
     result.bytes.size <= budget and result.stretch_bytes() == gathered
   }
 
-  left = learning.stretch_budget(budget)
-  stretches =
-    Dictionary.new(greedy.gather(training, left, options.stretch_size, options.substring_size))
+  stretches = plain_from(training, learning.stretch_budget(budget), options)
   learned = learning.learn(training, stretches, budget - stretches.bytes.size)
   proof header.stretches_may_follow(learned, stretches.bytes)
 

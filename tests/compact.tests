@@ -5,11 +5,7 @@ import random
 import smalldict { CompactDictionary, CompactTrained, Options, measure, train, train_compact }
 import /demo/events { events }
 import /demo/traffic { Traffic }
-
-fn id_messages(count: Size, seed: Int) -> List<List<u8>> {
-  var rng = random.new(seed)
-  List.filled_by(count, _ => concat(["request_id={codec.hex(rng.bytes(16))} status=ok"]))
-}
+import ./samples { id_messages, views }
 
 fn records(count: Size, seed: Int) -> List<List<u8>> {
   var rng = random.new(seed)
@@ -17,8 +13,6 @@ fn records(count: Size, seed: Int) -> List<List<u8>> {
 }
 
 fn all_bytes() -> List<u8> { List.filled_by(256, byte => u8(byte)) }
-
-fn views(messages: [List<u8>]) -> List<[u8]> { messages.map(message => message[..]) }
 
 fn trained_on_ids(budget: Size = 4096) -> CompactTrained {
   train_compact(views(id_messages(5000, 1)), budget)
@@ -122,7 +116,9 @@ test "any samples can be trained on, and the stretches are those of a smaller pl
   }
 
   compact = train_compact(twice, budget, options)
-  plain = train(twice, max(budget - min(48 + budget / 8, 384), 0), options)
+  left = max(compact.budget - min(48 + compact.budget / 8, 384), 0)
+  plain = train(twice, left, Options { ..options, choose_budget: false })
+  expect options.choose_budget or compact.budget == budget
   expect compact.dictionary.bytes.size <= budget
   expect compact.dictionary.bytes.ends_with(plain.dictionary.bytes)
   expect compact.held_out == plain.held_out
