@@ -11,6 +11,7 @@ data Bench {
   file: cli.File?,        // one message on each line
   events: Size = 10_000,  // how many events to make up, if there's no file
   budget: Size = 16_384,
+  choose_budget: Bool = false,  // let training choose how much of the budget to use
   stretch_size: Size = Options {}.stretch_size,
   substring_size: SubstringSize = Options {}.substring_size,
 } where stretch_size >= substring_size, "--stretch-size is below --substring-size"
@@ -26,7 +27,11 @@ fn main() -> u8 {
   }
 
   messages = lines.lines()
-  options = Options { stretch_size: bench.stretch_size, substring_size: bench.substring_size }
+  options = Options {
+    stretch_size: bench.stretch_size,
+    substring_size: bench.substring_size,
+    choose_budget: bench.choose_budget,
+  }
 
   time_plain(messages, bench.budget, options)
   time_compact(messages, bench.budget, options)
@@ -37,6 +42,10 @@ fn time_plain(messages: [[u8]], budget: Size, options: Options) {
   (trained, training) = timed(() => smalldict.train(messages, budget, options))
   (dictionary, indexing) = timed(() => Dictionary.new(trained.dictionary.bytes))
   Console.print("plain")
+  if options.choose_budget {
+    Console.print("budget    {trained.budget} chosen, of {budget} bytes")
+  }
+
   print_setup(trained.savings, training, messages.size, indexing, dictionary.bytes.size)
   time_coder(
     messages,
@@ -49,6 +58,10 @@ fn time_compact(messages: [[u8]], budget: Size, options: Options) {
   (trained, training) = timed(() => smalldict.train_compact(messages, budget, options))
   (dictionary, indexing) = timed(() => CompactDictionary.new(trained.dictionary.bytes))
   Console.print("\ncompact")
+  if options.choose_budget {
+    Console.print("budget    {trained.budget} chosen, of {budget} bytes")
+  }
+
   print_setup(trained.savings, training, messages.size, indexing, dictionary.bytes.size)
   time_coder(
     messages,
