@@ -2,7 +2,7 @@
 
 import ./coder/compact/dictionary as compact
 import ./coder/wire
-import ./smalldict { CompactDictionary, Dictionary }
+import ./smalldict { CompactDictionary, Dictionary, Options, train, train_compact }
 import ./trainer/keys { has_part, keys_are_substrings, keys_of_part }
 import ./trainer/scoring { Task, covered_scores_nothing, scoring_of }
 
@@ -105,6 +105,34 @@ pub proof fn compact_has_one_end(
   if other.is_prefix_of(encoded) or encoded.is_prefix_of(other) {
     compact.only_one_end(dictionary, encoded, other, max_bytes)
   }
+}
+
+// Ordinary training with the budget that was chosen gives the same result.
+pub proof fn choosing_is_ordinary_training(samples: [[u8]], budget: Size, options: Options) {
+  require train(samples, budget, options) succeeds
+
+  spec best = train(samples, budget, options)
+  claim train(samples, best.budget, Options { ..options, choose_budget: false }) returns again
+    and again.dictionary.bytes == best.dictionary.bytes
+    and again.held_out == best.held_out
+    and again.savings == best.savings
+}
+
+pub proof fn compact_choosing_is_ordinary_training(
+  samples: [[u8]],
+  budget: Size,
+  options: Options,
+) {
+  require train_compact(samples, budget, options) succeeds
+
+  spec best = train_compact(samples, budget, options)
+  claim train_compact(samples, best.budget, Options {
+    ..options,
+    choose_budget: false,
+  }) returns again
+    and again.dictionary.bytes == best.dictionary.bytes
+    and again.held_out == best.held_out
+    and again.savings == best.savings
 }
 
 // `train` claims that each stretch has the best score, which it states by keys. In terms of bytes,

@@ -83,14 +83,22 @@ pub fn train(samples: [[u8]], budget: Size, options: Options = Options {}) -> Tr
   // Only a total of sizes can overflow, and that takes over 2^55 bytes of samples.
   claim never panics except [too_many_bytes, prelude.Slice.sum]
   claim terminates
-  claim if succeeds { result.dictionary.bytes.size <= budget }
+  claim if succeeds { result.dictionary.bytes.size <= result.budget <= budget }
+
+  // The budget is the given one unless it's asked to choose, and no held-out sample affects it.
+  claim if succeeds and not options.choose_budget { result.budget == budget }
+  claim if succeeds {
+    spec split = holdout.split(samples.size, options.held_out_percent, options.seed)
+    budgets.is_candidate(result.budget, budget)
+      and result.budget == budget_for(:plain, chosen(samples, split.training), budget, options)
+  }
 
   // Each stretch was a best one when it was added, and none that's left would earn anything.
   claim if succeeds {
     spec split = holdout.split(samples.size, options.held_out_percent, options.seed)
     greedy.task_of(
       chosen(samples, split.training),
-      budget,
+      result.budget,
       options.stretch_size,
       options.substring_size,
     ).is_done_by(result.dictionary.bytes)
@@ -103,8 +111,13 @@ pub fn train(samples: [[u8]], budget: Size, options: Options = Options {}) -> Tr
     spec used = chosen(samples, split.training)
     (fails TooLarge)
       == (used.sum(sample => sample.size) >= 1 << 32
-        or greedy.gather(used, budget, options.stretch_size, options.substring_size).size
-          >= 1 << 32)
+        or (budget_for(:plain, used, budget, options) fails)
+        or greedy.gather(
+          used,
+          budget_for(:plain, used, budget, options),
+          options.stretch_size,
+          options.substring_size,
+        ).size >= 1 << 32)
   }
 
   // The dictionary comes from one side of the split, and the savings from the other.
@@ -113,7 +126,7 @@ pub fn train(samples: [[u8]], budget: Size, options: Options = Options {}) -> Tr
     result.held_out == split.held_out
       and result.dictionary.bytes == greedy.gather(
         chosen(samples, split.training),
-        budget,
+        result.budget,
         options.stretch_size,
         options.substring_size,
       )
@@ -137,24 +150,41 @@ pub fn train_compact(samples: [[u8]], budget: Size, options: Options = Options {
     fails TooFewSamples | TooLarge {
   claim never panics except [too_many_bytes, prelude.Slice.sum]
   claim terminates
-  claim if succeeds { result.dictionary.bytes.size <= budget }
+  claim if succeeds { result.dictionary.bytes.size <= result.budget <= budget }
+
+  // The budget is the given one unless it's asked to choose, and no held-out sample affects it.
+  claim if succeeds and not options.choose_budget { result.budget == budget }
+  claim if succeeds {
+    spec split = holdout.split(samples.size, options.held_out_percent, options.seed)
+    budgets.is_candidate(result.budget, budget)
+      and result.budget == budget_for(:compact, chosen(samples, split.training), budget, options)
+  }
 
   // The stretches are gathered as in `train`, and it fails in the same cases.
-  spec left = max(budget - min(48 + budget / 8, 384), 0)
   claim (fails TooFewSamples) == (samples.size < 2)
   claim if samples.size >= 2 {
     spec split = holdout.split(samples.size, options.held_out_percent, options.seed)
     spec used = chosen(samples, split.training)
     (fails TooLarge)
       == (used.sum(sample => sample.size) >= 1 << 32
-        or greedy.gather(used, left, options.stretch_size, options.substring_size).size >= 1 << 32)
+        or (budget_for(:compact, used, budget, options) fails)
+        or greedy.gather(
+          used,
+          left_for_stretches(budget_for(:compact, used, budget, options)),
+          options.stretch_size,
+          options.substring_size,
+        ).size >= 1 << 32)
   }
 
   claim if succeeds {
     spec split = holdout.split(samples.size, options.held_out_percent, options.seed)
     spec used = chosen(samples, split.training)
-    greedy.task_of(used, left, options.stretch_size, options.substring_size)
-      .is_done_by(result.dictionary.stretch_bytes())
+    greedy.task_of(
+      used,
+      left_for_stretches(result.budget),
+      options.stretch_size,
+      options.substring_size,
+    ).is_done_by(result.dictionary.stretch_bytes())
   }
 
   // All of the saved bytes come from one side of the split, and the savings from the other.
@@ -162,7 +192,7 @@ pub fn train_compact(samples: [[u8]], budget: Size, options: Options = Options {
     spec split = holdout.split(samples.size, options.held_out_percent, options.seed)
     result.held_out == split.held_out
       and result.dictionary.bytes
-        == compact_from(chosen(samples, split.training), budget, options).bytes
+        == compact_from(chosen(samples, split.training), result.budget, options).bytes
   }
 
   claim if succeeds {
@@ -176,6 +206,8 @@ pub fn train_compact(samples: [[u8]], budget: Size, options: Options = Options {
   CompactTrained { dictionary, held_out, savings, budget: final_budget }
 }
 
+spec fn left_for_stretches(budget: Int) -> Int { max(budget - min(48 + budget / 8, 384), 0) }
+
 type Kind = plain | compact
 
 // The share of the training samples that budgets are compared on. It doesn't follow
@@ -187,12 +219,34 @@ const trial_percent = 10
 fn budget_for(kind: Kind, training: [[u8]], budget: Size, options: Options) -> Size fails TooLarge {
   proved require training.sum(sample => sample.size) < 1 << 32
 
+  claim never panics except [too_many_bytes, prelude.Slice.sum]
+  claim terminates
+  claim if not options.choose_budget { succeeds and result == budget }
+  claim if succeeds { budgets.is_candidate(result, budget) }
+  claim if fails { budget >= 1 << 32 }
+
+  // No candidate does better on the samples that were set aside, and no smaller one does as well.
+  claim if succeeds and options.choose_budget and training.size >= 2 {
+    spec split = holdout.split(training.size, 10, options.seed)
+    spec (built_from, set_aside) =
+      (chosen(training, split.training), chosen(training, split.held_out))
+    every other: Size {
+      if budgets.is_candidate(other, budget) and other != result {
+        (trial_bytes(kind, built_from, set_aside, result, options), result)
+          < (trial_bytes(kind, built_from, set_aside, other, options), other)
+      }
+    }
+  }
+
+  claim if options.choose_budget and training.size < 2 { succeeds and result == min(budget, 64) }
+
   if not options.choose_budget { return budget }
   candidates = budgets.up_to(budget)
   if candidates.size == 1 or training.size < 2 { return candidates[0] }
 
   sides = holdout.split(training.size, trial_percent, options.seed)
   (sources, unseen) = (chosen(training, sides.training), chosen(training, sides.held_out))
+  proof part_is_smaller(training, sides.training, sources)
 
   // The candidates rise, and min_by returns the first of those that tie.
   candidates.min_by(candidate => trial_bytes(kind, sources, unseen, candidate, options))
@@ -203,6 +257,10 @@ fn budget_for(kind: Kind, training: [[u8]], budget: Size, options: Options) -> S
 fn trial_bytes(kind: Kind, sources: [[u8]], unseen: [[u8]], budget: Size, options: Options) -> Size
     fails TooLarge {
   proved require sources.sum(sample => sample.size) < 1 << 32
+
+  claim never panics except [too_many_bytes, prelude.Slice.sum]
+  claim terminates
+  claim if fails { budget >= 1 << 32 }
 
   match kind {
     :plain => measure(plain_from(sources, budget, options), unseen).encoded_bytes
@@ -258,6 +316,19 @@ fn chosen(samples: [[u8]], indexes: [Size]) -> List<[u8]> {
   claim every at, index in indexes { result[at] == samples[index] }
 
   indexes.map(index => samples[index])
+}
+
+// Some of the samples, with none taken twice, are no larger than all of them.
+proof fn part_is_smaller(samples: [[u8]], indexes: [Size], picked: [[u8]]) {
+  require picked.size == indexes.size, holdout.rise_below(indexes, samples.size)
+  require every at, index in indexes { picked[at] == samples[index] }
+
+  claim picked.sum(sample => sample.size) <= samples.sum(sample => sample.size)
+
+  if indexes.last() is some(last) {
+    part_is_smaller(samples[..last], indexes[..indexes.size - 1], picked[..picked.size - 1])
+    prove samples == samples[..last] + [samples[last]] + samples[last + 1..]
+  }
 }
 
 // The total size of some messages, before and after each was encoded on its own. It doesn't count

@@ -16,13 +16,13 @@ pub fn split(count: Size, percent: Percent, seed: Int) -> Split {
   claim result.training.size + result.held_out.size == count
   claim result.held_out.size == max(count * percent / 100, 1)
   claim result.training.size >= 1
+  claim rise_below(result.training, count) and rise_below(result.held_out, count)
 
   wanted = max(count * percent / 100, 1)
   var rng = random.new(seed), training = List<Size>(), held_out = List<Size>()
   for index in 0..count {
     invariant 0 <= wanted - held_out.size <= count - index
-    invariant every placed in training { placed < index }
-    invariant every placed in held_out { placed < index }
+    invariant rise_below(training, index) and rise_below(held_out, index)
 
     if rng.below(count - index) < wanted - held_out.size {
       held_out.push(index)
@@ -32,4 +32,10 @@ pub fn split(count: Size, percent: Percent, seed: Int) -> Split {
   }
 
   Split { training, held_out }
+}
+
+pub spec fn rise_below(indexes: [Size], limit: Int) -> Bool {
+  every at, index in indexes {
+    index < limit and every earlier in 0..at { indexes[earlier] < index }
+  }
 }
