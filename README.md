@@ -25,7 +25,7 @@ fn main() {
 
 | Call | What it does |
 |-|-|
-| `train(samples, budget, options)` | Returns a dictionary, the samples that were held out, and the savings on them. The options may be left out, and are described in smalldict.stet. |
+| `train(samples, budget, options)` | Returns a dictionary, the samples that were held out, the savings on them, and the budget, which it can [choose](#choosing-a-budget). The options may be left out, and are described in smalldict.stet. |
 | `Dictionary.new(bytes)` | Indexes a dictionary that was saved or sent. |
 | `dictionary.encode(message)` | Returns the encoded message. |
 | `dictionary.decode(encoded, max_bytes)` | Returns the message, or fails with a `DecodeError`. Without `max_bytes` there's no limit. |
@@ -86,12 +86,35 @@ about 150. With a budget of 0 the dictionary has no bytes, and only repeats with
 The format of a message is at the top of coder/compact/packing.stet, and that of a dictionary in
 coder/compact/header.stet.
 
+## Choosing a budget
+A larger dictionary can save less. With `choose_budget`, your budget is an upper limit, and training
+of either kind works out how much of it is worth using.
+
+```stet
+options = smalldict.Options { choose_budget: true }
+trained = smalldict.train_compact(samples, budget: 65_536, options)
+Console.print("chose {trained.budget} bytes: {trained.savings}")
+```
+
+On the id messages above, that chooses 128 bytes, and a message takes 19. The whole budget gives a
+dictionary of about 41 KiB, and a message takes 20.7.
+
+Training tries your budget and each smaller power of two from 64 up, so 1,000 means 64, 128, 256, 512
+and 1,000. For each, it builds a dictionary from nine tenths of the training samples, and encodes the
+other tenth. The fewest encoded bytes win, not counting the dictionary, and the smaller budget wins a
+tie. You then get just what ordinary training gives for that budget. It all takes 1 to 1.5 times as
+long as training once at each of them.
+
+The held-out samples have no part in the choice, so it doesn't inflate the reported savings. Where
+budgets come close, another may happen to report a little more. With only a handful of samples the
+trials have little to go on, and tend to tie at 64.
+
 ## How it trains
 A tenth of the samples are set aside. In the rest, each substring of 6 bytes is worth the number of
 samples that share it. The stretch of up to 128 bytes whose substrings are worth the most goes into
 the dictionary, and those substrings are worth nothing from then on. That repeats until the budget
 is spent, or nothing that's shared is left. A larger dictionary needs longer addresses, and can save
-less, so compare the savings at a few budgets.
+less, so consider letting training [choose the budget](#choosing-a-budget).
 
 A compact dictionary then encodes the training samples twice, and fits its codes to what it wrote.
 That's done on one core, and adds about 3 µs for each sample of 200 bytes.
@@ -104,9 +127,9 @@ Gathering uses every core that's idle, and gives the same dictionary on any numb
     stet build demo/bench.stet -o tmp/bench && tmp/bench
 
 The demo trains on made-up JSON events of about 200 bytes. To try both kinds on your own messages,
-give `tmp/bench` a file that has one on each line. `tmp/load` trains a plain 64 KiB dictionary on
-200,000 messages of a service's made-up traffic, and then codes five million more. On a shared 2 GHz
-Xeon:
+give `tmp/bench` a file that has one on each line. With `--choose-budget`, it shows how much of
+`--budget` each kind chose. `tmp/load` trains a plain 64 KiB dictionary on 200,000 messages of a
+service's made-up traffic, and then codes five million more. On a shared 2 GHz Xeon:
 
 | Saved | Training | Indexing | `encode` | `decode` |
 |-|-|-|-|-|
@@ -139,7 +162,8 @@ several calls are in proved.stet.
   `max_bytes` as `:over_limit`.
 
 **Training**
-- A dictionary that training returns is never larger than its budget.
+- A dictionary that training returns is never larger than the budget that it reports. That's the
+  one you gave or, only if you asked it to choose, a smaller power of two from 64 up.
 - It's a series of stretches of the training samples. Each scored something when it was added, and
   no stretch that there was room for scored more. It only stops when none that fits would score.
   In a compact dictionary that's true of the stretches, with their share of the budget.
@@ -149,11 +173,16 @@ several calls are in proved.stet.
 - Each sample is either trained on or held out, and never both. All of the dictionary's bytes come
   from the first group alone, and the reported savings are what `measure` gives for the second. Both
   kinds have the same groups.
+- The choice of a budget depends on no held-out sample, and ordinary training with the chosen budget
+  gives the same saved bytes, held-out samples and savings.
+- No other of the budgets to try does better in its trial, and no smaller one does as well. With just
+  one training sample, the smallest is chosen. That a trial counts the right bytes is only tested.
 - `measure` gives the number of messages, their total size, and the total size of what `encode`
   returns for them.
 - Training always ends. It fails just when there are fewer than two samples, or when the training
-  samples or the stretches that it gathered come to 4 GiB or more. It can only panic if a sum
-  overflows an Int or a total of sizes passes 64 PiB, and the same goes for `measure`.
+  samples or the stretches that it gathered come to 4 GiB or more, or when a trial fails, which
+  takes a budget of 4 GiB or more. It can only panic if a sum overflows an Int or a total of sizes
+  passes 64 PiB, and the same goes for `measure`.
 
 **Where the proofs stop.** They don't cover running out of memory, or how long a call takes. They
 take the standard library's claims as given, and that a parallel loop gives a plain loop's result.
@@ -171,6 +200,9 @@ proofs. Proving everything from scratch takes about seven minutes on four cores.
 - The earliest stretch wins a tie, and trimming drops all that it can. The trainer is compared, byte
   for byte, with a plain version that scores every stretch afresh.
 - The dictionary doesn't depend on how training is divided among the cores.
+- The chosen budget is the one that you'd find by training at each on the training samples alone.
+  It's the same on one core as on several, and choosing takes at most twice as long as training once
+  at each budget.
 - A long `stretch_size` doesn't make training many times slower.
 - The held-out samples come from all over the list, and are listed in rising order.
 - The percentage and the text of a `Savings` are right, and the reported savings are close to what
