@@ -327,7 +327,6 @@ proof fn part_is_smaller(samples: [[u8]], indexes: [Size], picked: [[u8]]) {
 
   if indexes.last() is some(last) {
     part_is_smaller(samples[..last], indexes[..indexes.size - 1], picked[..picked.size - 1])
-    prove samples == samples[..last] + [samples[last]] + samples[last + 1..]
   }
 }
 
