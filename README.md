@@ -158,37 +158,43 @@ several calls are in proved.stet.
 - `encode_into` and `decode_into` keep what your buffer had, and a failure adds nothing to it.
 - Loading, encoding and decoding always end, and never panic.
 - All of that holds for any bytes that load as a compact dictionary, however damaged they are.
-- A compact message with bytes added fails as `:trailing_bytes`, and one that's longer than
-  `max_bytes` as `:over_limit`.
+- If a compact message decodes, then adding any bytes to it makes it fail as `:trailing_bytes`.
+- A whole, undamaged compact message that's longer than `max_bytes` fails as `:over_limit`.
 
 **Training**
 - A dictionary that training returns is never larger than the budget that it reports. That's the
   one you gave or, only if you asked it to choose, a smaller power of two from 64 up.
-- It's a series of stretches of the training samples. Each scored something when it was added, and
-  no stretch that there was room for scored more. It only stops when none that fits would score.
-  In a compact dictionary that's true of the stretches, with their share of the budget.
-- In that score, a substring that the dictionary already has earns nothing, even if it was formed
-  where two stretches join. trainer/scoring.stet is the whole rule.
-- A trimmed stretch lies inside the stretch that won, and scores as much.
-- Each sample is either trained on or held out, and never both. All of the dictionary's bytes come
-  from the first group alone, and the reported savings are what `measure` gives for the second. Both
-  kinds have the same groups.
-- The choice of a budget depends on no held-out sample, and ordinary training with the chosen budget
-  gives the same saved bytes, held-out samples and savings.
-- No other of the budgets to try does better in its trial, and no smaller one does as well. With just
-  one training sample, the smallest is chosen. That a trial counts the right bytes is only tested.
+- The dictionary is a series of stretches of the training samples. Each scored something when it was
+  added, and no stretch that there was room for scored more. Training only stops when none that fits
+  would score. A compact dictionary's stretches follow this rule within their share of the budget.
+- A stretch scores, for each different substring in it, the number of training samples that have
+  that substring. One earns nothing if only one sample has it, or if the dictionary already does,
+  even where two stretches join. trainer/scoring.stet is the whole rule.
+- Trimming the ends of a stretch never lowers its score.
+- Each sample is either trained on or held out, and never both, though two samples with the same
+  bytes may fall on different sides. Both kinds hold out the same ones.
+- The held-out samples have no effect on the dictionary, or on the choice of a budget. The reported
+  savings are what `measure` gives for them.
+- Ordinary training with the chosen budget gives the same saved bytes, held-out samples and savings.
+- The chosen budget is the one whose trial counts the fewest bytes, and the smaller wins a tie. With
+  just one training sample there are no trials, and the smallest is chosen. That a trial builds the
+  right dictionary and counts the right bytes is only tested.
 - `measure` gives the number of messages, their total size, and the total size of what `encode`
   returns for them.
-- Training always ends. It fails just when there are fewer than two samples, or when the training
-  samples or the stretches that it gathered come to 4 GiB or more, or when a trial fails, which
-  takes a budget of 4 GiB or more. It can only panic if a sum overflows an Int or a total of sizes
-  passes 64 PiB, and the same goes for `measure`.
+- Training fails if there are fewer than two samples, or if the training samples or the stretches
+  come to 4 GiB or more. Choosing may also fail if your budget is 4 GiB or more. Nothing else makes
+  training fail.
+- Training and `measure` always end. They can only panic if a total of sizes passes 64 PiB, or
+  overflows an Int.
 
 **Where the proofs stop.** They don't cover running out of memory, or how long a call takes. They
 take the standard library's claims as given, and that a parallel loop gives a plain loop's result.
-Nothing proves that a message shrinks: an encoder that never copied would keep every rule above.
 Many indexes and sums are still checked at run time, and `stet add` counts those as unproved guards.
 The claims above show that they don't fail in those calls.
+
+Nothing proves that a message shrinks: an encoder that never copied would keep every rule above. Nor
+is the chosen budget proved to be the best for new messages. The trials encode just a tenth of the
+training samples, and if that misses a rare, long kind of message, the choice can be far too small.
 
 The lemmas are in coder/proofs/ and trainer/proofs/. `stet doc FILE --code` prints a file without its
 proofs. Proving everything from scratch takes about seven minutes on four cores.
