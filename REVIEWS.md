@@ -54,3 +54,55 @@ loses data or decodes a message wrongly.
   4 GiB - 1 and 4 GiB. Every message came back.
 - 20,000 damaged compact dictionaries, and 100 random messages for each that loaded. None panicked.
 - The benchmark, on a missing, empty or one-line file, blank lines, and bytes that aren't text.
+
+## 2027-01-07, at 356efb4
+A second look, at what the review above left out. I called the installed package from programs that
+aren't committed, and found one more bug, which gives no wrong answer. The code hasn't changed, so
+the two above still stand.
+
+### Bug
+**Training on padded records takes over 40 bytes of memory for each byte, at some sample counts.**
+- Input: `train` with a budget of 65,536 and the default options, on records of 260 bytes. Record `n`,
+  from 0, is `"customer {n}".pad_end(256) + (n % 10_000).zero_pad(4)`.
+- Right answer: README.md says "up to about 25" bytes for each byte, which is 0.65 GB for 100,000 of
+  these and 6.5 GB for 1,005,000. Nearly the same samples should also take nearly the same memory.
+- What it did: it took five times the memory, and twice the time, of a count close by. So a job that
+  fitted yesterday can run out of memory today. This is the peak, less that of the samples alone:
+
+  | Records | Their size | Memory | For each byte | Time |
+  |-|-|-|-|-|
+  | 100,000 | 26 MB | **1.09 GB** | **42** | 1.9 s |
+  | 105,000 | 27 MB | 0.22 GB | 8 | 1.0 s |
+  | 1,000,000 | 260 MB | 1.9 GB | 7 | 8 s |
+  | 1,005,000 | 261 MB | **10.6 GB** | **40** | 17 s |
+
+- Counts of 10,000 and 200,000 did the same, and 50,000 and 205,000 didn't. Records of 512 bytes, with
+  one field padded by spaces and one by zeros, jump too, by a factor of three, with either kind.
+
+### For the owner to decide
+- **On binary messages, a compact budget under about 640 can learn nothing.** Take 5,000 messages of
+  `SENSOR01` and 12 four-byte floats near 20. A budget of 600 saves no code, leaves 123 bytes unused,
+  and reports 5% saved. 640 reports 20%, and 1,024 reports 26%. Records of small four-byte integers go
+  from 40% at 512 to 62% at 600. The code for leftovers doesn't fit, and the five after it are left
+  out with it. That's the order that README.md gives, but it only says what text needs.
+- **Callers can implement `Encoder`, and then one claim of `measure` is false.** It says that each
+  message counts for at least 1 byte, and at most 10 more than it had. With my own encoders, five empty
+  messages counted 0, and five of 100 bytes, in hex, counted 1,000. Those totals are right, and the
+  prover refused a claim of mine that relied on the false one. README.md never mentions the trait, so
+  it may not be meant for callers.
+
+### What else I tried, and found right
+- The ticket's cases 1 to 3, with 40 other sets of samples and seeds. Without choosing, the benchmark
+  gives the same dictionary sizes and savings as before the ticket, at about the same speed.
+- Training samples of 4 GiB - 1 in all, with both kinds. One byte more fails as too large.
+- Eight trainings at once, in tasks and in a parallel loop, gave the bytes that one gives. One
+  dictionary served every core at once, and 16 processes training on four cores slowed in proportion.
+- Choosing, encoding and decoding in JavaScript and WebAssembly gave the same hash of the bytes as
+  native code. I couldn't build for ARM, since the toolchain here has no runtime for it.
+- Training and loading a dictionary in a `const`, README.md's first example as it's written,
+  `stet release` of the package and of a caller, and `stet prove deps` in a caller.
+- Appending 4 million messages to one buffer, by `encode_into` and `decode_into`, takes linear time.
+- Nine sorts of message, such as Cyrillic, UTF-16, floats, DNA and flags, at compact budgets from 0 to
+  65,536, and two plain ones. Every message came back.
+- Samples of 10 MB that are runs, cycles or noise, with stretch sizes up to 2^30. None took 5 s.
+- The benchmark, on bad options, a folder and a pipe.
