@@ -135,11 +135,15 @@ service's made-up traffic, and then codes five million more. On a shared 2 GHz X
 |-|-|-|-|-|
 | 67% | 1 s on four cores, or 2.5 s on one | 0.7 ms | 750 ns a message | 190 ns a message |
 
-A message with fewer copies is quicker: the demo's events take about 400 ns and 140 ns. Training
-takes about 2.5 bytes of memory for each byte of such traffic, and up to about 25 for other samples.
-Tiny samples take more, since each needs up to about 64 bytes of its own. An index takes 8 to 20
-bytes for each byte of a dictionary of up to 64 KiB, and 16 to 36 for a larger one. A compact
-dictionary also keeps a second copy of its stretches, and 54 KiB of tables.
+A message with fewer copies is quicker: the demo's events take about 400 ns and 140 ns.
+
+**Memory.** Training takes about 2.5 bytes for each byte of such traffic, and about 8 for padded
+records. For any samples that weren't built to defeat its hash tables, allow 35 bytes for each byte,
+64 for each sample, 1 MB, and the dictionary's index. Samples that were built for that have taken up
+to about 95 bytes for each byte. All of these are measured, and not proved.
+
+An index takes 8 to 20 bytes for each byte of a dictionary of up to 64 KiB, and 16 to 36 for a larger
+one. A compact dictionary also keeps a second copy of its stretches, and 54 KiB of tables.
 
 ## What's proved
 These hold for every input. Unless one names a kind, it's for both. The calls' claims are in
@@ -210,6 +214,8 @@ proofs. Proving everything from scratch takes about seven minutes on four cores.
   It's the same on one core as on several, and choosing takes at most twice as long as training once
   at each budget.
 - A long `stretch_size` doesn't make training many times slower.
+- Training on 25 MB or more of padded records takes at most 12 bytes of memory for each byte, and
+  on the costliest ordinary samples that we know, at most 35.
 - The held-out samples come from all over the list, and are listed in rising order.
 - The percentage and the text of a `Savings` are right, and the reported savings are close to what
   new events save.

@@ -18,3 +18,6 @@ check padded 200000 12 e11a898b17dc9258
 check padded 205000 12 01de01a3b540bdf3
 check padded-twice 50000 12 4da1137f27bdf78c
 check padded-twice 52000 12 eeca04d303504996
+
+# This is README.md's limit.
+check rare-cycles 100000 35 af08f9c98781f924

@@ -2,6 +2,8 @@
 
 part proofs/keys
 
+import random
+
 // A substring fits in a u64, so that two different ones are never confused. One that's shorter than
 // the coder's shortest copy would save nothing.
 pub type SubstringSize = Int where 4 <= it <= 8
@@ -73,14 +75,14 @@ pub inline fn Keys.each_in(self, bytes: [u8], visit: fn(Int, u64)) {
 const max_slot_bits = 17
 
 // The table is chosen by a look at about this many substrings for each slot, in pieces of this
-// size.
+// size. They're drawn at random, since taking every tenth, say, could miss a field of every record.
 const votes_per_slot = 8
 const piece_size = 256
 
 type Shift = Int where 64 - max_slot_bits <= it < 64
 
 // A table in which each slot belongs to one key: usually the most frequent that hashes to it. The
-// choice only affects speed.
+// choice only affects speed and memory.
 pub type Frequent { pub readonly owners: List<u64>, shift: Shift }
   where owners.size == 1 << (64 - shift)
 
@@ -93,22 +95,20 @@ pub fn Frequent.choose(samples: [[u8]], keys: Keys) -> Frequent {
   total = samples.sum(sample => sample.size)
   bits = u64(total / votes_per_slot).bit_width().clamp(1, max_slot_bits)
   var table = Frequent { owners: List.filled(1 << bits, u64(0)), shift: 64 - bits }
-  var leads = List.filled(1 << bits, u32(0)), pieces = 0
-  stride = max(total / (votes_per_slot << bits), 1)
+  var leads = List.filled(1 << bits, u32(0)), rng = random.new(0)
+  rarity = max(total / (votes_per_slot << bits), 1)
   for index, sample in samples {
     spec before = samples[..index].sum(one => one.size)
 
-    invariant 0 <= pieces <= before and every lead in leads { lead <= before }
+    invariant every lead in leads { lead <= before }
 
     prove before + sample.size <= total
     for piece in 0..sample.size.ceil_div(piece_size) {
       spec from = piece * piece_size
 
-      invariant 0 <= pieces <= before + min(from, sample.size)
-        and every lead in leads { lead <= before + min(from, sample.size) }
+      invariant every lead in leads { lead <= before + min(from, sample.size) }
 
-      pieces += 1
-      if pieces % stride != 0 { continue }
+      if rng.below(rarity) != 0 { continue }
 
       // This is a majority vote: another key cancels one vote for the owner.
       keys.each_in(sample.chunk_up_to(piece, piece_size), (at, key) => {

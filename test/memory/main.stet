@@ -2,11 +2,12 @@
 // process of its own.
 
 import cli
+import random
 import smalldict
 import unix { Process }
 
 type Kind = plain | compact
-type Shape = padded | padded_twice
+type Shape = padded | padded_twice | rare_cycles
 
 // Checks the peak memory of training, less that of the samples alone.
 data Case {
@@ -40,6 +41,12 @@ fn sample(shape: Shape, n: Int) -> List<u8> {
   match shape {
     :padded => concat(["customer {n}".pad_end(256), (n % 10_000).zero_pad(4)])
     :padded_twice => concat(["customer {n}".pad_end(256), n.zero_pad(256)])
+
+    // These cost the most, since every substring is rare, shared and repeated.
+    :rare_cycles => {
+      var rng = random.new(n / 2)
+      rng.bytes(8).repeat(32)
+    }
   }
 }
 
