@@ -68,6 +68,20 @@ test "one repeated message gets the first budget that it fits" {
   expect trained.budget == 128 and trained.dictionary.bytes == copies(1)[0]
 }
 
+// With this seed, the trials' tenth has none of the long samples. test/long_samples.stet tries
+// others.
+test "a few long samples that hold most of the bytes get a budget that they fit" {
+  var rng = random.new(1)
+  long = List.filled_by(20_000, _ => u8('a' + rng.below(26)))
+  samples = List.filled_by(1000, n => if n % 100 == 0 { long } else { concat(["heartbeat ok"]) })
+  expect outcome(each(Kind.all), samples, 65_536, Options { ..choosing, seed: 4 }).budget == 32_768
+}
+
+test "samples of one size are compared on just the tenth" {
+  (kind, budget) = each((Kind.plain, 65_536), (Kind.compact, 128))
+  expect outcome(kind, id_messages(5000, 1), 65_536, choosing).budget == budget
+}
+
 test "ordinary training with the chosen budget gives the same result" {
   options = each(Options {}, Options { stretch_size: 32, held_out_percent: 50, seed: 7 })
   (kind, samples, budget) = match each(0..4) {
