@@ -210,10 +210,6 @@ spec fn left_for_stretches(budget: Int) -> Int { max(budget - min(48 + budget / 
 
 type Kind = plain | compact
 
-// The share of the training samples that budgets are compared on. It doesn't follow
-// `held_out_percent`, since a large one would leave the trials little to be built from.
-const trial_percent = 10
-
 // Returns the budget to train with. It mustn't see the held-out samples, or the savings on them
 // would be the luckiest of several. So it sets aside some of the training samples in their place.
 fn budget_for(kind: Kind, training: [[u8]], budget: Size, options: Options) -> Size fails TooLarge {
@@ -227,7 +223,7 @@ fn budget_for(kind: Kind, training: [[u8]], budget: Size, options: Options) -> S
 
   // No candidate does better on the samples that were set aside, and no smaller one does as well.
   claim if succeeds and options.choose_budget and training.size >= 2 {
-    spec split = holdout.split(training.size, 10, options.seed)
+    spec split = holdout.trial_split(training, options.seed)
     spec (built_from, set_aside) =
       (chosen(training, split.training), chosen(training, split.held_out))
     every other: Size {
@@ -244,7 +240,7 @@ fn budget_for(kind: Kind, training: [[u8]], budget: Size, options: Options) -> S
   candidates = budgets.up_to(budget)
   if candidates.size == 1 or training.size < 2 { return candidates[0] }
 
-  sides = holdout.split(training.size, trial_percent, options.seed)
+  sides = holdout.trial_split(training, options.seed)
   (sources, unseen) = (chosen(training, sides.training), chosen(training, sides.held_out))
   proof part_is_smaller(training, sides.training, sources)
 

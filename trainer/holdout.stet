@@ -34,6 +34,30 @@ pub fn split(count: Size, percent: Percent, seed: Int) -> Split {
   Split { training, held_out }
 }
 
+// Splits the training samples into those that the trials of each budget are built from, and those
+// that they're compared on. That's a tenth whatever share was held out, since a large one would
+// leave the trials little to be built from.
+pub fn trial_split(samples: [[u8]], seed: Int) -> Split {
+  require samples.size >= 2
+  proved require samples.sum(sample => sample.size) < 1 << 32
+
+  claim never panics
+  claim terminates
+  claim every index in 0..samples.size { result.training.has(index) != result.held_out.has(index) }
+  claim result.training.size >= 1 and rise_below(result.training, samples.size)
+  claim every index in result.held_out { index < samples.size }
+
+  // Budgets are never compared on a sliver of the bytes, while there's a sample to spare.
+  claim result.training.size == 1
+    or 20 * bytes_at(samples, result.held_out) >= samples.sum(sample => sample.size)
+
+  split(samples.size, 10, seed)
+}
+
+spec fn bytes_at(samples: [[u8]], indexes: [Size]) -> Int {
+  indexes.sum(index => samples.get(index)?.size else 0)
+}
+
 pub spec fn rise_below(indexes: [Size], limit: Int) -> Bool {
   every at, index in indexes {
     index < limit and every earlier in 0..at { indexes[earlier] < index }
