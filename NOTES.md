@@ -1,11 +1,7 @@
 # Notes
 
 ## Open questions
-- Which messages should a budget be chosen on? The ticket says only that the dictionary wasn't built
-  from them. The held-out samples would then have a part in training, against rule 3, and the
-  reported savings would be the luckiest of several. So budgets are compared on a tenth of the
-  training samples, with dictionaries built from the rest. The catch is that, where budgets come
-  close, the chosen one may not be the one whose reported savings are highest.
+None.
 
 ## Rules that must always hold
 All but the seventh hold for both kinds of dictionary, plain and compact.
@@ -50,7 +46,7 @@ All but the seventh hold for both kinds of dictionary, plain and compact.
   samples.
 - The chosen budget is the one that gives the fewest encoded bytes, not counting the dictionary, and
   the smaller wins a tie.
-- Budgets are compared on a tenth of the training samples whatever the held-out share is, rounded
-  down but at least one. The seed decides which.
+- Budgets are compared on training samples, never on held-out ones. That's a tenth of them whatever
+  the held-out share is, rounded down but at least one, and any that join it. The seed decides which.
 - With just one training sample there's nothing to compare budgets on, so the smallest is chosen.
 - Choosing fails as too large if the stretches for any budget that it tries come to 4 GiB.

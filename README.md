@@ -105,6 +105,18 @@ other tenth. The fewest encoded bytes win, not counting the dictionary, and the 
 tie. You then get just what ordinary training gives for that budget. It all takes 1 to 1.5 times as
 long as training once at each of them.
 
+If that tenth holds less than a twentieth of the training samples' bytes, other training samples
+join it until it holds that much. The longest go first, and the earliest on a tie. The trials aren't
+built from those that join, and one sample is always left to build from.
+
+**The choice can still be far too small,** if the trials miss a rare, long kind of message:
+- No sample joins a tenth that has its twentieth. So a rare kind with up to about half of the bytes
+  can go unseen, and so can a second rare kind once the first is there.
+- The longest samples may be unlike the rest. One huge sample of noise can be all that joins.
+- A kind is only learned if two of its samples are left to build from.
+
+If you have such messages, also train without choosing, and compare the savings.
+
 The held-out samples have no part in the choice, so it doesn't inflate the reported savings. Where
 budgets come close, another may happen to report a little more. With only a handful of samples the
 trials have little to go on, and tend to tie at 64.
@@ -183,6 +195,9 @@ several calls are in proved.stet.
 - The chosen budget is the one whose trial counts the fewest bytes, and the smaller wins a tie. With
   just one training sample there are no trials, and the smallest is chosen. That a trial builds the
   right dictionary and counts the right bytes is only tested.
+- The trials are compared on at least a twentieth of the training samples' bytes, unless just one
+  sample is left to build from, and no sample is on both sides. Samples only join a tenth that has
+  less, the longest first and then the earliest. That no more join than are needed is only tested.
 - `measure` gives the number of messages, their total size, and the total size of what `encode`
   returns for them.
 - Training fails if there are fewer than two samples, or if the training samples or the stretches
@@ -197,8 +212,8 @@ Many indexes and sums are still checked at run time, and `stet add` counts those
 The claims above show that they don't fail in those calls.
 
 Nothing proves that a message shrinks: an encoder that never copied would keep every rule above. Nor
-is the chosen budget proved to be the best for new messages. The trials encode just a tenth of the
-training samples, and if that misses a rare, long kind of message, the choice can be far too small.
+is the chosen budget proved to be the best for new messages, and it can be
+[far too small](#choosing-a-budget).
 
 The lemmas are in coder/proofs/ and trainer/proofs/. `stet doc FILE --code` prints a file without its
 proofs. Proving everything from scratch takes about seven minutes on four cores.
@@ -210,7 +225,7 @@ proofs. Proving everything from scratch takes about seven minutes on four cores.
 - The earliest stretch wins a tie, and trimming drops all that it can. The trainer is compared, byte
   for byte, with a plain version that scores every stretch afresh.
 - The dictionary doesn't depend on how training is divided among the cores.
-- The chosen budget is the one that you'd find by training at each on the training samples alone.
+- The chosen budget is the one that you'd find by running the trials by hand.
   It's the same on one core as on several, and choosing takes at most twice as long as training once
   at each budget.
 - A long `stretch_size` doesn't make training many times slower.

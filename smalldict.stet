@@ -243,6 +243,31 @@ fn budget_for(kind: Kind, training: [[u8]], budget: Size, options: Options) -> S
   sides = holdout.trial_split(training, options.seed)
   (sources, unseen) = (chosen(training, sides.training), chosen(training, sides.held_out))
   proof part_is_smaller(training, sides.training, sources)
+  best_candidate(kind, sources, unseen, candidates, options)
+}
+
+fn best_candidate(
+  kind: Kind,
+  sources: [[u8]],
+  unseen: [[u8]],
+  candidates: [Size],
+  options: Options,
+) -> Size fails TooLarge {
+  proved require sources.sum(sample => sample.size) < 1 << 32
+  proved require candidates.size >= 1 and candidates.is_sorted()
+
+  claim never panics except [too_many_bytes, prelude.Slice.sum]
+  claim terminates
+  claim if fails { candidates.any(candidate => candidate >= 1 << 32) }
+  claim if succeeds { candidates.has(result) }
+  claim if succeeds {
+    trial_bytes(kind, sources, unseen, result, options) returns fewest and every other: Size {
+      if candidates.has(other) {
+        trial_bytes(kind, sources, unseen, other, options) returns bytes
+          and (fewest, result) <= (bytes, other)
+      }
+    }
+  }
 
   // The candidates rise, and min_by returns the first of those that tie.
   candidates.min_by(candidate => trial_bytes(kind, sources, unseen, candidate, options))

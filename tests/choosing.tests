@@ -1,7 +1,9 @@
 // Asks training to choose the budget, as a user of the package would.
 
 import random
-import smalldict { CompactDictionary, Options, Savings, TooFewSamples, train, train_compact }
+import smalldict {
+  CompactDictionary, Options, Savings, TooFewSamples, measure, train, train_compact,
+}
 import /demo/events { events }
 import ./samples { id_messages, views }
 
@@ -125,6 +127,47 @@ test "the held-out samples have no part in the choice" {
   expect after.budget == before.budget and after.saved == before.saved
 }
 
+// Returns the samples that the trials are built from, and those that they're compared on.
+fn trial_sides(training: [List<u8>], seed: Int) -> (List<List<u8>>, List<List<u8>>) {
+  tenth = train(views(training), 0, Options { seed }).held_out
+  var sources = List<List<u8>>(), unseen = List<List<u8>>()
+  for index, sample in training {
+    if tenth.has(index) { unseen.push(sample) } else { sources.push(sample) }
+  }
+
+  total = training.sum(sample => sample.size)
+  while 20 * unseen.sum(sample => sample.size) < total and sources.size > 1 {
+    var longest = 0
+    for index, sample in sources {
+      if sample.size > sources[longest].size { longest = index }
+    }
+
+    unseen.push(sources.remove(longest))
+  }
+
+  (sources, unseen)
+}
+
+// Trains on just the sources, by adding a sample at the one place that's held out.
+fn bytes_by_hand(
+  kind: Kind,
+  sources: [List<u8>],
+  unseen: [List<u8>],
+  budget: Size,
+  options: Options,
+) -> Size {
+  trial = Options { ..options, held_out_percent: 1, choose_budget: false }
+  [spare] = train(List.filled(sources.size + 1, "".bytes), 0, trial).held_out
+    else panic("more than one sample was held out")
+  var samples = views(sources)
+  samples.insert(spare, "".bytes)
+  match kind {
+    :plain => measure(train(samples, budget, trial).dictionary, views(unseen)).encoded_bytes
+    :compact =>
+      measure(train_compact(samples, budget, trial).dictionary, views(unseen)).encoded_bytes
+  }
+}
+
 // Chooses as a user would by hand: trains at each budget without the held-out samples, and compares
 // the savings.
 fn chosen_by_hand(kind: Kind, samples: [List<u8>], limit: Size, options: Options) -> Size {
@@ -135,11 +178,11 @@ fn chosen_by_hand(kind: Kind, samples: [List<u8>], limit: Size, options: Options
   }
 
   if rest.size == 1 { return min(limit, 64) }
-  trial = Options { ..options, held_out_percent: 10, choose_budget: false }
-  var best = limit, fewest = outcome(kind, rest, limit, trial).savings.encoded_bytes
+  (sources, unseen) = trial_sides(rest, options.seed)
+  var best = limit, fewest = bytes_by_hand(kind, sources, unseen, limit, options)
   for exponent in reverse 6..56 {
     if 1 << exponent >= limit { continue }
-    bytes = outcome(kind, rest, 1 << exponent, trial).savings.encoded_bytes
+    bytes = bytes_by_hand(kind, sources, unseen, 1 << exponent, options)
     if bytes <= fewest { (best, fewest) = (1 << exponent, bytes) }
   }
 
@@ -153,8 +196,13 @@ test "the choice is the one that a user would make by hand" (
   count: SampleCount,
   limit: u16,
   options: Options,
+  is_uneven: Bool,
 ) {
-  samples = events(count, options.seed).map(text => copy text.bytes)
+  var samples = events(count, options.seed).map(text => copy text.bytes)
+  for index, edit sample in samples {
+    if is_uneven and index % 7 != 0 { sample.truncate(index % 3 * 5) }
+  }
+
   expect outcome(kind, samples, limit, Options { ..options, choose_budget: true }).budget
     == chosen_by_hand(kind, samples, limit, options)
 }

@@ -36,12 +36,13 @@ pub fn split(count: Size, percent: Percent, seed: Int) -> Split {
 
 // Splits the training samples into those that the trials of each budget are built from, and those
 // that they're compared on. That's a tenth whatever share was held out, since a large one would
-// leave the trials little to be built from.
+// leave the trials little to be built from. If the tenth has under a twentieth of the bytes, the
+// longest of the others join it until it has that much.
 pub fn trial_split(samples: [[u8]], seed: Int) -> Split {
   require samples.size >= 2
   proved require samples.sum(sample => sample.size) < 1 << 32
 
-  claim never panics
+  claim never panics except [prelude.Slice.sum]
   claim terminates
   claim every index in 0..samples.size { result.training.has(index) != result.held_out.has(index) }
   claim result.training.size >= 1 and rise_below(result.training, samples.size)
@@ -51,7 +52,37 @@ pub fn trial_split(samples: [[u8]], seed: Int) -> Split {
   claim result.training.size == 1
     or 20 * bytes_at(samples, result.held_out) >= samples.sum(sample => sample.size)
 
-  split(samples.size, 10, seed)
+  // The tenth stays, and others only join it if it's short: the longest first, and then the
+  // earliest.
+  spec drawn = split(samples.size, 10, seed)
+  claim every index in drawn.held_out { result.held_out.has(index) }
+  claim if 20 * bytes_at(samples, drawn.held_out) >= samples.sum(sample => sample.size) {
+    result == drawn
+  }
+
+  claim every joined in result.held_out {
+    drawn.held_out.has(joined) or every left in result.training {
+      (-samples[joined].size, joined) < (-samples[left].size, left)
+    }
+  }
+
+  tenth = split(samples.size, 10, seed)
+  prove every index in tenth.held_out { index < samples.size }
+  wanted = samples.sum(sample => sample.size).ceil_div(20)
+  var bytes = tenth.held_out.sum(index => samples[index].size), joined = 0
+  if bytes >= wanted { return tenth }
+
+  others = tenth.training.sorted_by(index => (-samples[index].size, index))
+  prove every index in others { index < samples.size }
+  while bytes < wanted and joined < others.size - 1 {
+    bytes += samples[others[joined]].size
+    joined += 1
+  }
+
+  Split {
+    training: others[joined..].sorted(),
+    held_out: (tenth.held_out + others[..joined]).sorted(),
+  }
 }
 
 spec fn bytes_at(samples: [[u8]], indexes: [Size]) -> Int {
