@@ -150,3 +150,27 @@ test "a dictionary that quotes every sample whole still makes new ids cheap" {
   dictionary = train_compact(views(id_messages(30, 1).repeat(4)), 4096).dictionary
   expect measure(dictionary, views(id_messages(100, 2))).encoded_bytes <= 27 * 100
 }
+
+fn numerals(digits: Size) -> List<List<u8>> {
+  List.filled_by(10.pow(digits), n => concat([n.zero_pad(digits)]))
+}
+
+test "PINs have no copies and still shrink, and so does a message that has one" {
+  trained = train_compact(views(numerals(4)), each(4096, 40))
+  zeros = List.filled(200, u8(0))
+  expect 100 * trained.savings.encoded_bytes <= 70 * trained.savings.original_bytes
+  expect trained.dictionary.encode(zeros).size <= 20
+  expect carries(trained.dictionary, zeros)
+}
+
+test "so do codes of three digits" {
+  savings = train_compact(views(numerals(3)), 4096).savings
+  expect 10 * savings.encoded_bytes <= 22 * savings.messages
+}
+
+test "and random tokens" {
+  var rng = random.new(each(0..5))
+  tokens = List.filled_by(5000, _ => concat([codec.base64(rng.bytes(12))]))
+  savings = train_compact(views(tokens), 4096).savings
+  expect 10 * savings.encoded_bytes <= 133 * savings.messages
+}
