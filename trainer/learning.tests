@@ -1,7 +1,8 @@
+import random
 import /demo/events { events }
 
-fn book_for(samples: [[u8]], stretches: [u8]) -> Codebook {
-  saved = learn(samples, Dictionary.new(stretches), 1000)
+fn book_for(samples: [[u8]], stretches: [u8], room: Size = 1000) -> Codebook {
+  saved = learn(samples, Dictionary.new(stretches), room)
   Codebook.new(header.parse(saved).learned) else panic("the learned codes were refused")
 }
 
@@ -33,4 +34,22 @@ test "a common copy costs fewer bits than a rare one, in its size and in its sou
 
 test "a field that no sample used keeps its default code" {
   expect book_for(["abcdef"], "abcdef").code(:distance).words[5].length == 7
+}
+
+type Few = Int where 0 <= it <= 12
+type Room = Int where 60 <= it <= 500
+
+// These samples need under 60 bytes for their codes. They may have no copies, no leftovers, or
+// neither.
+test "the size that every sample has takes one bit, whichever other fields they use" (
+  size: Few,
+  letters: Few,
+  is_quoted: Bool,
+  room: Room,
+  seed: u32,
+) {
+  var rng = random.new(seed)
+  owned = List.filled_by(20, _ => List.filled_by(size, _ => u8(rng.below(letters + 1))))
+  book = book_for(owned.map(sample => sample[..]), owned[0][..size * Int(is_quoted)], room)
+  expect fields.number_cost(book.code(:message_size), size) == 1
 }
