@@ -83,6 +83,10 @@ too. There are six codes to learn, and that for leftover bytes comes first. As m
 fit, and the others are built-in defaults. For text, the first takes about 50 bytes and all six up to
 about 150. With a budget of 0 the dictionary has no bytes, and only repeats within a message shrink.
 
+A code that the samples have no use for doesn't keep later ones out. It stays the default if there's
+room to save that. Otherwise it's saved in about 5 bytes, and a message that does need it takes a
+little more.
+
 The format of a message is at the top of coder/compact/packing.stet, and that of a dictionary in
 coder/compact/header.stet.
 

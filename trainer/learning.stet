@@ -105,21 +105,37 @@ fn Counts.add_symbol(edit self, field: Field, symbol: u8, weight: F64 = 1.0) {
   @weights[Int(field) * symbol_count + symbol] += weight
 }
 
-// Returns the lengths of as many of the first codes as a header of `room` bytes can hold. It
-// stops at a field that no sample used, since the default code is a better guess for that.
+inline fn Counts.weights_of(self, index: Size) -> [F64] {
+  @weights[index * symbol_count..(index + 1) * symbol_count]
+}
+
+fn Counts.is_used(self, index: Size) -> Bool { @weights_of(index).any(weight => weight > 0.0) }
+
+// Returns the lengths of as many of the first codes as a header of `room` bytes can hold.
+//
+// A header can't skip a field, so one that no sample used needs a code if a later field has one.
+// With no weights, that code takes the fewest bytes to save, which leaves the room to the others.
 fn Counts.lengths_within(self, room: Size) -> List<Length> {
   claim never panics
   claim are_codes(result) and (result.size == 0 or header.write(result).size <= room)
 
-  var learned = List<Length>()
+  var learned = List<Length>(), tried = List<Length>()
   for index in 0..field_count {
-    invariant learned.size == index * symbol_count and are_codes(learned)
+    invariant tried.size == index * symbol_count and are_codes(tried)
+    invariant are_codes(learned) and (learned.size == 0 or header.write(learned).size <= room)
 
-    weights = @weights[index * symbol_count..(index + 1) * symbol_count]
-    if weights.all(weight => weight == 0.0) { break }
-    more = learned + code.lengths_for(weights)
-    if header.write(more).size > room { break }
-    learned = more
+    tried = tried + code.lengths_for(@weights_of(index))
+    if header.write(tried).size > room { break }
+    if @is_used(index) { learned = tried }
+  }
+
+  // The default is a better guess for such a field, if there's room left to spell it out.
+  for index in 0..learned.size / symbol_count {
+    invariant are_codes(learned) and (learned.size == 0 or header.write(learned).size <= room)
+
+    if @is_used(index) { continue }
+    restored = codebook.with_default(learned, index)
+    if header.write(restored).size <= room { learned = restored }
   }
 
   learned

@@ -83,4 +83,17 @@ pub fn Codebook.new(learned: [Length]) -> Codebook? {
   Codebook { codes }
 }
 
+// Returns the same lengths, but with the default ones for the code at this index.
+pub fn with_default(learned: [Length], index: Size) -> List<Length> {
+  proved require are_codes(learned) and index < learned.size / symbol_count
+
+  claim never panics
+  claim result.size == learned.size and are_codes(result)
+
+  prove defaults_are_codes
+  prove is_code_at(default_lengths, index)
+  (from, to) = (index * symbol_count, (index + 1) * symbol_count)
+  learned[..from] + default_lengths[from..to] + learned[to..]
+}
+
 pub inline fn Codebook.code(self, field: Field) -> read Code { @codes[Int(field)] }
