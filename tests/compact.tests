@@ -174,3 +174,33 @@ test "and random tokens" {
   savings = train_compact(views(tokens), 4096).savings
   expect 10 * savings.encoded_bytes <= 133 * savings.messages
 }
+
+fn readings(count: Size, seed: Int) -> List<List<u8>> {
+  var rng = random.new(seed)
+  List.filled_by(count, _ => {
+    var reading = copy "SENSOR01".bytes
+    for _ in 0..12 { reading.put_le32(F32(19.0 + 2.0 * rng.float()).bits()) }
+    reading
+  })
+}
+
+test "binary readings shrink with a small budget" {
+  budget = each(256, 512)
+  dictionary = train_compact(views(readings(5000, 1)), budget).dictionary
+  expect dictionary.bytes.size <= budget
+  expect measure(dictionary, views(readings(500, 2))).encoded_bytes < 44 * 500
+}
+
+test "under 160 bytes, their stretches keep the room and nothing is learned" {
+  samples = readings(5000, 1)
+  expect train_compact(views(samples), 159).dictionary.bytes
+    == concat([[0xf8], train(views(samples), 92).dictionary.bytes])
+}
+
+test "stretches that save more than the codes would are kept" {
+  var rng = random.new(1)
+  message = rng.bytes(100)
+  dictionary = train_compact(List.filled(1000, message[..]), 180).dictionary
+  expect dictionary.bytes == concat([[0xf8], message])
+  expect dictionary.encode(message).size <= 4
+}
