@@ -204,3 +204,20 @@ test "stretches that save more than the codes would are kept" {
   expect dictionary.bytes == concat([[0xf8], message])
   expect dictionary.encode(message).size <= 4
 }
+
+type SmallBudget = Int where 160 <= it <= 700
+
+// Half of their bytes are always the same, so a code for leftovers saves about three tenths.
+test "binary records shrink by a fifth, with any budget from 160 up" (
+  budget: SmallBudget,
+  seed: u32,
+) {
+  var rng = random.new(seed)
+  (name, high_bytes, numbers) = (rng.bytes(6), rng.bytes(2), rng.between(8, 16))
+  samples = List.filled_by(500, _ => {
+    name + List.filled_by(numbers, _ => rng.bytes(2) + high_bytes).flat_map(number => number)
+  })
+
+  savings = train_compact(views(samples), budget).savings
+  expect 5 * savings.encoded_bytes <= 4 * savings.original_bytes
+}
