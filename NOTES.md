@@ -29,6 +29,8 @@ All but the seventh hold for both kinds of dictionary, plain and compact.
 - A plain dictionary's copies come only from the dictionary. A compact one's may also come from
   earlier in the message, and may overlap themselves.
 - A compact dictionary's budget covers its stretches and all that it learned, and may be 0.
+- A trial builds a second compact dictionary as training does, and compares the two on the samples
+  that the trial is built from.
 - With a compact dictionary, a message of up to 16 KiB grows by at most 4 bytes, and a longer one by
   at most 11.
 - Compact decoding always takes a limit, and refuses a message that's over it without building it.

@@ -83,6 +83,16 @@ too. There are six codes to learn, and that for leftover bytes comes first. As m
 fit, and the others are built-in defaults. For text, the first takes about 50 bytes and all six up to
 about 150. With a budget of 0 the dictionary has no bytes, and only repeats within a message shrink.
 
+For binary messages, the code for leftovers takes up to 129 bytes. If it doesn't fit, and the budget
+is 160 or more, training also builds a second dictionary, whose stretches are those that `train`
+would gather with the budget less 160. It keeps whichever encodes the training samples in fewer
+bytes, and the first wins a tie. That takes about twice as long, and only happens with a
+budget under 648.
+
+**With a budget under 160, binary messages may learn no code at all.** The other five are left out
+with the first, and their room goes unused. Readings of 12 floats take about 53 bytes with a budget
+of 159, 46 with 160, and 40 with 256.
+
 A code that the samples have no use for doesn't keep later ones out. It stays the default if there's
 room to save that. Otherwise it's saved in about 5 bytes, and a message that does need it takes a
 little more.
@@ -186,7 +196,10 @@ several calls are in proved.stet.
   one you gave or, only if you asked it to choose, a smaller power of two from 64 up.
 - The dictionary is a series of stretches of the training samples. Each scored something when it was
   added, and no stretch that there was room for scored more. Training only stops when none that fits
-  would score. A compact dictionary's stretches follow this rule within their share of the budget.
+  would score. A compact dictionary's stretches follow this rule within their share of the budget,
+  or within the budget less 160.
+- A compact dictionary is the second one just when the first has no code and under 160 bytes of room
+  for them, the budget is 160 or more, and the second encodes the training samples in fewer bytes.
 - A stretch scores, for each different substring in it, the number of training samples that have
   that substring. One earns nothing if only one sample has it, or if the dictionary already does,
   even where two stretches join. trainer/scoring.stet is the whole rule.
@@ -241,5 +254,7 @@ proofs. Proving everything from scratch takes about seven minutes on four cores.
 - The formats are the intended ones: each coder is tried on messages that were worked out by hand.
 - A compact dictionary makes ids, repeats, padding and common copies cheap, and the demo's JSON takes
   at most three quarters of the plain kind's bytes at 4 KiB. Its speed is only measured by hand.
-- It saves as many codes as fit, and gives the right reason for bytes that it won't load.
+- It saves as many codes as fit, even after one that the samples have no use for, and binary records
+  shrink with any budget from 160 up.
+- It gives the right reason for bytes that it won't load.
 - A compact message that's over the limit is refused before any of it is built.

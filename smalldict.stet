@@ -145,7 +145,8 @@ pub fn train(samples: [[u8]], budget: Size, options: Options = Options {}) -> Tr
 
 // Builds a compact dictionary that's saved in at most `budget` bytes. It keeps 48 bytes and an
 // eighth of the budget, but no more than 384 bytes, for the codes that it learns. The stretches are
-// those that `train` gathers with the rest. The same arguments always give the same result.
+// those that `train` gathers with the rest. If no code fits, it also tries keeping 160 bytes, and
+// returns whichever does better. The same arguments always give the same result.
 pub fn train_compact(samples: [[u8]], budget: Size, options: Options = Options {}) -> CompactTrained
     fails TooFewSamples | TooLarge {
   claim never panics except [too_many_bytes, prelude.Slice.sum]
@@ -179,12 +180,9 @@ pub fn train_compact(samples: [[u8]], budget: Size, options: Options = Options {
   claim if succeeds {
     spec split = holdout.split(samples.size, options.held_out_percent, options.seed)
     spec used = chosen(samples, split.training)
-    greedy.task_of(
-      used,
-      left_for_stretches(result.budget),
-      options.stretch_size,
-      options.substring_size,
-    ).is_done_by(result.dictionary.stretch_bytes())
+    spec stretches = result.dictionary.stretch_bytes()
+    are_gathered(stretches, used, left_for_stretches(result.budget), options)
+      or (result.budget >= 160 and are_gathered(stretches, used, result.budget - 160, options))
   }
 
   // All of the saved bytes come from one side of the split, and the savings from the other.
@@ -207,6 +205,11 @@ pub fn train_compact(samples: [[u8]], budget: Size, options: Options = Options {
 }
 
 spec fn left_for_stretches(budget: Int) -> Int { max(budget - min(48 + budget / 8, 384), 0) }
+
+spec fn are_gathered(stretches: [u8], training: [[u8]], budget: Int, options: Options) -> Bool {
+  greedy.task_of(training, budget, options.stretch_size, options.substring_size)
+    .is_done_by(stretches)
+}
 
 type Kind = plain | compact
 
@@ -295,24 +298,49 @@ fn plain_from(training: [[u8]], budget: Size, options: Options) -> Dictionary fa
   Dictionary.new(greedy.gather(training, budget, options.stretch_size, options.substring_size))
 }
 
+// If the stretches leave no room for any code, this also tries fewer of them, and keeps the better.
 fn compact_from(training: [[u8]], budget: Size, options: Options) -> CompactDictionary
     fails TooLarge {
   proved require training.sum(sample => sample.size) < 1 << 32
 
-  spec gathered = greedy.gather(
-    training,
-    learning.stretch_budget(budget),
-    options.stretch_size,
-    options.substring_size,
-  )
-  claim never panics
+  spec usual = plain_from(training, learning.stretch_budget(budget), options)
+  claim never panics except [too_many_bytes, prelude.Slice.sum]
   claim terminates
-  claim fails == (gathered.size >= 1 << 32)
+  claim fails == (usual fails)
+  claim if succeeds { result.bytes.size <= budget }
+
+  // The usual stretches give way just if they left no code, and the others take fewer bytes.
   claim if succeeds {
-    result.bytes.size <= budget and result.stretch_bytes() == gathered
+    spec before = with_codes(usual, training, budget)
+    if before.bytes.size == 1 + usual.bytes.size and 160 <= budget < 160 + usual.bytes.size {
+      spec after = with_codes(plain_from(training, budget - 160, options), training, budget)
+      spec (was, now) = (measure(before, training), measure(after, training))
+      identical(result, if now.encoded_bytes < was.encoded_bytes { after } else { before })
+    } else {
+      identical(result, before)
+    }
   }
 
   stretches = plain_from(training, learning.stretch_budget(budget), options)
+  first = with_codes(stretches, training, budget)
+  has_codes = first.bytes.size > header.size_without_codes + stretches.bytes.size
+  smaller_budget = budget - learning.ample_room
+  if has_codes or not 0 <= smaller_budget < stretches.bytes.size { return first }
+
+  second = with_codes(plain_from(training, smaller_budget, options), training, budget)
+  is_better = measure(second, training).encoded_bytes < measure(first, training).encoded_bytes
+  if is_better { second } else { first }
+}
+
+// Learns as many codes as fit in what the stretches leave of the budget.
+fn with_codes(stretches: Dictionary, training: [[u8]], budget: Size) -> CompactDictionary {
+  proved require training.sum(sample => sample.size) < 1 << 32
+  proved require stretches.bytes.size < max(budget, 1)
+
+  claim never panics
+  claim terminates
+  claim result.bytes.size <= budget and result.stretch_bytes() == stretches.bytes
+
   learned = learning.learn(training, stretches, budget - stretches.bytes.size)
   proof header.stretches_may_follow(learned, stretches.bytes)
 

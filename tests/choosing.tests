@@ -5,7 +5,7 @@ import smalldict {
   CompactDictionary, Options, Savings, TooFewSamples, measure, train, train_compact,
 }
 import /demo/events { events }
-import ./samples { id_messages, views }
+import ./samples { id_messages, readings, views }
 
 const choosing = Options { choose_budget: true }
 
@@ -82,6 +82,12 @@ test "a few long samples that hold most of the bytes get a budget that they fit"
 test "samples of one size are compared on just the tenth" {
   (kind, budget) = each((Kind.plain, 65_536), (Kind.compact, 128))
   expect outcome(kind, id_messages(5000, 1), 65_536, choosing).budget == budget
+}
+
+// Only a trial's second dictionary has a code for these.
+test "the trials keep room for the codes of binary messages too" {
+  trained = train_compact(views(readings(5000, 1)), 256, choosing)
+  expect trained.budget == 256 and trained.savings.encoded_bytes < 44 * 500
 }
 
 test "ordinary training with the chosen budget gives the same result" {

@@ -5,7 +5,7 @@ import random
 import smalldict { CompactDictionary, CompactTrained, Options, measure, train, train_compact }
 import /demo/events { events }
 import /demo/traffic { Traffic }
-import ./samples { id_messages, views }
+import ./samples { id_messages, readings, views }
 
 fn records(count: Size, seed: Int) -> List<List<u8>> {
   var rng = random.new(seed)
@@ -120,9 +120,19 @@ test "any samples can be trained on, and the stretches are those of a smaller pl
   plain = train(twice, left, Options { ..options, choose_budget: false })
   expect options.choose_budget or compact.budget == budget
   expect compact.dictionary.bytes.size <= budget
-  expect compact.dictionary.bytes.ends_with(plain.dictionary.bytes)
   expect compact.held_out == plain.held_out
   for sample in samples { expect carries(compact.dictionary, sample) }
+  if compact.dictionary.bytes.ends_with(plain.dictionary.bytes) { return }
+
+  // Those only give way to fewer stretches, which do better than they would with no codes.
+  expect compact.budget >= 160 and compact.budget - plain.dictionary.bytes.size < 129
+  fewer = train(twice, compact.budget - 160, Options { ..options, choose_budget: false })
+  expect compact.dictionary.bytes.ends_with(fewer.dictionary.bytes)
+  var training = copy twice
+  for index in reverse plain.held_out { training.remove(index) }
+  without_codes = CompactDictionary.new(concat([[0xf8], plain.dictionary.bytes]))
+  expect measure(compact.dictionary, training).encoded_bytes
+    < measure(without_codes, training).encoded_bytes
 }
 
 test "4 GiB of samples is too much" {
@@ -173,15 +183,6 @@ test "and random tokens" {
   tokens = List.filled_by(5000, _ => concat([codec.base64(rng.bytes(12))]))
   savings = train_compact(views(tokens), 4096).savings
   expect 10 * savings.encoded_bytes <= 133 * savings.messages
-}
-
-fn readings(count: Size, seed: Int) -> List<List<u8>> {
-  var rng = random.new(seed)
-  List.filled_by(count, _ => {
-    var reading = copy "SENSOR01".bytes
-    for _ in 0..12 { reading.put_le32(F32(19.0 + 2.0 * rng.float()).bits()) }
-    reading
-  })
 }
 
 test "binary readings shrink with a small budget" {

@@ -15,6 +15,9 @@ const rounds = 2
 
 const assumed_leftovers = 32.0
 
+// The code for leftovers always fits in this many bytes. For binary messages it takes up to 129.
+pub const ample_room = 160
+
 // How much of a budget the stretches may take. The codes get all that they leave. For text, the
 // first code takes about 50 bytes, and all six about 150.
 pub fn stretch_budget(budget: Size) -> Size { max(budget - min(48 + budget / 8, 384), 0) }

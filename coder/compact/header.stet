@@ -18,6 +18,8 @@ import ./codebook { field_count }
 // one.
 const tag = 0xf8
 
+pub const size_without_codes = 1
+
 const longest_pair = max_length * max_length - 1
 
 pub type LoadError = not_compact | truncated | bad_code
@@ -62,7 +64,7 @@ pub fn write(learned: [Length]) -> List<u8> {
   claim never panics
   claim terminates
   claim result.size >= 1 and starts_with(result, Header { learned, size: result.size })
-  claim if learned.size == 0 { result.size == 1 }
+  claim if learned.size == 0 { result.size == size_without_codes }
 
   var packed = List<u8>()
   for index in 0..learned.size / 2 {
