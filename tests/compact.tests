@@ -97,6 +97,18 @@ test "a message is refused if it's cut short anywhere, or has a byte added" {
   }
 }
 
+test "a message that didn't shrink is over the limit as soon as its size is there" {
+  dictionary = CompactDictionary.new([])
+  encoded = dictionary.encode(all_bytes())
+  (limit, size) = (each(100, 255), each(4, 200, 259))
+  expect encoded.size == 260
+  expect dictionary.decode(encoded[..size], limit) fails :over_limit
+  expect dictionary.decode(encoded[..3], limit) fails :truncated
+  expect dictionary.decode(encoded[..size], 256) fails :truncated
+  expect dictionary.decode(encoded[..3], 256) fails :truncated
+  expect dictionary.decode(encoded, 256) == all_bytes()
+}
+
 test "a small budget is kept, and still gives a dictionary" {
   budget = each(0, 1, 100, 300, 1000)
   saved = trained_on_ids(budget).dictionary.bytes
