@@ -28,6 +28,15 @@ pub spec fn reading(dictionary: [u8], encoded: [u8]) -> Reading {
   Reading { message: message + rest.message, problem: rest.problem }
 }
 
+// How many leftovers the first step says it has, if enough of it is there to say. That may be more
+// than any message could have.
+pub spec fn stated_leftovers(encoded: [u8]) -> Int? {
+  if encoded.size == 0 { return none }
+  code = Int(encoded[0]) % 8
+  if code < 7 { return code }
+  if leb128.end(encoded[1..], 0) == 0 { none } else { 7 + Int(leb128.first(encoded[1..])) }
+}
+
 // A step takes `size` bytes. It adds the `count` leftovers that are at `from`, and then the
 // `copied` bytes of the dictionary that are at `start`. Only the last step copies nothing.
 spec data Step {

@@ -22,6 +22,10 @@ pub spec fn CompactDictionary.meaning(self, encoded: [u8], max_bytes: Int) -> Li
   format.meaning(@book, @stretches.bytes, encoded, max_bytes)
 }
 
+pub spec fn CompactDictionary.stated_size(self, encoded: [u8]) -> Int? {
+  format.stated_size(@book, encoded)
+}
+
 // Whether these bytes are a valid message that reads as this one, and are at most a few bytes
 // longer.
 pub spec fn CompactDictionary.encodes(self, encoded: [u8], message: [u8]) -> Bool {
@@ -97,6 +101,9 @@ pub fn CompactDictionary.decode(self, encoded: [u8], max_bytes: Size) -> List<u8
   // It accepts just the valid messages that fit, and returns what the format says they mean.
   claim if succeeds { result == @meaning(encoded, max_bytes) }
   claim if fails problem { @meaning(encoded, max_bytes) fails problem }
+
+  // A receiver is never left to wait for a message that it's bound to refuse.
+  claim (fails :over_limit) == (@stated_size(encoded) is some(size) and size > max_bytes)
 
   var output = List<u8>()
   @decode_into(encoded, edit output, max_bytes)

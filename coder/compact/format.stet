@@ -17,6 +17,13 @@ pub spec fn meaning(book: Codebook, stretches: [u8], encoded: [u8], max_bytes: I
   stored.message
 }
 
+// The size that a message of either form starts with, if enough of it is there to give one.
+pub spec fn stated_size(book: Codebook, encoded: [u8]) -> Int? {
+  if encoded.size == 0 { return none }
+  if encoded[0] % 2 == 1 { return wire.stated_leftovers(encoded[1..]) }
+  if number_in(book.code(:message_size), encoded, 1) returns size { size.value } else { none }
+}
+
 pub spec fn unpacked(book: Codebook, stretches: [u8], encoded: [u8], max_bytes: Int) -> List<u8>
     fails DecodeError {
   size = number_in(book.code(:message_size), encoded, 1)
