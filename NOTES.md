@@ -4,12 +4,12 @@
 None.
 
 ## Rules that must always hold
-All but the seventh hold for both kinds of dictionary, plain and compact.
+All but the seventh and the tenth hold for both kinds of dictionary, plain and compact.
 1. My dictionary is never larger than the budget that I gave.
 2. My budget goes to the best stretch each time, and a substring that the dictionary already has
    earns nothing more.
-3. The savings that I'm told were measured on samples that had no part in training, nor in
-   choosing the budget.
+3. The savings that I'm told were measured on samples that had no effect on my dictionary, nor on
+   the budget that's chosen.
 4. Every message comes back exactly, from its encoded bytes and the dictionary's bytes alone.
 5. No input crashes the decoder or makes it write more than I allowed, and a message that was cut
    short is refused.
@@ -19,6 +19,10 @@ All but the seventh hold for both kinds of dictionary, plain and compact.
 8. If training chooses my budget, I get just what ordinary training gives for that budget, byte for
    byte, with the same samples and options.
 9. A chosen budget is the one that I gave, or a smaller power of two from 64 up.
+10. A compact message whose stated size is over my limit is refused as over the limit, however it was
+    written and wherever it's cut after that size.
+11. Receivers need no update: what was saved or encoded before still loads and decodes, and they can
+    read what's saved and encoded now.
 
 ## Other rules
 - A substring counts once for each sample that has it, and is worth nothing if only one does.
@@ -34,8 +38,8 @@ All but the seventh hold for both kinds of dictionary, plain and compact.
 - With a compact dictionary, a message of up to 16 KiB grows by at most 4 bytes, and a longer one by
   at most 11.
 - Compact decoding always takes a limit, and refuses a message that's over it without building it.
-- A compact message that's over the limit and also cut short is refused as over the limit, if
-  enough of it is there to give its size.
+- A stated size that no message could have is over the limit too. One that doesn't fit in 64 bits is
+  refused as `:bad_count`.
 - A compact copy from before the message's start is refused as `:outside_dictionary`, and a message
   that runs past its stated size as `:bad_count`.
 - A compact dictionary carries a message of 4 GiB or more, but doesn't shrink it.

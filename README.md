@@ -189,7 +189,9 @@ several calls are in proved.stet.
 - Loading, encoding and decoding always end, and never panic.
 - All of that holds for any bytes that load as a compact dictionary, however damaged they are.
 - If a compact message decodes, then adding any bytes to it makes it fail as `:trailing_bytes`.
-- A whole, undamaged compact message that's longer than `max_bytes` fails as `:over_limit`.
+- A compact message that's longer than `max_bytes` fails as `:over_limit` once enough of it is there
+  to give its size, wherever it's cut after that and whatever follows. Nothing fails that way unless
+  it states a size over `max_bytes`.
 
 **Training**
 - A dictionary that training returns is never larger than the budget that it reports. That's the

@@ -89,6 +89,27 @@ pub proof fn compact_keeps_the_limit(
   claim dictionary.decode(dictionary.encode(message), max_bytes) fails :over_limit
 }
 
+// Once enough of a message that's over the limit has come to give its size, it's refused as over
+// the limit, wherever it's cut and whatever follows.
+pub proof fn compact_is_refused_by_its_start(
+  dictionary: CompactDictionary,
+  message: [u8],
+  start: [u8],
+  received: [u8],
+  max_bytes: Size,
+) {
+  spec encoded = dictionary.encode(message)
+
+  require message.size > max_bytes, dictionary.stated_size(start) is not none
+  require start.is_prefix_of(encoded), start.is_prefix_of(received)
+
+  claim dictionary.decode(received, max_bytes) fails :over_limit
+
+  prove dictionary.decode(encoded, max_bytes) fails :over_limit
+  compact.size_comes_first(dictionary, start, encoded)
+  compact.size_comes_first(dictionary, start, received)
+}
+
 // If some bytes decode as a compact message, then they're refused wherever they're cut short, and
 // whatever is added to them.
 pub proof fn compact_has_one_end(

@@ -303,6 +303,17 @@ pub simd fn decode(dictionary: [u8], encoded: [u8], edit output: List<u8>, max_b
   if at < encoded.size { fail :trailing_bytes }
 }
 
+// Whether the first step says that it has more leftovers than this, even if they aren't all there.
+pub inline fn states_more_than(encoded: [u8], limit: Size) -> Bool {
+  claim never panics
+  claim result == (stated_leftovers(encoded) is some(count) and count > limit)
+
+  code = Int(encoded.first() else return false) & long_leftovers
+  if code < long_leftovers { return code > limit }
+  var at = 1
+  leb128.read(encoded, edit at) is some(excess) and i128(excess) + code > limit
+}
+
 // Returns a code plus its varint, if it has one.
 inline fn read_count(encoded: [u8], edit at: Int, code: Size, long: Size) -> Size
     fails DecodeError {

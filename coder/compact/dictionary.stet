@@ -103,8 +103,10 @@ pub fn CompactDictionary.decode(self, encoded: [u8], max_bytes: Size) -> List<u8
   claim if fails problem { @meaning(encoded, max_bytes) fails problem }
 
   // A receiver is never left to wait for a message that it's bound to refuse.
+  claim if succeeds { @stated_size(encoded) == result.size }
   claim (fails :over_limit) == (@stated_size(encoded) is some(size) and size > max_bytes)
 
+  proof format.size_is_stated(@book, @stretches.bytes, encoded, max_bytes)
   var output = List<u8>()
   @decode_into(encoded, edit output, max_bytes)
   output
@@ -141,4 +143,12 @@ pub proof fn only_one_end(
   claim if other.size > encoded.size { dictionary.meaning(other, max_bytes) fails :trailing_bytes }
 
   format.only_one_end(dictionary.book, dictionary.stretches.bytes, encoded, other, max_bytes)
+}
+
+pub proof fn size_comes_first(dictionary: CompactDictionary, start: [u8], encoded: [u8]) {
+  require start.is_prefix_of(encoded), dictionary.stated_size(start) is not none
+
+  claim dictionary.stated_size(encoded) == dictionary.stated_size(start)
+
+  format.stated_size_is_local(dictionary.book, start, encoded)
 }

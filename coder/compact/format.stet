@@ -12,6 +12,7 @@ pub spec fn meaning(book: Codebook, stretches: [u8], encoded: [u8], max_bytes: I
     fails DecodeError {
   if encoded.size == 0 { fail :truncated }
   if encoded[0] % 2 == 0 { return unpacked(book, stretches, encoded, max_bytes) }
+  if wire.stated_leftovers(encoded[1..]) is some(size) and size > max_bytes { fail :over_limit }
   stored = wire.reading([], encoded[1..])
   if stored.refusal(max_bytes) is some(problem) { fail problem }
   stored.message
@@ -41,6 +42,7 @@ pub spec fn finished(book: Codebook, stretches: [u8], encoded: [u8], size: Int, 
     fails DecodeError {
   decreases max(size - done.bytes.size, 0)
 
+  claim never fails :over_limit
   claim if succeeds and done.bytes.size <= size { result.bytes.size == size }
   claim if succeeds { done.end <= result.end <= max(done.end, 8 * encoded.size) }
 
@@ -102,6 +104,7 @@ pub spec fn with_symbols(code: Code, encoded: [u8], count: Int, done: Part) -> P
   require 0 <= count
   decreases count
 
+  claim never fails :over_limit
   claim if succeeds { result.bytes.size == done.bytes.size + count }
   claim if succeeds { done.end <= result.end <= max(done.end, 8 * encoded.size) }
 

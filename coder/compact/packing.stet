@@ -215,6 +215,8 @@ pub fn decode(
 
   first = encoded.first() else fail :truncated
   if first % 2 == 1 {
+    // The plain decoder would wait for all the leftovers before it looked at the limit.
+    if wire.states_more_than(encoded[1..], max_bytes) { fail :over_limit }
     wire.decode([], encoded[1..], edit output, max_bytes)
   } else {
     unpack(book, stretches, encoded, edit output, max_bytes)

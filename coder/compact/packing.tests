@@ -70,6 +70,17 @@ test "so is a message that's longer than it said" {
   expect decoded(packed([4, 0, 1, 1])) fails :bad_count
 }
 
+test "either form is over the limit once its size is there, whatever follows" (rest: List<u8>) {
+  start = each(packed([5]), concat([[1, 5]]), concat([[1, 7, 0x80, 1]]), concat([[1, 0b1000_0101]]))
+  expect decoded(start + rest, max_bytes: 4) fails :over_limit
+  expect decoded(start[..start.size - 1], max_bytes: 4) fails :truncated
+}
+
+test "a stored size that no message could have is over the limit too, unless it isn't a number" {
+  expect decoded(concat([[1, 7], [u8(0xff); 9], [1]])) fails :over_limit
+  expect decoded(concat([[1, 7], [u8(0xff); 10]])) fails :bad_count
+}
+
 test "none of a message that's over the limit is built, in either form" {
   zeros = List.filled(1000, u8(0))
   var encoded =
