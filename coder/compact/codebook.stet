@@ -90,7 +90,6 @@ pub fn with_default(learned: [Length], index: Size) -> List<Length> {
   claim never panics
   claim result.size == learned.size and are_codes(result)
 
-  prove defaults_are_codes
   prove is_code_at(default_lengths, index)
   (from, to) = (index * symbol_count, (index + 1) * symbol_count)
   learned[..from] + default_lengths[from..to] + learned[to..]

@@ -106,7 +106,6 @@ pub fn CompactDictionary.decode(self, encoded: [u8], max_bytes: Size) -> List<u8
   claim if succeeds { @stated_size(encoded) == result.size }
   claim (fails :over_limit) == (@stated_size(encoded) is some(size) and size > max_bytes)
 
-  proof format.size_is_stated(@book, @stretches.bytes, encoded, max_bytes)
   var output = List<u8>()
   @decode_into(encoded, edit output, max_bytes)
   output

@@ -89,18 +89,6 @@ proof fn value_is_local(bytes: [u8], other: [u8], size: Int) {
   if size > 0 { value_is_local(bytes, other, size - 1) }
 }
 
-// With an empty dictionary, a message is just its first leftovers.
-pub proof fn leftovers_are_stated(encoded: [u8]) {
-  spec read = reading([], encoded)
-
-  claim read.problem != :over_limit
-  claim if read.problem is none or read.message.size > 0 {
-    stated_leftovers(encoded) == read.message.size
-  }
-
-  prove first_step(0, encoded).copied == 0 by { unfold first_step }
-}
-
 pub proof fn stated_leftovers_are_local(start: [u8], encoded: [u8]) {
   require start.is_prefix_of(encoded), stated_leftovers(start) is not none
 

@@ -170,10 +170,7 @@ pub proof fn only_one_end(
   claim if other.size > encoded.size { found fails :trailing_bytes }
 
   if other.size == 0 { return }
-  if other.size > encoded.size {
-    size_is_stated(book, stretches, encoded, max_bytes)
-    stated_size_is_local(book, encoded, other)
-  } else if stated_size(book, other) is not none {
+  if other.size < encoded.size and stated_size(book, other) is not none {
     stated_size_is_local(book, other, encoded)
   }
 
@@ -187,17 +184,6 @@ pub proof fn only_one_end(
   } else if other.size > encoded.size {
     wire.more_is_trailing(encoded[1..], other[1..])
   }
-}
-
-pub proof fn size_is_stated(book: Codebook, stretches: [u8], encoded: [u8], max_bytes: Int) {
-  spec read = meaning(book, stretches, encoded, max_bytes)
-
-  require 0 <= max_bytes or read succeeds
-
-  claim (read fails :over_limit) == (stated_size(book, encoded) is some(size) and size > max_bytes)
-  claim if read succeeds { stated_size(book, encoded) == read.size }
-
-  if encoded.size > 0 { wire.leftovers_are_stated(encoded[1..]) }
 }
 
 pub proof fn stated_size_is_local(book: Codebook, start: [u8], encoded: [u8]) {
