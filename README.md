@@ -190,8 +190,8 @@ several calls are in proved.stet.
 - All of that holds for any bytes that load as a compact dictionary, however damaged they are.
 - If a compact message decodes, then adding any bytes to it makes it fail as `:trailing_bytes`.
 - A compact message that's longer than `max_bytes` fails as `:over_limit` once enough of it is there
-  to give its size, wherever it's cut after that and whatever follows. Nothing fails that way unless
-  it states a size over `max_bytes`.
+  to give its size, wherever it's cut after that and whatever follows. No compact message fails that
+  way unless it states a size over `max_bytes`.
 
 **Training**
 - A dictionary that training returns is never larger than the budget that it reports. That's the
@@ -248,7 +248,7 @@ proofs. Proving everything from scratch takes about seven minutes on four cores.
   It's the same on one core as on several, and choosing takes at most twice as long as training once
   at each budget.
 - A long `stretch_size` doesn't make training many times slower.
-- Training on 25 MB or more of padded records takes at most 12 bytes of memory for each byte, and
+- Training on 25 to 50 MB of padded records takes at most 12 bytes of memory for each byte, and
   on the costliest ordinary samples that we know, at most 35.
 - The held-out samples come from all over the list, and are listed in rising order.
 - The percentage and the text of a `Savings` are right, and the reported savings are close to what

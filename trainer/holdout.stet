@@ -45,8 +45,8 @@ pub fn trial_split(samples: [[u8]], seed: Int) -> Split {
   claim never panics except [prelude.Slice.sum]
   claim terminates
   claim every index in 0..samples.size { result.training.has(index) != result.held_out.has(index) }
-  claim result.training.size >= 1 and rise_below(result.training, samples.size)
-  claim every index in result.held_out { index < samples.size }
+  claim result.training.size >= 1
+  claim rise_below(result.training, samples.size) and rise_below(result.held_out, samples.size)
 
   // Budgets are never compared on a sliver of the bytes, while there's a sample to spare.
   claim result.training.size == 1
@@ -79,10 +79,18 @@ pub fn trial_split(samples: [[u8]], seed: Int) -> Split {
     joined += 1
   }
 
-  Split {
-    training: others[joined..].sorted(),
-    held_out: (tenth.held_out + others[..joined]).sorted(),
+  // No sample is counted twice.
+  held_out = tenth.held_out + others[..joined]
+  prove every at in 0..others.size {
+    every earlier in 0..at { others[earlier] != others[at] }
   }
+
+  prove every index in others { not drawn.held_out.has(index) }
+  prove every at in 0..held_out.size {
+    every earlier in 0..at { held_out[earlier] != held_out[at] }
+  }
+
+  Split { training: others[joined..].sorted(), held_out: held_out.sorted() }
 }
 
 spec fn bytes_at(samples: [[u8]], indexes: [Size]) -> Int {
