@@ -5,6 +5,7 @@
 
 import cli
 import smalldict { Dictionary }
+import ./hashing { hash_of }
 import ./traffic { Traffic }
 
 // Trains on made-up traffic, and then encodes and decodes new messages, one call for each.
@@ -35,13 +36,13 @@ fn main() -> u8 {
     encoding += encoded_at - started
     for index, message in messages {
       if decoded[index] != message.bytes { panic("a message didn't come back") }
-      hash = hashed(hash, encoded[index])
+      hash = hash_of(encoded[index], hash)
     }
   }
 
   Console.print("encode    {encoding.ms()} ms")
   Console.print("decode    {decoding.ms()} ms")
-  Console.print("hashes    {hashed(0, bytes).hex(16)} {hash.hex(16)}")
+  Console.print("hashes    {hash_of(bytes).hex(16)} {hash.hex(16)}")
   0
 }
 
@@ -52,10 +53,4 @@ fn trained_bytes(texts: [Text], budget: Size) -> List<u8> {
   Console.print("held out  {trained.savings}")
   Console.print("train     {(Clock.monotonic() - start).ms()} ms")
   trained.dictionary.bytes
-}
-
-fn hashed(seed: u64, bytes: [u8]) -> u64 {
-  var hash = seed
-  for byte in bytes { hash = (hash ^ byte) *% 0x100_0000_01b3 }
-  hash
 }

@@ -3,6 +3,7 @@
 import random
 import smalldict { Dictionary }
 import /demo/events { events }
+import /demo/hashing { hash_of }
 import /demo/traffic { Traffic }
 
 fn main() {
@@ -35,10 +36,10 @@ fn check_thousands_of_samples() {
 // The other tests run parallel loops in order. These numbers came from the trainer and the encoder
 // as they were before they were tuned, on one core.
 fn check_traffic_on_every_core() {
-  var traffic = Traffic.new(1), hash: u64 = 0
+  var traffic = Traffic.new(1)
   texts = traffic.messages(200_000)
   trained = smalldict.train(texts.map(text => text.bytes), 65_536)
-  for byte in trained.dictionary.bytes { hash = (hash ^ byte) *% 0x100_0000_01b3 }
+  hash = hash_of(trained.dictionary.bytes)
   if hash != 0x62b7_7dab_145d_ea98 { panic("the dictionary has changed") }
   if trained.savings.encoded_bytes != 1_303_498 { panic("the encoded messages have changed") }
 }

@@ -2,6 +2,7 @@
 
 import random
 import smalldict { Options }
+import /tests/samples { views }
 
 const sample_size = 1 << 22
 const tag_size = 8
@@ -12,7 +13,7 @@ fn main() {
 
     // These leave room for just one tag at a time: from the start, after a long stretch, and never.
     for budget in [spacing - 1, sample_size / 2 - 1, 1 << 40] {
-      check_stretch_sizes(owned.map(sample => sample[..]), budget)
+      check_stretch_sizes(views(owned), budget)
     }
   }
 }

@@ -5,7 +5,7 @@ import smalldict {
   CompactDictionary, Options, Savings, TooFewSamples, measure, train, train_compact,
 }
 import /demo/events { events }
-import ./samples { id_messages, readings, views }
+import ./samples { binary_readings, byte_values, few_long_samples, id_messages, views }
 
 const choosing = Options { choose_budget: true }
 
@@ -42,9 +42,7 @@ fn phrases() -> List<List<u8>> {
   List.filled_by(300, _ => List.filled_by(100, _ => u8('a' + rng.below(26)))).repeat(20)
 }
 
-fn copies(count: Size) -> List<List<u8>> {
-  List.filled(count, List.filled_by(100, byte => u8(byte)))
-}
+fn copies(count: Size) -> List<List<u8>> { List.filled(count, byte_values(100)) }
 
 test "ids get a small compact dictionary, which saves more than the whole budget would" {
   trained = train_compact(views(id_messages(5000, 1)), 65_536, choosing)
@@ -73,10 +71,8 @@ test "one repeated message gets the first budget that it fits" {
 // With this seed, the trials' tenth has none of the long samples. test/long_samples.stet tries
 // others.
 test "a few long samples that hold most of the bytes get a budget that they fit" {
-  var rng = random.new(1)
-  long = List.filled_by(20_000, _ => u8('a' + rng.below(26)))
-  samples = List.filled_by(1000, n => if n % 100 == 0 { long } else { concat(["heartbeat ok"]) })
-  expect outcome(each(Kind.all), samples, 65_536, Options { ..choosing, seed: 4 }).budget == 32_768
+  options = Options { ..choosing, seed: 4 }
+  expect outcome(each(Kind.all), few_long_samples(), 65_536, options).budget == 32_768
 }
 
 test "samples of one size are compared on just the tenth" {
@@ -86,7 +82,7 @@ test "samples of one size are compared on just the tenth" {
 
 // Only a trial's second dictionary has a code for these.
 test "the trials keep room for the codes of binary messages too" {
-  trained = train_compact(views(readings(5000, 1)), 256, choosing)
+  trained = train_compact(views(binary_readings(5000, 1)), 256, choosing)
   expect trained.budget == 256 and trained.savings.encoded_bytes < 44 * 500
 }
 

@@ -5,14 +5,12 @@ import random
 import smalldict { CompactDictionary, CompactTrained, Options, measure, train, train_compact }
 import /demo/events { events }
 import /demo/traffic { Traffic }
-import ./samples { id_messages, readings, views }
+import ./samples { binary_readings, byte_values, id_messages, views }
 
 fn records(count: Size, seed: Int) -> List<List<u8>> {
   var rng = random.new(seed)
   List.filled_by(count, _ => concat(["record={codec.hex(rng.bytes(8))};", [u8(0); 176]]))
 }
-
-fn all_bytes() -> List<u8> { List.filled_by(256, byte => u8(byte)) }
 
 fn trained_on_ids(budget: Size = 4096) -> CompactTrained {
   train_compact(views(id_messages(5000, 1)), budget)
@@ -58,7 +56,7 @@ test "a message that's unlike the samples grows by a few bytes, or shrinks if it
   for (message, most) in [
     (rng.bytes(40).repeat(10), 100),
     (List<u8>(), 4),
-    (all_bytes(), 260),
+    (byte_values(), 260),
     (rng.bytes(16_384), 16_388),
     (rng.bytes(1_000_000), 1_000_011),
   ] {
@@ -99,14 +97,14 @@ test "a message is refused if it's cut short anywhere, or has a byte added" {
 
 test "a message that didn't shrink is over the limit as soon as its size is there" {
   dictionary = CompactDictionary.new([])
-  encoded = dictionary.encode(all_bytes())
+  encoded = dictionary.encode(byte_values())
   (limit, size) = (each(100, 255), each(4, 200, 259))
   expect encoded.size == 260
   expect dictionary.decode(encoded[..size], limit) fails :over_limit
   expect dictionary.decode(encoded[..3], limit) fails :truncated
   expect dictionary.decode(encoded[..size], 256) fails :truncated
   expect dictionary.decode(encoded[..3], 256) fails :truncated
-  expect dictionary.decode(encoded, 256) == all_bytes()
+  expect dictionary.decode(encoded, 256) == byte_values()
 }
 
 test "a small budget is kept, and still gives a dictionary" {
@@ -199,13 +197,13 @@ test "and random tokens" {
 
 test "binary readings shrink with a small budget" {
   budget = each(256, 512)
-  dictionary = train_compact(views(readings(5000, 1)), budget).dictionary
+  dictionary = train_compact(views(binary_readings(5000, 1)), budget).dictionary
   expect dictionary.bytes.size <= budget
-  expect measure(dictionary, views(readings(500, 2))).encoded_bytes < 44 * 500
+  expect measure(dictionary, views(binary_readings(500, 2))).encoded_bytes < 44 * 500
 }
 
 test "under 160 bytes, their stretches keep the room and nothing is learned" {
-  samples = readings(5000, 1)
+  samples = binary_readings(5000, 1)
   expect train_compact(views(samples), 159).dictionary.bytes
     == concat([[0xf8], train(views(samples), 92).dictionary.bytes])
 }

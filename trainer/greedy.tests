@@ -1,5 +1,6 @@
 import random
 import /demo/traffic { Traffic }
+import /tests/samples { views }
 
 fn gathered_text(samples: [[u8]], budget: Size, stretch_size: Size = 16) -> Text {
   gather(samples, budget, stretch_size, 4).utf8_lossy()
@@ -82,7 +83,7 @@ fn any_grain(edit rng: random.Rng) -> Grain {
 test "it gathers what the plain version does" (seed: u32, size: SubstringSize) {
   var rng = random.new(seed)
   owned = random_samples(edit rng, rng.below(9), 40)
-  samples = owned.map(sample => sample[..])
+  samples = views(owned)
   (budget, stretch_size) = (rng.below(120), size + rng.below(24))
   expected = plain_gather(samples, budget, stretch_size, size)
   expect gather(samples, budget, stretch_size, size) == expected
@@ -93,7 +94,7 @@ test "and does so on samples of several blocks" {
   var rng = random.new(each(0..3))
   (budget, stretch_size) = each((90, 12), (310, 300))
   owned = random_samples(edit rng, 3, 900)
-  samples = owned.map(sample => sample[..])
+  samples = views(owned)
   expect gather(samples, budget, stretch_size, 6) == plain_gather(samples, budget, stretch_size, 6)
 }
 
@@ -102,7 +103,7 @@ test "and when a long stretch leaves so little room that the samples are divided
 ) {
   var rng = random.new(seed)
   owned = random_samples(edit rng, 4, 120)
-  samples = owned.map(sample => sample[..])
+  samples = views(owned)
   budget = rng.between(60, 74)
   grain = Grain { ..any_grain(edit rng), block_bytes: 1 }
   expect gather(samples, budget, 60, 4, grain) == plain_gather(samples, budget, 60, 4)
@@ -111,7 +112,7 @@ test "and when a long stretch leaves so little room that the samples are divided
 test "with room to spare, every shared substring is gathered" (seed: u32) {
   var rng = random.new(seed)
   owned = random_samples(edit rng, 2, 600)
-  dictionary = gather(owned.map(sample => sample[..]), 1 << 40, 32, 6)
+  dictionary = gather(views(owned), 1 << 40, 32, 6)
   for at in 0..=owned[0].size - 6 {
     substring = owned[0][at..at + 6]
     expect dictionary.contains(substring) or not owned[1].contains(substring)
@@ -193,7 +194,7 @@ test "it gathers from traffic what a lazy plain version does" {
 test "and from many samples with few letters" (seed: u32, size: SubstringSize) {
   var rng = random.new(seed)
   owned = random_samples(edit rng, rng.below(80), 1 << rng.between(3, 7))
-  samples = owned.map(sample => sample[..])
+  samples = views(owned)
   (budget, stretch_size) = (rng.below(300), size + rng.below(40))
   expect gather(samples, budget, stretch_size, size, any_grain(edit rng))
     == lazy_gather(samples, budget, stretch_size, size)

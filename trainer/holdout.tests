@@ -1,3 +1,5 @@
+import /tests/samples { views }
+
 test "each side gets a sample, whatever the share" {
   sides = split(2, each(1, 50, 99), 0)
   expect sides.training.size == 1 and sides.held_out.size == 1
@@ -19,7 +21,7 @@ fn joining(held: Size, sizes: [Size]) -> List<Int> {
   tenth = split(sizes.size + 1, 10, 0)
   var owned = sizes.map(size => List.filled(size, u8(0)))
   owned.insert(tenth.held_out[0], List.filled(held, u8(0)))
-  sides = trial_split(owned.map(sample => sample[..]), 0)
+  sides = trial_split(views(owned), 0)
   sides.held_out.filter_map(index => tenth.training.find(index))
 }
 

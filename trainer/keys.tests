@@ -1,4 +1,5 @@
 import random
+import /tests/samples { views }
 
 type FieldCount = Int where 1 <= it <= 12
 type Megabytes = Int where 2 <= it <= 40
@@ -17,7 +18,7 @@ test "each run in a cycle of fields gets a slot, however many cycles there are" 
   cycle = if is_one_record { [runs.flat_map(run => run)] } else { runs }
   cycles = (megabytes << 20) / cycle.sum(sample => sample.size) + rng.below(1000)
   keys = Keys.new(size)
-  frequent = Frequent.choose(cycle.map(sample => sample[..]).repeat(cycles), keys)
+  frequent = Frequent.choose(views(cycle).repeat(cycles), keys)
   for run in runs {
     key = keys.at(run, 0)
     expect frequent.owners[frequent.slot_of(key)] == key

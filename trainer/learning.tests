@@ -1,5 +1,6 @@
 import random
 import /demo/events { events }
+import /tests/samples { views }
 
 fn book_for(samples: [[u8]], stretches: [u8], room: Size = 1000) -> Codebook {
   saved = learn(samples, Dictionary.new(stretches), room)
@@ -56,6 +57,6 @@ test "the size that every sample has takes one bit, whichever other fields they 
 ) {
   var rng = random.new(seed)
   owned = List.filled_by(20, _ => List.filled_by(size, _ => u8(rng.below(letters + 1))))
-  book = book_for(owned.map(sample => sample[..]), owned[0][..size * Int(is_quoted)], room)
+  book = book_for(views(owned), owned[0][..size * Int(is_quoted)], room)
   expect fields.number_cost(book.code(:message_size), size) == 1
 }

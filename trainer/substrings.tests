@@ -1,4 +1,5 @@
 import random
+import /tests/samples { views }
 
 // Returns the worth of each substring of each sample, in order.
 fn Substrings.worth_in(self, samples: [[u8]], edit sections: [Section]) -> List<u32> {
@@ -59,7 +60,7 @@ test "however the work is divided, a plain search gives the same worth" (
     rng.between(1, 12),
     _ => List.filled_by(rng.below(150), _ => u8(rng.below(letters))),
   )
-  (samples, covered) = (owned.map(sample => sample[..]), owned[0].first_items(20))
+  (samples, covered) = (views(owned), owned[0].first_items(20))
   for sample in samples {
     for at in 0..=sample.size - size {
       substring = sample[at..at + size]

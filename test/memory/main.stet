@@ -5,6 +5,8 @@ import cli
 import random
 import smalldict
 import unix { Process }
+import /demo/hashing { hash_of }
+import /tests/samples { views }
 
 type Kind = plain | compact
 type Shape = padded | padded_twice | rare_cycles
@@ -22,7 +24,7 @@ Case is cli.Cli { kind as "--kind", shape as "--shape" }
 fn main() -> u8 {
   case = cli.read<Case>("memory") catch e { return cli.report(e) }
   owned = List.filled_by(case.count, n => sample(case.shape, n))
-  samples = owned.map(one => one[..])
+  samples = views(owned)
   before = peak_memory()
   saved = match case.kind {
     :plain => smalldict.train(samples, 65_536).dictionary.bytes
@@ -30,10 +32,8 @@ fn main() -> u8 {
   }
 
   per_byte = F64(peak_memory() - before) / F64(samples.sum(one => one.size))
-  var hash: u64 = 0
-  for byte in saved { hash = (hash ^ byte) *% 0x100_0000_01b3 }
   Log.line("{case}: {per_byte.to_fixed(1)} bytes for each byte")
-  Console.print(hash.hex(16))
+  Console.print(hash_of(saved).hex(16))
   u8(per_byte > F64(case.limit))
 }
 

@@ -1,20 +1,14 @@
+// Trains and uses plain dictionaries, as a user of the package would.
+
 import random
-
-fn readings(count: Size, seed: Int) -> List<List<u8>> {
-  var rng = random.new(seed)
-  List.filled_by(count, _ => {
-    room = ["kitchen", "greenhouse", "workshop"][rng.below(3)]
-    concat(["sensor=thermometer room={room} temperature={rng.below(400)} unit=decicelsius ok"])
-  })
-}
-
-fn views(messages: [List<u8>]) -> List<[u8]> { messages.map(message => message[..]) }
+import smalldict { Dictionary, Options, Percent, Savings, TooFewSamples, TooLarge, train }
+import ./samples { text_readings, views }
 
 test "new messages shrink, and a receiver needs only the dictionary's bytes" {
-  samples = readings(300, 1)
+  samples = text_readings(300, 1)
   trained = train(views(samples), 512)
   receiver = Dictionary.new(trained.dictionary.bytes)
-  for message in readings(50, 2) {
+  for message in text_readings(50, 2) {
     encoded = trained.dictionary.encode(message)
     expect encoded.size <= message.size / 4
     expect receiver.decode(encoded) == message
@@ -40,7 +34,7 @@ test "held-out samples decide the savings, and have no effect on the dictionary"
   percent: Percent,
 ) {
   options = Options { seed, held_out_percent: percent }
-  var samples = readings(100, seed)
+  var samples = text_readings(100, seed)
   before = train(views(samples), 4096, options)
   for index in before.held_out { samples[index] = concat(["NEVER SEEN IN TRAINING"]) }
   after = train(views(samples), 4096, options)
