@@ -260,3 +260,17 @@ proofs. Proving everything from scratch takes about seven minutes on four cores.
   shrink with any budget from 160 up.
 - It gives the right reason for bytes that it won't load.
 - A compact message that's over the limit is refused before any of it is built.
+
+## Where things are
+| Place | What's there |
+|-|-|
+| smalldict.stet | The public calls and their options. |
+| coder/ | Encoding and decoding, with the compact kind in coder/compact/. |
+| trainer/ | Training. |
+| demo/ | The demo, the benchmarks, and the made-up messages that they use. |
+| NAME.tests, beside a module | Tests of that module's own parts, and the slow models that they're compared with. |
+| tests/ | Tests that use just the public calls, as a user would. samples.stet makes the samples that tests share. |
+| test/ | Scripts, for what only a built program shows: memory, time, several cores, large inputs and installing. |
+
+`stet test` runs all the .tests files, and `stet test --scripts` runs the scripts too. The folder
+names tests/ and test/ are the ones that Stet looks for.

@@ -28,13 +28,13 @@ test "any message comes back from the dictionary's bytes alone" (
   expect Dictionary.new(bytes).decode(encoded) == message
 }
 
-test "so does one with many matches" (bytes: List<Letter>, letters: List<Letter>) {
+test "a message with many matches comes back" (bytes: List<Letter>, letters: List<Letter>) {
   dictionary = Dictionary.new(bytes.map(letter => u8(letter)))
   message = letters.map(letter => u8(letter))
   expect dictionary.decode(dictionary.encode(message)) == message
 }
 
-test "so does one made of pieces of the dictionary and noise" (seed: u32, size: u16) {
+test "a message made of pieces of the dictionary and noise comes back" (seed: u32, size: u16) {
   var rng = random.new(seed), message = List<u8>()
   dictionary = Dictionary.new(rng.bytes(2 * Int(size)))
   for _ in 0..rng.below(12) {
@@ -128,7 +128,7 @@ test "traffic is encoded as the plain encoder does it, singly and joined" {
   expect_plain_bytes(bytes, texts.map(text => text.bytes) + [joined.bytes])
 }
 
-test "so is a message that ends anywhere" {
+test "a message that ends anywhere is encoded as the plain encoder does it" {
   var traffic = Traffic.new(2)
   bytes = traffic.messages(100).join("")
   message = traffic.messages(4).join("")
@@ -136,7 +136,7 @@ test "so is a message that ends anywhere" {
 }
 
 // Few letters give ties and full buckets, and zeros look like the padding after a message.
-test "so are pieces of the dictionary and noise, in any alphabet" (seed: u32) {
+test "pieces and noise in any alphabet are encoded as the plain encoder does it" (seed: u32) {
   var rng = random.new(seed), message = List<u8>()
   letters = [2, 3, 6, 16, 256][rng.below(5)]
   bytes = List.filled_by(rng.below(1 << rng.below(14)), _ => u8(rng.below(letters)))

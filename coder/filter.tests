@@ -12,7 +12,7 @@ test "no substring of the dictionary is missed, whatever the size" (seed: u32, d
   expect marks_of(Filter.new(dictionary, distinct), dictionary).all(is_marked => is_marked)
 }
 
-test "few others are marked, and a block agrees with its single positions" {
+test "few substrings that the dictionary lacks are marked, and a block agrees with its single positions" {
   var rng = random.new(1), count = 0
   filter = Filter.new(rng.bytes(4000), 4000)
   for _ in 0..100 {

@@ -177,7 +177,9 @@ test "any bytes decode, or fail, as in the plain version" (encoded: List<u8>, ma
   expect_plain_outcome(letters.repeat(each(0, 1, 10)), encoded, max_bytes)
 }
 
-test "so do steps of every size, whole, damaged, cut short or over the limit" (seed: u32) {
+test "steps of every size decode as in the plain version, even damaged, cut or over the limit" (
+  seed: u32,
+) {
   var rng = random.new(seed), encoded = List<u8>(), total = 0
   dictionary = rng.bytes([40, 256, 3000, 65_400, 65_536, 70_000][rng.below(6)])
   scale = rng.between(3, 9)

@@ -81,7 +81,7 @@ test "samples of one size are compared on just the tenth" {
 }
 
 // Only a trial's second dictionary has a code for these.
-test "the trials keep room for the codes of binary messages too" {
+test "the trials keep room for the codes of binary messages" {
   trained = train_compact(views(binary_readings(5000, 1)), 256, choosing)
   expect trained.budget == 256 and trained.savings.encoded_bytes < 44 * 500
 }
@@ -109,7 +109,7 @@ test "two samples are enough, and get the smallest budget" {
   expect train(views(id_messages(2, 1)), 4096, choosing).dictionary.bytes.is_empty()
 }
 
-test "one sample is too few, and so is none" {
+test "one sample is too few to choose a budget, and so is none" {
   expect outcome(each(Kind.all), id_messages(each(0, 1), 1), 4096, choosing) fails TooFewSamples {}
 }
 

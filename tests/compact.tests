@@ -58,7 +58,7 @@ test "a message that's unlike the samples grows by a few bytes, or shrinks if it
     (List<u8>(), 4),
     (byte_values(), 260),
     (rng.bytes(16_384), 16_388),
-    (rng.bytes(1_000_000), 1_000_011),
+    (rng.bytes(1_000_000), 1_000_010),
   ] {
     encoded = dictionary.encode(message)
     expect encoded.size <= most
@@ -145,7 +145,7 @@ test "any samples can be trained on, and the stretches are those of a smaller pl
     < measure(without_codes, training).encoded_bytes
 }
 
-test "4 GiB of samples is too much" {
+test "4 GiB of samples is too much for a compact dictionary" {
   megabyte = List.filled(1 << 20, u8(0))
   options = Options { held_out_percent: 50 }
   expect train_compact(List.filled(8192, megabyte[..]), 100, options) fails smalldict.TooLarge {}
@@ -183,12 +183,12 @@ test "PINs have no copies and still shrink, and so does a message that has one" 
   expect carries(trained.dictionary, zeros)
 }
 
-test "so do codes of three digits" {
+test "codes of three digits have no copies and still shrink" {
   savings = train_compact(views(numerals(3)), 4096).savings
   expect 10 * savings.encoded_bytes <= 22 * savings.messages
 }
 
-test "and random tokens" {
+test "random tokens have no copies and still shrink" {
   var rng = random.new(each(0..5))
   tokens = List.filled_by(5000, _ => concat([codec.base64(rng.bytes(12))]))
   savings = train_compact(views(tokens), 4096).savings
@@ -202,7 +202,7 @@ test "binary readings shrink with a small budget" {
   expect measure(dictionary, views(binary_readings(500, 2))).encoded_bytes < 44 * 500
 }
 
-test "under 160 bytes, their stretches keep the room and nothing is learned" {
+test "under 160 bytes, the stretches of binary readings keep the room and nothing is learned" {
   samples = binary_readings(5000, 1)
   expect train_compact(views(samples), 159).dictionary.bytes
     == concat([[0xf8], train(views(samples), 92).dictionary.bytes])

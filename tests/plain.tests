@@ -61,7 +61,7 @@ test "empty messages have no percentage" {
 
 test "one sample is too few" { expect train(["alone"], 100) fails TooFewSamples {} }
 
-test "4 GiB of samples is too much" {
+test "4 GiB of samples is too much for a plain dictionary" {
   megabyte = List.filled(1 << 20, u8(0))
   expect train(List.filled(8192, megabyte[..]), 100, Options {
     held_out_percent: 50,

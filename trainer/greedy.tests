@@ -80,7 +80,7 @@ fn any_grain(edit rng: random.Rng) -> Grain {
   }
 }
 
-test "it gathers what the plain version does" (seed: u32, size: SubstringSize) {
+test "gathering agrees with the plain version" (seed: u32, size: SubstringSize) {
   var rng = random.new(seed)
   owned = random_samples(edit rng, rng.below(9), 40)
   samples = views(owned)
@@ -90,7 +90,7 @@ test "it gathers what the plain version does" (seed: u32, size: SubstringSize) {
   expect gather(samples, budget, stretch_size, size, any_grain(edit rng)) == expected
 }
 
-test "and does so on samples of several blocks" {
+test "gathering agrees with the plain version on samples of several blocks" {
   var rng = random.new(each(0..3))
   (budget, stretch_size) = each((90, 12), (310, 300))
   owned = random_samples(edit rng, 3, 900)
@@ -98,7 +98,7 @@ test "and does so on samples of several blocks" {
   expect gather(samples, budget, stretch_size, 6) == plain_gather(samples, budget, stretch_size, 6)
 }
 
-test "and when a long stretch leaves so little room that the samples are divided again" (
+test "gathering agrees with the plain version when little room makes it divide the samples again" (
   seed: u32,
 ) {
   var rng = random.new(seed)
@@ -179,7 +179,7 @@ fn plain_worth(substring: [u8], sharers: Map<List<u8>, Int>) -> Int {
   if count > 1 { count } else { 0 }
 }
 
-test "it gathers from traffic what a lazy plain version does" {
+test "gathering agrees with the lazy plain version on traffic" {
   set_time_limit(120s)
   var traffic = Traffic.new(1)
   texts = traffic.messages(300)
@@ -191,7 +191,10 @@ test "it gathers from traffic what a lazy plain version does" {
     == expected
 }
 
-test "and from many samples with few letters" (seed: u32, size: SubstringSize) {
+test "gathering agrees with the lazy plain version on many samples with few letters" (
+  seed: u32,
+  size: SubstringSize,
+) {
   var rng = random.new(seed)
   owned = random_samples(edit rng, rng.below(80), 1 << rng.between(3, 7))
   samples = views(owned)

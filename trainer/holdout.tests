@@ -30,7 +30,7 @@ test "no sample joins a tenth that has a twentieth of the bytes" {
   expect joining(0, [0, 0]) == []
 }
 
-test "the longest joins one that has less, or the earliest on a tie" {
+test "the longest sample joins a tenth that has too few bytes, or the earliest on a tie" {
   expect joining(5, [45, 51]) == [1]
   expect joining(0, [1, 9, 9, 2]) == [1]
 }

@@ -37,7 +37,7 @@ test "a field that no sample used keeps its default code" {
   expect book_for(["abcdef"], "abcdef").code(:distance).words[5].length == 7
 }
 
-test "and does so even if later fields have codes to save" {
+test "an unused field keeps its default code even if later fields have codes to save" {
   (book, defaults) = (book_for(["abc"], ""), Codebook.new([]) else panic("they were refused"))
   field = each(Field.copy_size, Field.source, Field.distance)
   expect book.code(field).words == defaults.code(field).words

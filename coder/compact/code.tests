@@ -32,7 +32,7 @@ test "any weights give a code, whose slots start with their words" (seed: u32) {
   }
 }
 
-test "so do no weights at all" {
+test "weights that are all zero give a code" {
   expect Code.new(lengths_for(List.filled(symbol_count, 0.0))) is not none
 }
 

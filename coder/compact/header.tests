@@ -7,7 +7,7 @@ test "lengths are saved in pairs, and the longest in runs" {
   expect parse([0xf9, 1, 143, 134, 255, 154, 'h', 'i']) == Header { learned, size: 6 }
 }
 
-test "nothing has to be learned" {
+test "a header may have no codes" {
   expect write([]) == [0xf8]
   expect parse([0xf8, 'h', 'i']) == Header { learned: [], size: 1 }
   expect parse([]) == Header { learned: [], size: 0 }
@@ -28,6 +28,10 @@ test "any lengths come back whatever follows them, and are refused if they're cu
   expect parse(saved[..rng.between(1, saved.size - 1)]) fails :truncated
 }
 
-test "other first bytes are refused" { expect parse([each(0, 'a', 0xf7, 0xff)]) fails :not_compact }
+test "a first byte that isn't a header's is refused" {
+  expect parse([each(0, 'a', 0xf7, 0xff)]) fails :not_compact
+}
 
-test "so is a run past the last code" { expect parse([0xf9, 255, 255]) fails :bad_code }
+test "a run of lengths past the last code is refused" {
+  expect parse([0xf9, 255, 255]) fails :bad_code
+}

@@ -65,7 +65,7 @@ test "a copy of bytes that aren't there is refused" {
   expect decoded(packed([5, 1, 'a', 0, 0, 1])) fails :outside_dictionary
 }
 
-test "so is a message that's longer than it said" {
+test "a message that's longer than it said is refused" {
   expect decoded(packed([1, 2, 'a', 'b'])) fails :bad_count
   expect decoded(packed([4, 0, 1, 1])) fails :bad_count
 }
@@ -76,7 +76,7 @@ test "either form is over the limit once its size is there, whatever follows" (r
   expect decoded(start[..start.size - 1], max_bytes: 4) fails :truncated
 }
 
-test "a stored size that no message could have is over the limit too, unless it isn't a number" {
+test "a stored size that no message could have is over the limit, unless it isn't a number" {
   expect decoded(concat([[1, 7], [u8(0xff); 9], [1]])) fails :over_limit
   expect decoded(concat([[1, 7], [u8(0xff); 10]])) fails :bad_count
 }
