@@ -226,7 +226,7 @@ several calls are in proved.stet.
   overflows an Int.
 
 **Where the proofs stop.** They don't cover running out of memory, or how long a call takes. They
-take the standard library's claims as given, and that a parallel loop gives a plain loop's result.
+take the standard library's claims as given, and that a parallel loop gives an ordinary loop's result.
 Many indexes and sums are still checked at run time, and `stet add` counts those as unproved guards.
 The claims above show that they don't fail in those calls.
 
@@ -238,11 +238,11 @@ The lemmas are in coder/proofs/ and trainer/proofs/. `stet doc FILE --code` prin
 proofs. Proving everything from scratch takes about seven minutes on four cores.
 
 ## What's only tested
-- The plain encoder finds the copies that a simple version does, byte for byte, in `encode` and in
+- A plain dictionary finds the copies that a slow model does, byte for byte, in `encode` and in
   `encode_into`. On the demo's events, its output is within 5% of that from a full search, with
   dictionaries of 512 bytes and 4 KiB. The gap grows with the dictionary, to about 10% at 64 KiB.
 - The earliest stretch wins a tie, and trimming drops all that it can. The trainer is compared, byte
-  for byte, with a plain version that scores every stretch afresh.
+  for byte, with a slow model that scores every stretch afresh.
 - The dictionary doesn't depend on how training is divided among the cores.
 - The chosen budget is the one that you'd find by running the trials by hand.
   It's the same on one core as on several, and choosing takes at most twice as long as training once

@@ -2,7 +2,7 @@ import random
 import /demo/events { events }
 import /demo/traffic { Traffic }
 import /trainer/greedy { gather }
-import ./plain { PlainEncoder }
+import ./model { ModelEncoder }
 import ./wire { Span }
 
 // Few letters give many overlapping matches, and full buckets.
@@ -108,35 +108,35 @@ test "the index comes within 5% of a full search, on a trained dictionary" {
   expect 100 * indexed <= 105 * searched
 }
 
-fn expect_plain_bytes(bytes: [u8], messages: [[u8]]) {
-  (dictionary, plain) = (Dictionary.new(bytes), PlainEncoder.new(bytes))
+fn expect_model_bytes(bytes: [u8], messages: [[u8]]) {
+  (dictionary, model) = (Dictionary.new(bytes), ModelEncoder.new(bytes))
   for message in messages {
     var buffer = copy "> ".bytes
     dictionary.encode_into(message, edit buffer)
     encoded = dictionary.encode(message)
-    expect encoded == plain.encode(message)
+    expect encoded == model.encode(message)
     expect buffer == concat(["> ", encoded])
     expect dictionary.decode(encoded, message.size) == message
   }
 }
 
-test "traffic is encoded as the plain encoder does it, singly and joined" {
+test "traffic is encoded as the model does it, singly and joined" {
   var traffic = Traffic.new(1)
   bytes = traffic.messages(400).join("").first_bytes(each(20, 256, 4000, 65_536, 70_000))
   texts = traffic.messages(100)
   joined = texts.join("\n")
-  expect_plain_bytes(bytes, texts.map(text => text.bytes) + [joined.bytes])
+  expect_model_bytes(bytes, texts.map(text => text.bytes) + [joined.bytes])
 }
 
-test "a message that ends anywhere is encoded as the plain encoder does it" {
+test "a message that ends anywhere is encoded as the model does it" {
   var traffic = Traffic.new(2)
   bytes = traffic.messages(100).join("")
   message = traffic.messages(4).join("")
-  expect_plain_bytes(bytes, List.filled_by(message.size, size => message.bytes[..size]))
+  expect_model_bytes(bytes, List.filled_by(message.size, size => message.bytes[..size]))
 }
 
 // Few letters give ties and full buckets, and zeros look like the padding after a message.
-test "pieces and noise in any alphabet are encoded as the plain encoder does it" (seed: u32) {
+test "pieces and noise in any alphabet are encoded as the model does it" (seed: u32) {
   var rng = random.new(seed), message = List<u8>()
   letters = [2, 3, 6, 16, 256][rng.below(5)]
   bytes = List.filled_by(rng.below(1 << rng.below(14)), _ => u8(rng.below(letters)))
@@ -145,5 +145,5 @@ test "pieces and noise in any alphabet are encoded as the plain encoder does it"
     message.extend(bytes[rng.below(bytes.size + 1)..].first_items(rng.below(1 << rng.below(9))))
   }
 
-  expect_plain_bytes(bytes, [message[..]])
+  expect_model_bytes(bytes, [message[..]])
 }

@@ -127,8 +127,8 @@ test "a message may be as long as the limit, and no longer" {
   for limit in 0..51 { expect decoded(letters, sample(), limit) fails :over_limit }
 }
 
-// The plain version reads one step at a time, straight into the output.
-fn plain_decoded(dictionary: [u8], encoded: [u8], max_bytes: Size) -> List<u8> fails DecodeError {
+// This slow model reads one step at a time, straight into the output.
+fn model_decoded(dictionary: [u8], encoded: [u8], max_bytes: Size) -> List<u8> fails DecodeError {
   addressing = Addressing.new(u32(dictionary.size))
   var output = List<u8>(), at = 0
   loop {
@@ -160,8 +160,8 @@ fn plain_decoded(dictionary: [u8], encoded: [u8], max_bytes: Size) -> List<u8> f
   output
 }
 
-fn expect_plain_outcome(dictionary: [u8], encoded: [u8], max_bytes: Size) {
-  expected = plain_decoded(dictionary, encoded, max_bytes) catch problem {
+fn expect_model_outcome(dictionary: [u8], encoded: [u8], max_bytes: Size) {
+  expected = model_decoded(dictionary, encoded, max_bytes) catch problem {
     _ = decoded(dictionary, encoded, max_bytes) catch found {
       expect found == problem
       return
@@ -173,13 +173,11 @@ fn expect_plain_outcome(dictionary: [u8], encoded: [u8], max_bytes: Size) {
   expect decoded(dictionary, encoded, max_bytes) == expected
 }
 
-test "any bytes decode, or fail, as in the plain version" (encoded: List<u8>, max_bytes: u16) {
-  expect_plain_outcome(letters.repeat(each(0, 1, 10)), encoded, max_bytes)
+test "any bytes decode, or fail, as in the model" (encoded: List<u8>, max_bytes: u16) {
+  expect_model_outcome(letters.repeat(each(0, 1, 10)), encoded, max_bytes)
 }
 
-test "steps of every size decode as in the plain version, even damaged, cut or over the limit" (
-  seed: u32,
-) {
+test "steps of every size decode as in the model, even damaged, cut or over the limit" (seed: u32) {
   var rng = random.new(seed), encoded = List<u8>(), total = 0
   dictionary = rng.bytes([40, 256, 3000, 65_400, 65_536, 70_000][rng.below(6)])
   scale = rng.between(3, 9)
@@ -194,13 +192,13 @@ test "steps of every size decode as in the plain version, even damaged, cut or o
   last = rng.bytes(rng.below(1 << rng.below(scale)))
   put_last_step(edit encoded, last)
   total += last.size
-  expect decoded(dictionary, encoded, total) == plain_decoded(dictionary, encoded, total)
-  expect_plain_outcome(dictionary, encoded, max(total - 1, 0))
-  expect_plain_outcome(dictionary, encoded, rng.below(total + 1))
-  expect_plain_outcome(dictionary, encoded[..rng.below(encoded.size)], total)
-  expect_plain_outcome(dictionary, encoded + [0], total)
+  expect decoded(dictionary, encoded, total) == model_decoded(dictionary, encoded, total)
+  expect_model_outcome(dictionary, encoded, max(total - 1, 0))
+  expect_model_outcome(dictionary, encoded, rng.below(total + 1))
+  expect_model_outcome(dictionary, encoded[..rng.below(encoded.size)], total)
+  expect_model_outcome(dictionary, encoded + [0], total)
   for _ in 0..5 {
     encoded[rng.below(encoded.size)] = u8(rng.below(256))
-    expect_plain_outcome(dictionary, encoded, 2 * total)
+    expect_model_outcome(dictionary, encoded, 2 * total)
   }
 }

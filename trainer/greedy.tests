@@ -34,27 +34,27 @@ test "nothing is gathered from samples that share nothing" {
   expect gathered_text(["again again again", "other"], 100) == ""
 }
 
-// The plain version scores every stretch afresh in each round, by searching the bytes themselves.
-fn plain_gather(samples: [[u8]], budget: Int, stretch_size: Int, size: Int) -> List<u8> {
+// This slow model scores every stretch afresh in each round, by searching the bytes themselves.
+fn model_gather(samples: [[u8]], budget: Int, stretch_size: Int, size: Int) -> List<u8> {
   var dictionary = List<u8>()
   loop {
     var best = List<u8>(), best_score = 0
     for sample in samples {
       for start in 0..sample.size {
         stretch = sample[start..].first_items(min(stretch_size, budget - dictionary.size))
-        score = plain_score(stretch, samples, dictionary, size)
+        score = model_score(stretch, samples, dictionary, size)
         if score > best_score { (best, best_score) = (copy stretch, score) }
       }
     }
 
     if best_score == 0 { return dictionary }
-    while plain_score(best[..best.size - 1], samples, dictionary, size) == best_score { best.pop() }
-    while plain_score(best[1..], samples, dictionary, size) == best_score { best.remove(0) }
+    while model_score(best[..best.size - 1], samples, dictionary, size) == best_score { best.pop() }
+    while model_score(best[1..], samples, dictionary, size) == best_score { best.remove(0) }
     dictionary.extend(best)
   }
 }
 
-fn plain_score(stretch: [u8], samples: [[u8]], dictionary: [u8], size: Int) -> Int {
+fn model_score(stretch: [u8], samples: [[u8]], dictionary: [u8], size: Int) -> Int {
   var score = 0
   for at in 0..=stretch.size - size {
     substring = stretch[at..at + size]
@@ -80,25 +80,25 @@ fn any_grain(edit rng: random.Rng) -> Grain {
   }
 }
 
-test "gathering agrees with the plain version" (seed: u32, size: SubstringSize) {
+test "gathering agrees with the model" (seed: u32, size: SubstringSize) {
   var rng = random.new(seed)
   owned = random_samples(edit rng, rng.below(9), 40)
   samples = views(owned)
   (budget, stretch_size) = (rng.below(120), size + rng.below(24))
-  expected = plain_gather(samples, budget, stretch_size, size)
+  expected = model_gather(samples, budget, stretch_size, size)
   expect gather(samples, budget, stretch_size, size) == expected
   expect gather(samples, budget, stretch_size, size, any_grain(edit rng)) == expected
 }
 
-test "gathering agrees with the plain version on samples of several blocks" {
+test "gathering agrees with the model on samples of several blocks" {
   var rng = random.new(each(0..3))
   (budget, stretch_size) = each((90, 12), (310, 300))
   owned = random_samples(edit rng, 3, 900)
   samples = views(owned)
-  expect gather(samples, budget, stretch_size, 6) == plain_gather(samples, budget, stretch_size, 6)
+  expect gather(samples, budget, stretch_size, 6) == model_gather(samples, budget, stretch_size, 6)
 }
 
-test "gathering agrees with the plain version when little room makes it divide the samples again" (
+test "gathering agrees with the model when little room makes it divide the samples again" (
   seed: u32,
 ) {
   var rng = random.new(seed)
@@ -106,7 +106,7 @@ test "gathering agrees with the plain version when little room makes it divide t
   samples = views(owned)
   budget = rng.between(60, 74)
   grain = Grain { ..any_grain(edit rng), block_bytes: 1 }
-  expect gather(samples, budget, 60, 4, grain) == plain_gather(samples, budget, 60, 4)
+  expect gather(samples, budget, 60, 4, grain) == model_gather(samples, budget, 60, 4)
 }
 
 test "with room to spare, every shared substring is gathered" (seed: u32) {
@@ -119,9 +119,9 @@ test "with room to spare, every shared substring is gathered" (seed: u32) {
   }
 }
 
-// This one is quick enough for real samples. It has one table of worth, and one heap of samples
+// This model is quick enough for real samples. It has one table of worth, and one heap of samples
 // under their last scores, and slides along a sample with a count of what the stretch has.
-fn lazy_gather(samples: [[u8]], budget: Int, stretch_size: Int, size: Int) -> List<u8> {
+fn lazy_model_gather(samples: [[u8]], budget: Int, stretch_size: Int, size: Int) -> List<u8> {
   var sharers = Map<List<u8>, Int>(), dictionary = List<u8>()
   for sample in samples {
     for substring in Set.of(substrings_of(sample, size)) { sharers.increment(substring) }
@@ -162,36 +162,36 @@ fn best_of(sample: [u8], longest: Int, size: Int, sharers: Map<List<u8>, Int>) -
     if at >= width {
       leaving = sample[at - width..at - width + size]
       inside.get_or_insert(leaving, 0) -= 1
-      if inside.get(leaving) == 0 { score -= plain_worth(leaving, sharers) }
+      if inside.get(leaving) == 0 { score -= model_worth(leaving, sharers) }
     }
 
     entering = sample[at..at + size]
     inside.increment(entering)
-    if inside.get(entering) == 1 { score += plain_worth(entering, sharers) }
+    if inside.get(entering) == 1 { score += model_worth(entering, sharers) }
     if score > best.0 { best = (score, max(at - width + 1, 0)) }
   }
 
   best
 }
 
-fn plain_worth(substring: [u8], sharers: Map<List<u8>, Int>) -> Int {
+fn model_worth(substring: [u8], sharers: Map<List<u8>, Int>) -> Int {
   count = sharers.get(substring) else 0
   if count > 1 { count } else { 0 }
 }
 
-test "gathering agrees with the lazy plain version on traffic" {
+test "gathering agrees with the lazy model on traffic" {
   set_time_limit(120s)
   var traffic = Traffic.new(1)
   texts = traffic.messages(300)
   samples = texts.map(text => text.bytes)
   (stretch_size, size) = each((128, 6), (40, 4), (300, 8))
-  expected = lazy_gather(samples, 3000, stretch_size, size)
+  expected = lazy_model_gather(samples, 3000, stretch_size, size)
   expect gather(samples, 3000, stretch_size, size) == expected
   expect gather(samples, 3000, stretch_size, size, Grain { section_bytes: 9000, bin_bytes: 2000 })
     == expected
 }
 
-test "gathering agrees with the lazy plain version on many samples with few letters" (
+test "gathering agrees with the lazy model on many samples with few letters" (
   seed: u32,
   size: SubstringSize,
 ) {
@@ -200,5 +200,5 @@ test "gathering agrees with the lazy plain version on many samples with few lett
   samples = views(owned)
   (budget, stretch_size) = (rng.below(300), size + rng.below(40))
   expect gather(samples, budget, stretch_size, size, any_grain(edit rng))
-    == lazy_gather(samples, budget, stretch_size, size)
+    == lazy_model_gather(samples, budget, stretch_size, size)
 }

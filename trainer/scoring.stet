@@ -1,4 +1,4 @@
-// What a stretch scores, said plainly. The trainer is proved to follow this. It's never compiled,
+// What a stretch scores, said simply. The trainer is proved to follow this. It's never compiled,
 // and shares no helper with the trainer.
 
 part proofs/scoring

@@ -50,7 +50,7 @@ test "a covered substring is worth nothing, and the others keep their worth" {
   expect worth_in(["abcdef", "abcdef"], 4, "xbcdex") == [2, 0, 2, 2, 0, 2]
 }
 
-test "however the work is divided, a plain search gives the same worth" (
+test "however the work is divided, a simple search gives the same worth" (
   seed: u32,
   size: SubstringSize,
 ) {

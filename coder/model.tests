@@ -1,16 +1,16 @@
-// The plain encoder, which the fast one has to agree with, byte for byte. It looks up every
-// position in turn, and has no filter, windows or vectors.
+// A slow model of the encoder, which the real one has to agree with, byte for byte. It looks up
+// every position in turn, and has no filter, windows or vectors.
 
 import ./wire { Addressing, Span }
 
-pub type PlainEncoder {
+pub type ModelEncoder {
   bytes: List<u8>,
   bits: Int,
   long: Map<u64, List<Size>>,
   short: Map<u64, Size>,
 }
 
-pub fn PlainEncoder.new(bytes: [u8]) -> PlainEncoder {
+pub fn ModelEncoder.new(bytes: [u8]) -> ModelEncoder {
   bits = u64(max((bytes.size - 1) / 2, 1)).bit_width()
   var long = Map<u64, List<Size>>(), short = Map<u64, Size>()
   for at in 0..bytes.size {
@@ -21,12 +21,12 @@ pub fn PlainEncoder.new(bytes: [u8]) -> PlainEncoder {
     }
   }
 
-  PlainEncoder { bytes, bits, long, short }
+  ModelEncoder { bytes, bits, long, short }
 }
 
 fn slot(key: u64, bits: Int) -> u64 { (key *% 0x9e37_79b9_7f4a_7c15) >> (64 - bits) }
 
-fn PlainEncoder.find(self, rest: [u8]) -> Span {
+fn ModelEncoder.find(self, rest: [u8]) -> Span {
   var best = Span { start: 0, size: 0 }
   if rest.le64(0) is some(key) and @long.get(slot(key, @bits)) is some(bucket) {
     for start in bucket {
@@ -40,7 +40,7 @@ fn PlainEncoder.find(self, rest: [u8]) -> Span {
   Span { start, size: rest.common_prefix(@bytes[start..]).size }
 }
 
-pub fn PlainEncoder.encode(self, message: [u8]) -> List<u8> {
+pub fn ModelEncoder.encode(self, message: [u8]) -> List<u8> {
   addressing = Addressing.new(u32(@bytes.size))
   var output = List<u8>(), written = 0, at = 0
   while at + 4 <= message.size {
