@@ -183,6 +183,33 @@ test "PINs have no copies and still shrink, and so does a message that has one" 
   expect carries(trained.dictionary, zeros)
 }
 
+fn from_hex(spaced: Str) -> List<u8> {
+  codec.from_hex(spaced.replace(" ", "")) else panic("the test's hex is mistyped")
+}
+
+test "a budget of 0 or 1 learns nothing from PINs, and writes messages in the default codes" {
+  (budget, saved) = each((0, ""), (1, "f8"))
+  dictionary = train_compact(views(numerals(4)), budget).dictionary
+  zeros = List.filled(200, u8(0))
+  expect dictionary.bytes == from_hex(saved)
+  expect dictionary.encode("2027") == from_hex("08 44 06 46 e6 06")
+  expect dictionary.encode(zeros) == from_hex("58 18 00 78 06 00 00")
+  expect carries(dictionary, "2027") and carries(dictionary, zeros)
+}
+
+const pin_dictionary =
+  "fd 69 a5 1a 27 1b 1b 1b f1 01 1b 76 ff 9a 0e 2d 0a ff 9a 01 1b 76 ff 9a 0e 2d 0a ff 9a"
+
+test "a budget of 40 saves the codes for PINs in 29 known bytes" {
+  expect train_compact(views(numerals(4)), 40).dictionary.bytes == from_hex(pin_dictionary)
+}
+
+test "a receiver that never trains decodes known messages with a known dictionary" {
+  receiver = CompactDictionary.new(from_hex(pin_dictionary))
+  expect receiver.decode(from_hex("28 54 03"), 200) == "2027".bytes
+  expect receiver.decode(from_hex("1e 05 f7 e0 51 06 00"), 200) == List.filled(200, u8(0))
+}
+
 test "codes of three digits have no copies and still shrink" {
   savings = train_compact(views(numerals(3)), 4096).savings
   expect 10 * savings.encoded_bytes <= 22 * savings.messages
