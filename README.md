@@ -218,7 +218,8 @@ several calls are in proved.stet.
   sample is left to build from, and no sample is on both sides. Samples only join a tenth that has
   less, the longest first and then the earliest. That no more join than are needed is only tested.
 - `measure` gives the number of messages, their total size, and the total size of what `encode`
-  returns for them.
+  returns for them. With either kind of dictionary, that's at least 1 byte for each message, and at
+  most 10 more for each than they had. No such bound holds for an `Encoder` of your own.
 - Training fails if there are fewer than two samples, or if the training samples or the stretches
   come to 4 GiB or more. Choosing may also fail if your budget is 4 GiB or more. Nothing else makes
   training fail.

@@ -2,7 +2,7 @@
 
 import ./coder/compact/dictionary as compact
 import ./coder/wire
-import ./smalldict { CompactDictionary, Dictionary, Options, train, train_compact }
+import ./smalldict { CompactDictionary, Dictionary, Options, measure, train, train_compact }
 import ./trainer/keys { has_part, keys_are_substrings, keys_of_part }
 import ./trainer/scoring { Task, covered_scores_nothing, scoring_of }
 
@@ -125,6 +125,20 @@ pub proof fn compact_has_one_end(
 
   if other.is_prefix_of(encoded) or encoded.is_prefix_of(other) {
     compact.only_one_end(dictionary, encoded, other, max_bytes)
+  }
+}
+
+// With either kind of dictionary, no message is counted as free, or as much longer than it was.
+// `measure` can't claim that itself, since it also takes a caller's own encoder.
+pub proof fn savings_are_bounded(dictionary: Dictionary, messages: [[u8]]) {
+  claim if measure(dictionary, messages) returns savings {
+    savings.messages <= savings.encoded_bytes <= savings.original_bytes + 10 * savings.messages
+  }
+}
+
+pub proof fn compact_savings_are_bounded(dictionary: CompactDictionary, messages: [[u8]]) {
+  claim if measure(dictionary, messages) returns savings {
+    savings.messages <= savings.encoded_bytes <= savings.original_bytes + 10 * savings.messages
   }
 }
 

@@ -400,7 +400,7 @@ pub Savings is Shown {
   }
 }
 
-// A dictionary of either kind.
+// What `measure` takes: a dictionary of either kind, or an encoder of your own to compare it with.
 pub trait Encoder { encode(self, message: [u8]) -> List<u8> }
 
 pub coder.Dictionary is Encoder {
@@ -418,9 +418,6 @@ pub fn measure(dictionary: any Encoder, messages: [[u8]]) -> Savings {
   claim result.messages == messages.size
   claim result.original_bytes == messages.sum(message => message.size)
   claim result.encoded_bytes == messages.sum(message => dictionary.encode(message).size)
-
-  // No message is counted as free, or as much longer than it was.
-  claim result.messages <= result.encoded_bytes <= result.original_bytes + 10 * result.messages
 
   Savings {
     messages: messages.size,
