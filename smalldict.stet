@@ -90,14 +90,14 @@ pub fn train(samples: [[u8]], budget: Size, options: Options = Options {}) -> Tr
   claim if succeeds {
     spec split = holdout.split(samples.size, options.held_out_percent, options.seed)
     budgets.is_candidate(result.budget, budget)
-      and result.budget == budget_for(:plain, chosen(samples, split.training), budget, options)
+      and result.budget == budget_for(:plain, samples_at(samples, split.training), budget, options)
   }
 
   // Each stretch was a best one when it was added, and none that's left would earn anything.
   claim if succeeds {
     spec split = holdout.split(samples.size, options.held_out_percent, options.seed)
     greedy.task_of(
-      chosen(samples, split.training),
+      samples_at(samples, split.training),
       result.budget,
       options.stretch_size,
       options.substring_size,
@@ -108,7 +108,7 @@ pub fn train(samples: [[u8]], budget: Size, options: Options = Options {}) -> Tr
   claim (fails TooFewSamples) == (samples.size < 2)
   claim if samples.size >= 2 {
     spec split = holdout.split(samples.size, options.held_out_percent, options.seed)
-    spec used = chosen(samples, split.training)
+    spec used = samples_at(samples, split.training)
     (fails TooLarge)
       == (used.sum(sample => sample.size) >= 1 << 32
         or (budget_for(:plain, used, budget, options) fails)
@@ -125,7 +125,7 @@ pub fn train(samples: [[u8]], budget: Size, options: Options = Options {}) -> Tr
     spec split = holdout.split(samples.size, options.held_out_percent, options.seed)
     result.held_out == split.held_out
       and result.dictionary.bytes == greedy.gather(
-        chosen(samples, split.training),
+        samples_at(samples, split.training),
         result.budget,
         options.stretch_size,
         options.substring_size,
@@ -133,13 +133,13 @@ pub fn train(samples: [[u8]], budget: Size, options: Options = Options {}) -> Tr
   }
 
   claim if succeeds {
-    result.savings == measure(result.dictionary, chosen(samples, result.held_out))
+    result.savings == measure(result.dictionary, samples_at(samples, result.held_out))
   }
 
   (training, held_out) = divided(samples, options)
   final_budget = budget_for(:plain, training, budget, options)
   dictionary = plain_from(training, final_budget, options)
-  savings = measure(dictionary, chosen(samples, held_out))
+  savings = measure(dictionary, samples_at(samples, held_out))
   Trained { dictionary, held_out, savings, budget: final_budget }
 }
 
@@ -158,14 +158,15 @@ pub fn train_compact(samples: [[u8]], budget: Size, options: Options = Options {
   claim if succeeds {
     spec split = holdout.split(samples.size, options.held_out_percent, options.seed)
     budgets.is_candidate(result.budget, budget)
-      and result.budget == budget_for(:compact, chosen(samples, split.training), budget, options)
+      and result.budget
+        == budget_for(:compact, samples_at(samples, split.training), budget, options)
   }
 
   // The stretches are gathered as in `train`, and it fails in the same cases.
   claim (fails TooFewSamples) == (samples.size < 2)
   claim if samples.size >= 2 {
     spec split = holdout.split(samples.size, options.held_out_percent, options.seed)
-    spec used = chosen(samples, split.training)
+    spec used = samples_at(samples, split.training)
     (fails TooLarge)
       == (used.sum(sample => sample.size) >= 1 << 32
         or (budget_for(:compact, used, budget, options) fails)
@@ -179,7 +180,7 @@ pub fn train_compact(samples: [[u8]], budget: Size, options: Options = Options {
 
   claim if succeeds {
     spec split = holdout.split(samples.size, options.held_out_percent, options.seed)
-    spec used = chosen(samples, split.training)
+    spec used = samples_at(samples, split.training)
     spec stretches = result.dictionary.stretch_bytes()
     are_gathered(stretches, used, left_for_stretches(result.budget), options)
       or (result.budget >= 160 and are_gathered(stretches, used, result.budget - 160, options))
@@ -190,17 +191,17 @@ pub fn train_compact(samples: [[u8]], budget: Size, options: Options = Options {
     spec split = holdout.split(samples.size, options.held_out_percent, options.seed)
     result.held_out == split.held_out
       and result.dictionary.bytes
-        == compact_from(chosen(samples, split.training), result.budget, options).bytes
+        == compact_from(samples_at(samples, split.training), result.budget, options).bytes
   }
 
   claim if succeeds {
-    result.savings == measure(result.dictionary, chosen(samples, result.held_out))
+    result.savings == measure(result.dictionary, samples_at(samples, result.held_out))
   }
 
   (training, held_out) = divided(samples, options)
   final_budget = budget_for(:compact, training, budget, options)
   dictionary = compact_from(training, final_budget, options)
-  savings = measure(dictionary, chosen(samples, held_out))
+  savings = measure(dictionary, samples_at(samples, held_out))
   CompactTrained { dictionary, held_out, savings, budget: final_budget }
 }
 
@@ -224,15 +225,16 @@ fn budget_for(kind: Kind, training: [[u8]], budget: Size, options: Options) -> S
   claim if succeeds { budgets.is_candidate(result, budget) }
   claim if fails { budget >= 1 << 32 }
 
-  // No candidate does better on the samples that were set aside, and no smaller one does as well.
+  // No candidate does better on the samples that the trials are compared on, and no smaller one
+  // does as well.
   claim if succeeds and options.choose_budget and training.size >= 2 {
     spec split = holdout.trial_split(training, options.seed)
-    spec (built_from, set_aside) =
-      (chosen(training, split.training), chosen(training, split.held_out))
+    spec (built_from, compared_on) =
+      (samples_at(training, split.built_from), samples_at(training, split.compared_on))
     every other: Size {
       if budgets.is_candidate(other, budget) and other != result {
-        (trial_bytes(kind, built_from, set_aside, result, options), result)
-          < (trial_bytes(kind, built_from, set_aside, other, options), other)
+        (trial_bytes(kind, built_from, compared_on, result, options), result)
+          < (trial_bytes(kind, built_from, compared_on, other, options), other)
       }
     }
   }
@@ -244,19 +246,20 @@ fn budget_for(kind: Kind, training: [[u8]], budget: Size, options: Options) -> S
   if candidates.size == 1 or training.size < 2 { return candidates[0] }
 
   sides = holdout.trial_split(training, options.seed)
-  (sources, unseen) = (chosen(training, sides.training), chosen(training, sides.held_out))
-  proof part_is_smaller(training, sides.training, sources)
-  best_candidate(kind, sources, unseen, candidates, options)
+  built_from = samples_at(training, sides.built_from)
+  compared_on = samples_at(training, sides.compared_on)
+  proof part_is_smaller(training, sides.built_from, built_from)
+  best_candidate(kind, built_from, compared_on, candidates, options)
 }
 
 fn best_candidate(
   kind: Kind,
-  sources: [[u8]],
-  unseen: [[u8]],
+  built_from: [[u8]],
+  compared_on: [[u8]],
   candidates: [Size],
   options: Options,
 ) -> Size fails TooLarge {
-  proved require sources.sum(sample => sample.size) < 1 << 32
+  proved require built_from.sum(sample => sample.size) < 1 << 32
   proved require candidates.size >= 1 and candidates.is_sorted()
 
   claim never panics except [too_many_bytes, prelude.Slice.sum]
@@ -264,31 +267,37 @@ fn best_candidate(
   claim if fails { candidates.any(candidate => candidate >= 1 << 32) }
   claim if succeeds { candidates.has(result) }
   claim if succeeds {
-    trial_bytes(kind, sources, unseen, result, options) returns fewest and every other: Size {
-      if candidates.has(other) {
-        trial_bytes(kind, sources, unseen, other, options) returns bytes
-          and (fewest, result) <= (bytes, other)
+    trial_bytes(kind, built_from, compared_on, result, options) returns fewest
+      and every other: Size {
+        if candidates.has(other) {
+          trial_bytes(kind, built_from, compared_on, other, options) returns bytes
+            and (fewest, result) <= (bytes, other)
+        }
       }
-    }
   }
 
   // The candidates rise, and min_by returns the first of those that tie.
-  candidates.min_by(candidate => trial_bytes(kind, sources, unseen, candidate, options))
+  candidates.min_by(candidate => trial_bytes(kind, built_from, compared_on, candidate, options))
     else panic("there was no budget to try")
 }
 
-// Returns the encoded size of `unseen`, with a dictionary that's built from `sources`.
-fn trial_bytes(kind: Kind, sources: [[u8]], unseen: [[u8]], budget: Size, options: Options) -> Size
-    fails TooLarge {
-  proved require sources.sum(sample => sample.size) < 1 << 32
+// Returns the encoded size of `compared_on`, with a dictionary that's built from `built_from`.
+fn trial_bytes(
+  kind: Kind,
+  built_from: [[u8]],
+  compared_on: [[u8]],
+  budget: Size,
+  options: Options,
+) -> Size fails TooLarge {
+  proved require built_from.sum(sample => sample.size) < 1 << 32
 
   claim never panics except [too_many_bytes, prelude.Slice.sum]
   claim terminates
   claim if fails { budget >= 1 << 32 }
 
   match kind {
-    :plain => measure(plain_from(sources, budget, options), unseen).encoded_bytes
-    :compact => measure(compact_from(sources, budget, options), unseen).encoded_bytes
+    :plain => measure(plain_from(built_from, budget, options), compared_on).encoded_bytes
+    :compact => measure(compact_from(built_from, budget, options), compared_on).encoded_bytes
   }
 }
 
@@ -355,12 +364,12 @@ inline fn divided(samples: [[u8]], options: Options) -> (List<[u8]>, List<Size>)
     fails TooFewSamples | TooLarge {
   if samples.size < 2 { fail TooFewSamples {} }
   sides = holdout.split(samples.size, options.held_out_percent, options.seed)
-  training = chosen(samples, sides.training)
+  training = samples_at(samples, sides.training)
   if training.sum(sample => sample.size) > coder.max_size { fail TooLarge {} }
   (training, sides.held_out)
 }
 
-fn chosen(samples: [[u8]], indexes: [Size]) -> List<[u8]> {
+fn samples_at(samples: [[u8]], indexes: [Size]) -> List<[u8]> {
   claim result.size == indexes.size
   claim every at, index in indexes { result[at] == samples[index] }
 

@@ -132,41 +132,41 @@ test "the held-out samples have no part in the choice" {
 // Returns the samples that the trials are built from, and those that they're compared on.
 fn trial_sides(training: [List<u8>], seed: Int) -> (List<List<u8>>, List<List<u8>>) {
   tenth = train(views(training), 0, Options { seed }).held_out
-  var sources = List<List<u8>>(), unseen = List<List<u8>>()
+  var built_from = List<List<u8>>(), compared_on = List<List<u8>>()
   for index, sample in training {
-    if tenth.has(index) { unseen.push(sample) } else { sources.push(sample) }
+    if tenth.has(index) { compared_on.push(sample) } else { built_from.push(sample) }
   }
 
   total = training.sum(sample => sample.size)
-  while 20 * unseen.sum(sample => sample.size) < total and sources.size > 1 {
+  while 20 * compared_on.sum(sample => sample.size) < total and built_from.size > 1 {
     var longest = 0
-    for index, sample in sources {
-      if sample.size > sources[longest].size { longest = index }
+    for index, sample in built_from {
+      if sample.size > built_from[longest].size { longest = index }
     }
 
-    unseen.push(sources.remove(longest))
+    compared_on.push(built_from.remove(longest))
   }
 
-  (sources, unseen)
+  (built_from, compared_on)
 }
 
-// Trains on just the sources, by adding a sample at the one place that's held out.
+// Trains on just `built_from`, by adding a sample at the one place that's held out.
 fn bytes_by_hand(
   kind: Kind,
-  sources: [List<u8>],
-  unseen: [List<u8>],
+  built_from: [List<u8>],
+  compared_on: [List<u8>],
   budget: Size,
   options: Options,
 ) -> Size {
   trial = Options { ..options, held_out_percent: 1, choose_budget: false }
-  [spare] = train(List.filled(sources.size + 1, "".bytes), 0, trial).held_out
+  [spare] = train(List.filled(built_from.size + 1, "".bytes), 0, trial).held_out
     else panic("more than one sample was held out")
-  var samples = views(sources)
+  var samples = views(built_from)
   samples.insert(spare, "".bytes)
   match kind {
-    :plain => measure(train(samples, budget, trial).dictionary, views(unseen)).encoded_bytes
+    :plain => measure(train(samples, budget, trial).dictionary, views(compared_on)).encoded_bytes
     :compact =>
-      measure(train_compact(samples, budget, trial).dictionary, views(unseen)).encoded_bytes
+      measure(train_compact(samples, budget, trial).dictionary, views(compared_on)).encoded_bytes
   }
 }
 
@@ -180,11 +180,11 @@ fn chosen_by_hand(kind: Kind, samples: [List<u8>], limit: Size, options: Options
   }
 
   if rest.size == 1 { return min(limit, 64) }
-  (sources, unseen) = trial_sides(rest, options.seed)
-  var best = limit, fewest = bytes_by_hand(kind, sources, unseen, limit, options)
+  (built_from, compared_on) = trial_sides(rest, options.seed)
+  var best = limit, fewest = bytes_by_hand(kind, built_from, compared_on, limit, options)
   for exponent in reverse 6..56 {
     if 1 << exponent >= limit { continue }
-    bytes = bytes_by_hand(kind, sources, unseen, 1 << exponent, options)
+    bytes = bytes_by_hand(kind, built_from, compared_on, 1 << exponent, options)
     if bytes <= fewest { (best, fewest) = (1 << exponent, bytes) }
   }
 

@@ -16,13 +16,13 @@ test "the held-out samples come from all over, and from every phase of a cycle" 
 
 test "another seed holds out other samples" { expect split(100, 10, 1) != split(100, 10, 2) }
 
-// Returns which samples join the tenth, if it has `held` bytes and the others have these sizes.
-fn joining(held: Size, sizes: [Size]) -> List<Int> {
+// Returns which samples join the tenth, if it has `drawn` bytes and the others have these sizes.
+fn joining(drawn: Size, sizes: [Size]) -> List<Int> {
   tenth = split(sizes.size + 1, 10, 0)
   var owned = sizes.map(size => List.filled(size, u8(0)))
-  owned.insert(tenth.held_out[0], List.filled(held, u8(0)))
+  owned.insert(tenth.held_out[0], List.filled(drawn, u8(0)))
   sides = trial_split(views(owned), 0)
-  sides.held_out.filter_map(index => tenth.training.find(index))
+  sides.compared_on.filter_map(index => tenth.training.find(index))
 }
 
 test "no sample joins a tenth that has a twentieth of the bytes" {
@@ -42,6 +42,6 @@ test "samples join until there's a twentieth, and no longer" {
   tenth = split(1000, 10, 0)
   var samples = List.filled(1000, "".bytes)
   for index in tenth.training.last_items(count) { samples[index] = "x".bytes }
-  expect trial_split(samples, 0).held_out
+  expect trial_split(samples, 0).compared_on
     == (tenth.held_out + tenth.training.last_items(count)[..joined]).sorted()
 }
