@@ -16,10 +16,10 @@ import ./coder/compact/header
 import ./coder/dictionary as coder
 import ./coder/wire
 import ./trainer/budgets
+import ./trainer/building
 import ./trainer/greedy
 import ./trainer/holdout
 import ./trainer/keys
-import ./trainer/learning
 
 pub type Dictionary = coder.Dictionary
 pub type CompactDictionary = compact.CompactDictionary
@@ -138,7 +138,7 @@ pub fn train(samples: [[u8]], budget: Size, options: Options = Options {}) -> Tr
 
   (training, held_out) = divided(samples, options)
   final_budget = budget_for(:plain, training, budget, options)
-  dictionary = plain_from(training, final_budget, options)
+  dictionary = building.plain_from(training, final_budget, options)
   savings = measure(dictionary, samples_at(samples, held_out))
   Trained { dictionary, held_out, savings, budget: final_budget }
 }
@@ -191,7 +191,7 @@ pub fn train_compact(samples: [[u8]], budget: Size, options: Options = Options {
     spec split = holdout.split(samples.size, options.held_out_percent, options.seed)
     result.held_out == split.held_out
       and result.dictionary.bytes
-        == compact_from(samples_at(samples, split.training), result.budget, options).bytes
+        == building.compact_from(samples_at(samples, split.training), result.budget, options).bytes
   }
 
   claim if succeeds {
@@ -200,7 +200,7 @@ pub fn train_compact(samples: [[u8]], budget: Size, options: Options = Options {
 
   (training, held_out) = divided(samples, options)
   final_budget = budget_for(:compact, training, budget, options)
-  dictionary = compact_from(training, final_budget, options)
+  dictionary = building.compact_from(training, final_budget, options)
   savings = measure(dictionary, samples_at(samples, held_out))
   CompactTrained { dictionary, held_out, savings, budget: final_budget }
 }
@@ -296,66 +296,9 @@ fn trial_bytes(
   claim if fails { budget >= 1 << 32 }
 
   match kind {
-    :plain => measure(plain_from(built_from, budget, options), compared_on).encoded_bytes
-    :compact => measure(compact_from(built_from, budget, options), compared_on).encoded_bytes
-  }
-}
-
-fn plain_from(training: [[u8]], budget: Size, options: Options) -> Dictionary fails TooLarge {
-  proved require training.sum(sample => sample.size) < 1 << 32
-
-  Dictionary.new(greedy.gather(training, budget, options.stretch_size, options.substring_size))
-}
-
-// If the stretches leave no room for any code, this also tries fewer of them, and keeps the better.
-fn compact_from(training: [[u8]], budget: Size, options: Options) -> CompactDictionary
-    fails TooLarge {
-  proved require training.sum(sample => sample.size) < 1 << 32
-
-  spec usual = plain_from(training, learning.stretch_budget(budget), options)
-  claim never panics except [too_many_bytes, prelude.Slice.sum]
-  claim terminates
-  claim fails == (usual fails)
-  claim if succeeds { result.bytes.size <= budget }
-
-  // The usual stretches give way just if they left no code, and the others take fewer bytes.
-  claim if succeeds {
-    spec before = with_codes(usual, training, budget)
-    if before.bytes.size == 1 + usual.bytes.size and 160 <= budget < 160 + usual.bytes.size {
-      spec after = with_codes(plain_from(training, budget - 160, options), training, budget)
-      spec (was, now) = (measure(before, training), measure(after, training))
-      identical(result, if now.encoded_bytes < was.encoded_bytes { after } else { before })
-    } else {
-      identical(result, before)
-    }
-  }
-
-  stretches = plain_from(training, learning.stretch_budget(budget), options)
-  first = with_codes(stretches, training, budget)
-  has_codes = first.bytes.size > header.size_without_codes + stretches.bytes.size
-  smaller_budget = budget - learning.ample_room
-  if has_codes or not 0 <= smaller_budget < stretches.bytes.size { return first }
-
-  second = with_codes(plain_from(training, smaller_budget, options), training, budget)
-  is_better = measure(second, training).encoded_bytes < measure(first, training).encoded_bytes
-  if is_better { second } else { first }
-}
-
-// Learns as many codes as fit in what the stretches leave of the budget.
-fn with_codes(stretches: Dictionary, training: [[u8]], budget: Size) -> CompactDictionary {
-  proved require training.sum(sample => sample.size) < 1 << 32
-  proved require stretches.bytes.size < max(budget, 1)
-
-  claim never panics
-  claim terminates
-  claim result.bytes.size <= budget and result.stretch_bytes() == stretches.bytes
-
-  learned = learning.learn(training, stretches, budget - stretches.bytes.size)
-  proof header.stretches_may_follow(learned, stretches.bytes)
-
-  // The sender loads the saved bytes too, so it can't know anything that a receiver doesn't.
-  CompactDictionary.new(learned + stretches.bytes) catch _ {
-    panic("a trained dictionary didn't load")
+    :plain => measure(building.plain_from(built_from, budget, options), compared_on).encoded_bytes
+    :compact =>
+      measure(building.compact_from(built_from, budget, options), compared_on).encoded_bytes
   }
 }
 

@@ -15,26 +15,25 @@ const rounds = 2
 
 const assumed_leftovers = 32.0
 
-// The code for leftovers always fits in this many bytes. For binary messages it takes up to 129.
-pub const ample_room = 160
+// `saved` is the header that goes before the stretches.
+pub data Learned { saved: List<u8>, has_codes: Bool }
 
-// How much of a budget the stretches may take. The codes get all that they leave. For text, the
-// first code takes about 50 bytes, and all six about 150.
-pub fn stretch_budget(budget: Size) -> Size { max(budget - min(48 + budget / 8, 384), 0) }
-
-// Returns a header of at most `room` bytes, with as many learned codes as fit.
-pub fn learn(samples: [[u8]], stretches: Dictionary, room: Size) -> List<u8> {
+// Learns as many codes as fit in a header of at most `room` bytes.
+pub fn learn(samples: [[u8]], stretches: Dictionary, room: Size) -> Learned {
   proved require every sample in samples { sample.size < 1 << 32 }
 
   claim never panics
   claim terminates
-  claim result.size <= room and (result.size == 0) == (room == 0)
+  claim result.saved.size <= room and (result.saved.size == 0) == (room == 0)
+  claim result.has_codes == (result.saved.size > header.size_without_codes)
   claim any whole: header.Header {
-    header.starts_with(result, whole) and whole.size == result.size and are_codes(whole.learned)
+    header.starts_with(result.saved, whole)
+      and whole.size == result.saved.size
+      and are_codes(whole.learned)
   }
 
   prove header.starts_with([], header.Header { learned: [], size: 0 })
-  if room == 0 { return [] }
+  if room == 0 { return Learned { saved: [], has_codes: false } }
 
   var learned = List<Length>()
   for _ in 0..rounds {
@@ -50,7 +49,7 @@ pub fn learn(samples: [[u8]], stretches: Dictionary, room: Size) -> List<u8> {
     learned = counts.lengths_within(room)
   }
 
-  header.write(learned)
+  Learned { saved: header.write(learned), has_codes: not learned.is_empty() }
 }
 
 // How often each field has each symbol.

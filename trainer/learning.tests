@@ -3,22 +3,17 @@ import /demo/events { events }
 import /tests/samples { views }
 
 fn book_for(samples: [[u8]], stretches: [u8], room: Size = 1000) -> Codebook {
-  saved = learn(samples, Dictionary.new(stretches), room)
+  saved = learn(samples, Dictionary.new(stretches), room).saved
   Codebook.new(header.parse(saved).learned) else panic("the learned codes were refused")
-}
-
-test "the codes keep 48 bytes and an eighth of the budget, up to 384" {
-  (budget, left) = each((0, 0), (54, 0), (55, 1), (100, 40), (1000, 827), (4096, 3712))
-  expect stretch_budget(budget) == left
 }
 
 test "as many codes are saved as there's room for" {
   texts = events(5, 1)
   (samples, stretches) = (texts.map(text => text.bytes), Dictionary.new(texts[0].first_bytes(80)))
-  var saved = learn(samples, stretches, 1000)
+  var saved = learn(samples, stretches, 1000).saved
   expect saved[0] >= 0xfd
   while not saved.is_empty() {
-    smaller = learn(samples, stretches, saved.size - 1)
+    smaller = learn(samples, stretches, saved.size - 1).saved
     expect smaller.size < saved.size and (smaller.first() else 0xf7) >= saved[0] - 1
     saved = smaller
   }
