@@ -15,10 +15,10 @@ import ./coder/compact/dictionary as compact
 import ./coder/compact/header
 import ./coder/dictionary as coder
 import ./coder/wire
-import ./trainer/budgets
+import ./trainer/choosing
 import ./trainer/building
 import ./trainer/greedy
-import ./trainer/holdout
+import ./trainer/holdout { samples_at }
 import ./trainer/keys
 
 pub type Dictionary = coder.Dictionary
@@ -89,8 +89,9 @@ pub fn train(samples: [[u8]], budget: Size, options: Options = Options {}) -> Tr
   claim if succeeds and not options.choose_budget { result.budget == budget }
   claim if succeeds {
     spec split = holdout.split(samples.size, options.held_out_percent, options.seed)
-    budgets.is_candidate(result.budget, budget)
-      and result.budget == budget_for(:plain, samples_at(samples, split.training), budget, options)
+    choosing.is_candidate(result.budget, budget)
+      and result.budget
+        == choosing.budget_for(:plain, samples_at(samples, split.training), budget, options)
   }
 
   // Each stretch was a best one when it was added, and none that's left would earn anything.
@@ -111,10 +112,10 @@ pub fn train(samples: [[u8]], budget: Size, options: Options = Options {}) -> Tr
     spec used = samples_at(samples, split.training)
     (fails TooLarge)
       == (used.sum(sample => sample.size) >= 1 << 32
-        or (budget_for(:plain, used, budget, options) fails)
+        or (choosing.budget_for(:plain, used, budget, options) fails)
         or greedy.gather(
           used,
-          budget_for(:plain, used, budget, options),
+          choosing.budget_for(:plain, used, budget, options),
           options.stretch_size,
           options.substring_size,
         ).size >= 1 << 32)
@@ -137,7 +138,7 @@ pub fn train(samples: [[u8]], budget: Size, options: Options = Options {}) -> Tr
   }
 
   (training, held_out) = divided(samples, options)
-  final_budget = budget_for(:plain, training, budget, options)
+  final_budget = choosing.budget_for(:plain, training, budget, options)
   dictionary = building.plain_from(training, final_budget, options)
   savings = measure(dictionary, samples_at(samples, held_out))
   Trained { dictionary, held_out, savings, budget: final_budget }
@@ -157,9 +158,9 @@ pub fn train_compact(samples: [[u8]], budget: Size, options: Options = Options {
   claim if succeeds and not options.choose_budget { result.budget == budget }
   claim if succeeds {
     spec split = holdout.split(samples.size, options.held_out_percent, options.seed)
-    budgets.is_candidate(result.budget, budget)
+    choosing.is_candidate(result.budget, budget)
       and result.budget
-        == budget_for(:compact, samples_at(samples, split.training), budget, options)
+        == choosing.budget_for(:compact, samples_at(samples, split.training), budget, options)
   }
 
   // The stretches are gathered as in `train`, and it fails in the same cases.
@@ -169,10 +170,10 @@ pub fn train_compact(samples: [[u8]], budget: Size, options: Options = Options {
     spec used = samples_at(samples, split.training)
     (fails TooLarge)
       == (used.sum(sample => sample.size) >= 1 << 32
-        or (budget_for(:compact, used, budget, options) fails)
+        or (choosing.budget_for(:compact, used, budget, options) fails)
         or greedy.gather(
           used,
-          left_for_stretches(budget_for(:compact, used, budget, options)),
+          left_for_stretches(choosing.budget_for(:compact, used, budget, options)),
           options.stretch_size,
           options.substring_size,
         ).size >= 1 << 32)
@@ -199,7 +200,7 @@ pub fn train_compact(samples: [[u8]], budget: Size, options: Options = Options {
   }
 
   (training, held_out) = divided(samples, options)
-  final_budget = budget_for(:compact, training, budget, options)
+  final_budget = choosing.budget_for(:compact, training, budget, options)
   dictionary = building.compact_from(training, final_budget, options)
   savings = measure(dictionary, samples_at(samples, held_out))
   CompactTrained { dictionary, held_out, savings, budget: final_budget }
@@ -212,96 +213,6 @@ spec fn are_gathered(stretches: [u8], training: [[u8]], budget: Int, options: Op
     .is_done_by(stretches)
 }
 
-type Kind = plain | compact
-
-// Returns the budget to train with. It mustn't see the held-out samples, or the savings on them
-// would be the luckiest of several. So it sets aside some of the training samples in their place.
-fn budget_for(kind: Kind, training: [[u8]], budget: Size, options: Options) -> Size fails TooLarge {
-  proved require training.sum(sample => sample.size) < 1 << 32
-
-  claim never panics except [too_many_bytes, prelude.Slice.sum]
-  claim terminates
-  claim if not options.choose_budget { succeeds and result == budget }
-  claim if succeeds { budgets.is_candidate(result, budget) }
-  claim if fails { budget >= 1 << 32 }
-
-  // No candidate does better on the samples that the trials are compared on, and no smaller one
-  // does as well.
-  claim if succeeds and options.choose_budget and training.size >= 2 {
-    spec split = holdout.trial_split(training, options.seed)
-    spec (built_from, compared_on) =
-      (samples_at(training, split.built_from), samples_at(training, split.compared_on))
-    every other: Size {
-      if budgets.is_candidate(other, budget) and other != result {
-        (trial_bytes(kind, built_from, compared_on, result, options), result)
-          < (trial_bytes(kind, built_from, compared_on, other, options), other)
-      }
-    }
-  }
-
-  claim if options.choose_budget and training.size < 2 { succeeds and result == min(budget, 64) }
-
-  if not options.choose_budget { return budget }
-  candidates = budgets.up_to(budget)
-  if candidates.size == 1 or training.size < 2 { return candidates[0] }
-
-  sides = holdout.trial_split(training, options.seed)
-  built_from = samples_at(training, sides.built_from)
-  compared_on = samples_at(training, sides.compared_on)
-  proof part_is_smaller(training, sides.built_from, built_from)
-  best_candidate(kind, built_from, compared_on, candidates, options)
-}
-
-fn best_candidate(
-  kind: Kind,
-  built_from: [[u8]],
-  compared_on: [[u8]],
-  candidates: [Size],
-  options: Options,
-) -> Size fails TooLarge {
-  proved require built_from.sum(sample => sample.size) < 1 << 32
-  proved require candidates.size >= 1 and candidates.is_sorted()
-
-  claim never panics except [too_many_bytes, prelude.Slice.sum]
-  claim terminates
-  claim if fails { candidates.any(candidate => candidate >= 1 << 32) }
-  claim if succeeds { candidates.has(result) }
-  claim if succeeds {
-    trial_bytes(kind, built_from, compared_on, result, options) returns fewest
-      and every other: Size {
-        if candidates.has(other) {
-          trial_bytes(kind, built_from, compared_on, other, options) returns bytes
-            and (fewest, result) <= (bytes, other)
-        }
-      }
-  }
-
-  // The candidates rise, and min_by returns the first of those that tie.
-  candidates.min_by(candidate => trial_bytes(kind, built_from, compared_on, candidate, options))
-    else panic("there was no budget to try")
-}
-
-// Returns the encoded size of `compared_on`, with a dictionary that's built from `built_from`.
-fn trial_bytes(
-  kind: Kind,
-  built_from: [[u8]],
-  compared_on: [[u8]],
-  budget: Size,
-  options: Options,
-) -> Size fails TooLarge {
-  proved require built_from.sum(sample => sample.size) < 1 << 32
-
-  claim never panics except [too_many_bytes, prelude.Slice.sum]
-  claim terminates
-  claim if fails { budget >= 1 << 32 }
-
-  match kind {
-    :plain => measure(building.plain_from(built_from, budget, options), compared_on).encoded_bytes
-    :compact =>
-      measure(building.compact_from(built_from, budget, options), compared_on).encoded_bytes
-  }
-}
-
 // Returns the samples to train on, and the indexes of the others.
 inline fn divided(samples: [[u8]], options: Options) -> (List<[u8]>, List<Size>)
     fails TooFewSamples | TooLarge {
@@ -310,25 +221,6 @@ inline fn divided(samples: [[u8]], options: Options) -> (List<[u8]>, List<Size>)
   training = samples_at(samples, sides.training)
   if training.sum(sample => sample.size) > coder.max_size { fail TooLarge {} }
   (training, sides.held_out)
-}
-
-fn samples_at(samples: [[u8]], indexes: [Size]) -> List<[u8]> {
-  claim result.size == indexes.size
-  claim every at, index in indexes { result[at] == samples[index] }
-
-  indexes.map(index => samples[index])
-}
-
-// Some of the samples, with none taken twice, are no larger than all of them.
-proof fn part_is_smaller(samples: [[u8]], indexes: [Size], picked: [[u8]]) {
-  require picked.size == indexes.size, holdout.rise_below(indexes, samples.size)
-  require every at, index in indexes { picked[at] == samples[index] }
-
-  claim picked.sum(sample => sample.size) <= samples.sum(sample => sample.size)
-
-  if indexes.last() is some(last) {
-    part_is_smaller(samples[..last], indexes[..indexes.size - 1], picked[..picked.size - 1])
-  }
 }
 
 // The total size of some messages, before and after each was encoded on its own. It doesn't count
