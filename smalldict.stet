@@ -15,8 +15,8 @@ import ./coder/compact/dictionary as compact
 import ./coder/compact/header
 import ./coder/dictionary as coder
 import ./coder/wire
-import ./trainer/choosing
 import ./trainer/building
+import ./trainer/choosing
 import ./trainer/greedy
 import ./trainer/holdout { samples_at }
 import ./trainer/keys
@@ -80,6 +80,10 @@ pub TooFewSamples is Shown {
 // substrings first. The same arguments always give the same result.
 pub fn train(samples: [[u8]], budget: Size, options: Options = Options {}) -> Trained
     fails TooFewSamples | TooLarge {
+  spec split = holdout.split(samples.size, options.held_out_percent, options.seed)
+  spec used = samples_at(samples, split.training)
+  spec budget_used = choosing.budget_for(:plain, used, budget, options)
+
   // Only a total of sizes can overflow, and that takes over 2^55 bytes of samples.
   claim never panics except [too_many_bytes, prelude.Slice.sum]
   claim terminates
@@ -88,51 +92,31 @@ pub fn train(samples: [[u8]], budget: Size, options: Options = Options {}) -> Tr
   // The budget is the given one unless it's asked to choose, and no held-out sample affects it.
   claim if succeeds and not options.choose_budget { result.budget == budget }
   claim if succeeds {
-    spec split = holdout.split(samples.size, options.held_out_percent, options.seed)
-    choosing.is_candidate(result.budget, budget)
-      and result.budget
-        == choosing.budget_for(:plain, samples_at(samples, split.training), budget, options)
+    choosing.is_candidate(result.budget, budget) and result.budget == budget_used
   }
 
   // Each stretch was a best one when it was added, and none that's left would earn anything.
   claim if succeeds {
-    spec split = holdout.split(samples.size, options.held_out_percent, options.seed)
-    greedy.task_of(
-      samples_at(samples, split.training),
-      result.budget,
-      options.stretch_size,
-      options.substring_size,
-    ).is_done_by(result.dictionary.bytes)
+    are_gathered(result.dictionary.bytes, used, result.budget, options)
   }
 
   // It refuses just too few samples, or 4 GiB of them or of what it really gathered.
   claim (fails TooFewSamples) == (samples.size < 2)
   claim if samples.size >= 2 {
-    spec split = holdout.split(samples.size, options.held_out_percent, options.seed)
-    spec used = samples_at(samples, split.training)
     (fails TooLarge)
       == (used.sum(sample => sample.size) >= 1 << 32
-        or (choosing.budget_for(:plain, used, budget, options) fails)
-        or greedy.gather(
-          used,
-          choosing.budget_for(:plain, used, budget, options),
-          options.stretch_size,
-          options.substring_size,
-        ).size >= 1 << 32)
+        or (budget_used fails)
+        or greedy.gather(used, budget_used, options.stretch_size, options.substring_size).size
+          >= 1 << 32)
   }
 
   // The dictionary comes from one side of the split, and the savings from the other.
   claim if succeeds {
-    spec split = holdout.split(samples.size, options.held_out_percent, options.seed)
-    result.held_out == split.held_out
-      and result.dictionary.bytes == greedy.gather(
-        samples_at(samples, split.training),
-        result.budget,
-        options.stretch_size,
-        options.substring_size,
-      )
+    result.dictionary.bytes
+      == greedy.gather(used, result.budget, options.stretch_size, options.substring_size)
   }
 
+  claim if succeeds { result.held_out == split.held_out }
   claim if succeeds {
     result.savings == measure(result.dictionary, samples_at(samples, result.held_out))
   }
@@ -150,6 +134,11 @@ pub fn train(samples: [[u8]], budget: Size, options: Options = Options {}) -> Tr
 // returns whichever does better. The same arguments always give the same result.
 pub fn train_compact(samples: [[u8]], budget: Size, options: Options = Options {}) -> CompactTrained
     fails TooFewSamples | TooLarge {
+  spec split = holdout.split(samples.size, options.held_out_percent, options.seed)
+  spec used = samples_at(samples, split.training)
+  spec budget_used = choosing.budget_for(:compact, used, budget, options)
+  spec share = left_for_stretches(budget_used)
+
   claim never panics except [too_many_bytes, prelude.Slice.sum]
   claim terminates
   claim if succeeds { result.dictionary.bytes.size <= result.budget <= budget }
@@ -157,44 +146,31 @@ pub fn train_compact(samples: [[u8]], budget: Size, options: Options = Options {
   // The budget is the given one unless it's asked to choose, and no held-out sample affects it.
   claim if succeeds and not options.choose_budget { result.budget == budget }
   claim if succeeds {
-    spec split = holdout.split(samples.size, options.held_out_percent, options.seed)
-    choosing.is_candidate(result.budget, budget)
-      and result.budget
-        == choosing.budget_for(:compact, samples_at(samples, split.training), budget, options)
+    choosing.is_candidate(result.budget, budget) and result.budget == budget_used
   }
 
-  // The stretches are gathered as in `train`, and it fails in the same cases.
-  claim (fails TooFewSamples) == (samples.size < 2)
-  claim if samples.size >= 2 {
-    spec split = holdout.split(samples.size, options.held_out_percent, options.seed)
-    spec used = samples_at(samples, split.training)
-    (fails TooLarge)
-      == (used.sum(sample => sample.size) >= 1 << 32
-        or (choosing.budget_for(:compact, used, budget, options) fails)
-        or greedy.gather(
-          used,
-          left_for_stretches(choosing.budget_for(:compact, used, budget, options)),
-          options.stretch_size,
-          options.substring_size,
-        ).size >= 1 << 32)
-  }
-
+  // The stretches are gathered as in `train`, with their share of the budget.
   claim if succeeds {
-    spec split = holdout.split(samples.size, options.held_out_percent, options.seed)
-    spec used = samples_at(samples, split.training)
     spec stretches = result.dictionary.stretch_bytes()
     are_gathered(stretches, used, left_for_stretches(result.budget), options)
       or (result.budget >= 160 and are_gathered(stretches, used, result.budget - 160, options))
   }
 
-  // All of the saved bytes come from one side of the split, and the savings from the other.
-  claim if succeeds {
-    spec split = holdout.split(samples.size, options.held_out_percent, options.seed)
-    result.held_out == split.held_out
-      and result.dictionary.bytes
-        == building.compact_from(samples_at(samples, split.training), result.budget, options).bytes
+  // It fails in the same cases as `train`.
+  claim (fails TooFewSamples) == (samples.size < 2)
+  claim if samples.size >= 2 {
+    (fails TooLarge)
+      == (used.sum(sample => sample.size) >= 1 << 32
+        or (budget_used fails)
+        or greedy.gather(used, share, options.stretch_size, options.substring_size).size >= 1 << 32)
   }
 
+  // All of the saved bytes come from one side of the split, and the savings from the other.
+  claim if succeeds {
+    result.dictionary.bytes == building.compact_from(used, result.budget, options).bytes
+  }
+
+  claim if succeeds { result.held_out == split.held_out }
   claim if succeeds {
     result.savings == measure(result.dictionary, samples_at(samples, result.held_out))
   }
