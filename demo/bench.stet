@@ -33,41 +33,65 @@ fn main() -> u8 {
     choose_budget: bench.choose_budget,
   }
 
-  time_plain(messages, bench.budget, options)
-  time_compact(messages, bench.budget, options)
+  for kind in Kind.all { time_kind(kind, messages, bench.budget, options) }
   0
 }
 
-fn time_plain(messages: [[u8]], budget: Size, options: Options) {
-  (trained, training) = timed(() => smalldict.train(messages, budget, options))
-  (dictionary, indexing) = timed(() => Dictionary.new(trained.dictionary.bytes))
-  Console.print("plain")
-  if options.choose_budget {
-    Console.print("budget    {trained.budget} chosen, of {budget} bytes")
-  }
-
-  print_setup(trained.savings, training, messages.size, indexing, dictionary.bytes.size)
-  time_coder(
-    messages,
-    (message, edit buffer) => dictionary.encode_into(message, edit buffer),
-    (encoded, edit buffer, size) => dictionary.decode_into(encoded, edit buffer, size),
-  )
+table Kind | heading: Str {
+  plain    | "plain"
+  compact  | "\ncompact"
 }
 
-fn time_compact(messages: [[u8]], budget: Size, options: Options) {
-  (trained, training) = timed(() => smalldict.train_compact(messages, budget, options))
-  (dictionary, indexing) = timed(() => CompactDictionary.new(trained.dictionary.bytes))
-  Console.print("\ncompact")
+data Training { saved: List<u8>, savings: Savings, budget: Size }
+
+fn train(kind: Kind, messages: [[u8]], budget: Size, options: Options) -> Training {
+  match kind {
+    :plain => {
+      trained = smalldict.train(messages, budget, options)
+      Training { saved: trained.dictionary.bytes, savings: trained.savings, budget: trained.budget }
+    }
+    :compact => {
+      trained = smalldict.train_compact(messages, budget, options)
+      Training { saved: trained.dictionary.bytes, savings: trained.savings, budget: trained.budget }
+    }
+  }
+}
+
+type Coder = plain(Dictionary) | compact(CompactDictionary)
+
+fn Coder.new(kind: Kind, saved: [u8]) -> Coder {
+  match kind {
+    :plain => :plain(Dictionary.new(saved))
+    :compact => :compact(CompactDictionary.new(saved))
+  }
+}
+
+fn Coder.encode_into(self, message: [u8], edit buffer: List<u8>) {
+  match self {
+    :plain(dictionary) => dictionary.encode_into(message, edit buffer)
+    :compact(dictionary) => dictionary.encode_into(message, edit buffer)
+  }
+}
+
+fn Coder.decode_into(self, encoded: [u8], edit buffer: List<u8>, size: Size) {
+  match self {
+    :plain(dictionary) => dictionary.decode_into(encoded, edit buffer, size)
+    :compact(dictionary) => dictionary.decode_into(encoded, edit buffer, size)
+  }
+}
+
+fn time_kind(kind: Kind, messages: [[u8]], budget: Size, options: Options) {
+  (trained, training) = timed(() => train(kind, messages, budget, options))
+  (coder, indexing) = timed(() => Coder.new(kind, trained.saved))
+  Console.print(kind.heading)
   if options.choose_budget {
     Console.print("budget    {trained.budget} chosen, of {budget} bytes")
   }
 
-  print_setup(trained.savings, training, messages.size, indexing, dictionary.bytes.size)
-  time_coder(
-    messages,
-    (message, edit buffer) => dictionary.encode_into(message, edit buffer),
-    (encoded, edit buffer, size) => dictionary.decode_into(encoded, edit buffer, size),
-  )
+  Console.print("held out  {trained.savings}")
+  Console.print("train     {training.ms()} ms for {messages.size} samples")
+  Console.print("index     {indexing.micros()} us for {trained.saved.size} bytes")
+  time_coder(coder, messages)
 }
 
 fn timed<T, E>(work: fn() -> T fails E) -> (T, Duration) fails E {
@@ -76,36 +100,24 @@ fn timed<T, E>(work: fn() -> T fails E) -> (T, Duration) fails E {
   (value, Clock.monotonic() - start)
 }
 
-fn print_setup(
-  savings: Savings,
-  training: Duration,
-  samples: Size,
-  indexing: Duration,
-  size: Size,
-) {
-  Console.print("held out  {savings}")
-  Console.print("train     {training.ms()} ms for {samples} samples")
-  Console.print("index     {indexing.micros()} us for {size} bytes")
-}
-
-fn time_coder<E>(
-  messages: [[u8]],
-  encode: fn([u8], edit List<u8>),
-  decode: fn([u8], edit List<u8>, Size) fails E,
-) fails E {
+fn time_coder(coder: Coder, messages: [[u8]]) {
   var encoded = List.filled(messages.size, List<u8>())
   for index, message in messages {
     var decoded = List<u8>()
-    encode(message, edit encoded[index])
-    decode(encoded[index], edit decoded, message.size)
+    coder.encode_into(message, edit encoded[index])
+    coder.decode_into(encoded[index], edit decoded, message.size)
     if decoded != message { panic("a message didn't come back") }
   }
 
-  time_each("encode", messages, (index, edit buffer) => encode(messages[index], edit buffer))
+  time_each(
+    "encode",
+    messages,
+    (index, edit buffer) => coder.encode_into(messages[index], edit buffer),
+  )
   time_each(
     "decode",
     messages,
-    (index, edit buffer) => decode(encoded[index], edit buffer, messages[index].size),
+    (index, edit buffer) => coder.decode_into(encoded[index], edit buffer, messages[index].size),
   )
 }
 
