@@ -3,7 +3,7 @@
 part proofs/blocks
 
 import ./bits { row_size }
-import ./layout { previous_of }
+import ./proofs/layout { previous_of }
 import ./scoring { Scoring, part_scores_no_more, scores_only_fall, without_first }
 import ./substrings {
   Place, Section, Shape, Substrings, are_repeats_of, score_fits, section_has_repeats,

@@ -9,7 +9,7 @@ part proofs/greedy
 
 import ./blocks { Block, Scratch, Stretch }
 import ./keys { Keys, SubstringSize, keys_of_part }
-import ./layout { all_samples, total_size }
+import ./proofs/layout { all_samples, total_size }
 import ./queue { Queue, Rank, score_in }
 import ./scoring { Task, scores_only_fall, scoring_of }
 import ./substrings { Grain, Section, Substrings }

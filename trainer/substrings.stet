@@ -6,14 +6,15 @@
 //
 // The samples are divided into sections, so that each core can work on its own.
 
-part counting, proofs/counting, proofs/filling, proofs/sections, proofs/looking
+part counting, counting/frequent, counting/filling, counting/rare, counting/finishing
+part proofs/counting, proofs/filling, proofs/sections, proofs/looking
 
 import masks
 import parallel
 import ./bins { Count, Counted, Entry, Hit, bin_for, hits_in, is_rising, repeats_in }
 import ./bits { Bits, Ranked, first_of_row, row_size }
 import ./keys { Frequent, Keys, SubstringSize }
-import ./layout { Layout, Plan, all_samples, are_rising, previous_of, sharers, total_size }
+import ./proofs/layout { Layout, Plan, all_samples, are_rising, previous_of, sharers, total_size }
 import ./scoring { Scoring }
 import ./tally { Repeat, Tally, worth_of }
 

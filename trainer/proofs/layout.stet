@@ -1,9 +1,9 @@
 // For proofs only: a section's samples as one row of positions, and what counting should find
 // there.
 
-import ./bins { Count, Entry, bin_for, is_in_order, repeats_in, sharers_in, tallied }
-import ./keys { Frequent, Keys }
-import ./tally { Repeat }
+import ../bins { Count, Entry, bin_for, is_in_order, repeats_in, sharers_in, tallied }
+import ../keys { Frequent, Keys }
+import ../tally { Repeat }
 
 // What all the sections share.
 pub spec data Plan {
