@@ -15,7 +15,7 @@ pub inline fn bin_of(key: u64, bin_count: Size) -> Size {
 pub data Entry { key: u64, position: u32, base: u32 }
 
 // A position of a section, and the id of the shared substring that's there.
-pub type Hit = (u32, u32)
+pub data Hit { position: u32, id: u32 }
 
 pub data Found { hits: List<Hit> = [], repeats: List<Repeat> = [] }
 
@@ -265,9 +265,9 @@ inline fn hits_of(
   claim never panics
   claim result == hits_in(entries, keys)
 
-  var hits = List.filled(entries.size, (u32(0), u32(0))), size = 0
+  var hits = List.filled(entries.size, Hit { position: 0, id: 0 }), size = 0
   for at, entry in entries {
-    hits[size] = (entry.position, seen[numbers[at]].id)
+    hits[size] = Hit { position: entry.position, id: seen[numbers[at]].id }
     size += Int(seen[numbers[at]].tally.samples > 1)
   }
 

@@ -36,6 +36,10 @@ pub type Substrings {
 // The sorted keys of a bin's shared substrings, whose ids follow on from `first_id`.
 data Bin { first_id: u32, keys: List<u64> }
 
+// A shared rare substring, and what it's worth until it's covered. The worth is repeated at each
+// position, since a table by id wouldn't stay in the cache.
+data Occurrence { id: u32, worth: u32 }
+
 // A run of whole samples. A position is an offset into them, as if they were joined end to end.
 pub type Section {
   pub readonly sample_count: Size,
@@ -43,10 +47,9 @@ pub type Section {
   // The positions of frequent substrings, less some that are known to be worth nothing.
   live: Bits,
 
-  // The positions of shared rare substrings, and the id and the first worth at each. The worth is
-  // repeated, since a table by id wouldn't stay in the cache.
+  // The positions of shared rare substrings, and what's at each.
   rare: Ranked,
-  occurrences: List<(u32, u32)>,
+  occurrences: List<Occurrence>,
 
   // These are in order of position.
   repeats: List<Repeat>,
@@ -221,8 +224,8 @@ inline fn Substrings.look_up_rare(
 
       proof bits.count_between(section.rare.bits, from, first + done + at)
       proof occurrence_has_it(self, section, first + done + at, keys[done + at])
-      (id, first_worth) = section.occurrences[next]
-      worth[done + at] = first_worth * u32(not @covered.has(id))
+      occurrence = section.occurrences[next]
+      worth[done + at] = occurrence.worth * u32(not @covered.has(occurrence.id))
       next += 1
     }
   }
@@ -331,13 +334,14 @@ pub fn Substrings.cover_at(edit self, section: Section, position: Size, bytes: [
   occurrences =
     section.occurrences[section.rare.rank(position)..section.rare.rank(position + count)]
   spec ids = @covered
-  prove every one in occurrences { one.0 < ids.size() } by { unfold has_covered }
-  for index, (id, _) in occurrences {
+  prove every one in occurrences { one.id < ids.size() } by { unfold has_covered }
+  for index, occurrence in occurrences {
     invariant @covered.size() == ids.size() and every other in 0..ids.size() {
-      @covered.holds(other) == (ids.holds(other) or occurrences[..index].any(one => one.0 == other))
+      @covered.holds(other)
+        == (ids.holds(other) or occurrences[..index].any(one => one.id == other))
     }
 
-    @covered.add(id)
+    @covered.add(occurrence.id)
   }
 
   prove has_covered(@plan, @covered_keys + keys, @bins, @covered) by { unfold has_covered }

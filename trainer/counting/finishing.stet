@@ -31,12 +31,13 @@ simd fn Draft.finish(edit self, rare_worth: [u32], rare_bins: ProofOnly<List<Bin
   live = @rare.inverted()
   prove has_live(here, [], live)
 
-  // The occurrences take the hits' place in memory.
-  var occurrences = @hits.take()
-  spec hits = occurrences
-  rare = ranked(occurrences, replace(edit @rare, Bits.new(0)))
-  ids = ids_in_order(occurrences, rare, rare_worth.size)
-  for at, id in ids { occurrences[at] = (id, rare_worth[id]) }
+  spec hits = @hits
+  rare = ranked(@hits, replace(edit @rare, Bits.new(0)))
+  ids = ids_in_order(@hits, rare, rare_worth.size)
+
+  // The hits are freed first, so that they and the occurrences never take memory together.
+  @hits = []
+  occurrences = ids.map(id => Occurrence { id, worth: rare_worth[id] })
 
   proof occurrences_are_right(here, rare_bins, rare_worth, hits, rare.bits, occurrences)
   repeats = merged(@frequent_repeats.take(), @rare_repeats.take())
@@ -53,22 +54,24 @@ simd fn Draft.finish(edit self, rare_worth: [u32], rare_bins: ProofOnly<List<Bin
 
 // Returns the set of the hits' positions, in the memory of `spare`.
 inline fn ranked(hits: [Hit], take spare: Bits) -> Ranked {
-  proved require hits.size < 1 << 32 and every hit in hits { hit.0 < spare.size() }
+  proved require hits.size < 1 << 32 and every hit in hits { hit.position < spare.size() }
 
   claim never panics
   claim result.bits.size() == spare.size()
     and result.bits.count_below(result.bits.size()) <= hits.size
-  claim every at in 0..result.bits.size() { result.bits.holds(at) == hits.any(hit => hit.0 == at) }
+  claim every at in 0..result.bits.size() {
+    result.bits.holds(at) == hits.any(hit => hit.position == at)
+  }
 
   spec size = spare.size()
   var shared = spare
   shared.clear()
-  for index, (position, _) in hits {
+  for index, hit in hits {
     invariant shared.size() == size and shared.count_below(size) <= index
 
     spec before = shared
-    shared.add(position)
-    proof bits.count_after_adding(before, shared, position, size)
+    shared.add(hit.position)
+    proof bits.count_after_adding(before, shared, hit.position, size)
   }
 
   Ranked.new(shared)
@@ -78,26 +81,27 @@ inline fn ranked(hits: [Hit], take spare: Bits) -> Ranked {
 inline fn ids_in_order(hits: [Hit], rare: Ranked, id_count: Size) -> List<u32> {
   proved require rare.bits.count_below(rare.bits.size()) <= hits.size < 1 << 32
   proved require every hit in hits {
-    hit.0 < rare.bits.size() and rare.bits.holds(hit.0) and hit.1 < id_count
+    hit.position < rare.bits.size() and rare.bits.holds(hit.position) and hit.id < id_count
   }
 
   proved require every a in hits {
-    every b in hits { a.0 != b.0 or a.1 == b.1 }
+    every b in hits { a.position != b.position or a.id == b.id }
   }
 
   claim never panics
   claim result.size == hits.size and every id in result { id < id_count }
-  claim every hit in hits { result.get(rare.bits.count_below(hit.0)) == hit.1 }
+  claim every hit in hits { result.get(rare.bits.count_below(hit.position)) == hit.id }
 
   var ids = List.filled(hits.size, u32(0))
-  for index, (position, id) in hits {
-    invariant every hit in hits[..index] { ids.get(rare.bits.count_below(hit.0)) == hit.1 }
+  for index, Hit { position, id } in hits {
+    invariant every hit in hits[..index] { ids.get(rare.bits.count_below(hit.position)) == hit.id }
 
     proof bits.count_between(rare.bits, position, rare.bits.size())
     prove every hit in hits {
-      hit.0 == position or rare.bits.count_below(hit.0) != rare.bits.count_below(position)
+      hit.position == position
+        or rare.bits.count_below(hit.position) != rare.bits.count_below(position)
     } by {
-      bits.count_between(rare.bits, min(hit.0, position), max(hit.0, position))
+      bits.count_between(rare.bits, min(hit.position, position), max(hit.position, position))
     }
 
     ids[rare.rank(position)] = id

@@ -146,10 +146,10 @@ inline fn Draft.add_found(edit self, section: Size, counted: [Counted], rare_bin
     hits = bin.found[section].hits
     spec before = @hits
     prove is_found_in(bin.found[section], here, rare_bins[low + index], low + index)
-    for at, (position, id) in hits {
+    for at, hit in hits {
       invariant @hits == before + with_ids(hits[..at], first_id)
 
-      @hits.push((position, first_id + id))
+      @hits.push(Hit { position: hit.position, id: first_id + hit.id })
     }
 
     @rare_repeats.extend(bin.found[section].repeats)

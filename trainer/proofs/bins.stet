@@ -40,7 +40,11 @@ pub spec fn repeats_in(entries: [Entry], reach: Int) -> List<Repeat> {
 pub spec fn hits_in(entries: [Entry], keys: [u64]) -> List<Hit> {
   last = entries.last() else return []
   hits_in(entries[..entries.size - 1], keys)
-    + if keys.find(last.key) is some(id) { [(last.position, u32.wrap(id))] } else { [] }
+    + if keys.find(last.key) is some(id) {
+      [Hit { position: last.position, id: u32.wrap(id) }]
+    } else {
+      []
+    }
 }
 
 pub spec fn sharers_in(sections: [[Entry]], key: u64) -> Int {

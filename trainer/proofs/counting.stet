@@ -241,7 +241,7 @@ spec fn hits_until(here: Layout, done: [Bin]) -> List<Hit> {
 }
 
 spec fn with_ids(hits: [Hit], first_id: u32) -> List<Hit> {
-  hits.map(hit => (hit.0, hit.1 +% first_id))
+  hits.map(hit => Hit { position: hit.position, id: hit.id +% first_id })
 }
 
 spec fn repeats_until(here: Layout, end: Int) -> List<Repeat> {

@@ -103,7 +103,7 @@ proof fn occurrence_has_it(counts: Substrings, section: Section, position: Int, 
     section.rare.bits.holds(position)
 
   claim section.rare.bits.count_below(position + 1) == index + 1
-  claim section.occurrences.get(index) is some((id, worth))
+  claim section.occurrences.get(index) is some(Occurrence { id, worth })
     and id < counts.covered.size()
     and worth_for(counts.plan, counts.covered_keys, key)
       == if counts.covered.holds(id) { 0 } else { Int(worth) }
@@ -227,11 +227,11 @@ proof fn occurrences_have_ids(section: Section, all: [Bin], first: Int, keys: [u
 
   claim from <= to <= section.occurrences.size
     and (every one in section.occurrences[from..to] {
-      keys.any(key => id_in(plan, all, key) == Int(one.0))
+      keys.any(key => id_in(plan, all, key) == Int(one.id))
     })
     and every key: u64 {
       if id_in(plan, all, key) is some(id) {
-        section.occurrences[from..to].any(one => one.0 == id) == keys[..count].has(key)
+        section.occurrences[from..to].any(one => one.id == id) == keys[..count].has(key)
       }
     }
 
@@ -241,6 +241,6 @@ proof fn occurrences_have_ids(section: Section, all: [Bin], first: Int, keys: [u
     bits.count_between(rare, position, position + 1)
     prove id_at(section.layout, all, position) == id_in(plan, all, last)
     prove rare.holds(position) == (id_in(plan, all, last) is not none)
-    if id_in(plan, all, last) is some(id) { prove section.occurrences[to - 1].0 == id }
+    if id_in(plan, all, last) is some(id) { prove section.occurrences[to - 1].id == id }
   }
 }

@@ -101,7 +101,7 @@ spec fn is_found_in(found: bins.Found, here: Layout, bin: Bin, number: Int) -> B
   opaque
   found.hits == hits_in(here.bin(number), bin.keys)
     and found.repeats == repeats_in(here.bin(number), here.plan.reach)
-    and every hit in found.hits { bin.first_id + hit.1 < 1 << 32 }
+    and every hit in found.hits { bin.first_id + hit.id < 1 << 32 }
 }
 
 proof fn found_is_in_bin(
@@ -143,16 +143,16 @@ proof fn bin_hits_are_right(here: Layout, bin: Int, keys: [u64], end: Int) {
 
   claim hits.size <= here.picked(bin, bin + 1, end).size
   claim every hit in hits {
-    here.spot(hit.0) is some(entry)
+    here.spot(hit.position) is some(entry)
       and here.plan.group(entry.key) == bin
-      and keys.find(entry.key) == Int(hit.1)
+      and keys.find(entry.key) == Int(hit.id)
   }
 
   claim every position in 0..end {
     if here.spot(position) is some(entry)
         and here.plan.group(entry.key) == bin
         and keys.find(entry.key) is some(id) {
-      hits.has((u32(position), u32(id)))
+      hits.has(Hit { position: u32(position), id: u32(id) })
     }
   }
 
@@ -161,10 +161,10 @@ proof fn bin_hits_are_right(here: Layout, bin: Int, keys: [u64], end: Int) {
 
 // Whether these are the hits of the first `count` bins.
 spec fn are_hits_of(here: Layout, done: [Bin], hits: [Hit], count: Int) -> Bool {
-  (every hit in hits { id_at(here, done, hit.0) == Int(hit.1) })
+  (every hit in hits { id_at(here, done, hit.position) == Int(hit.id) })
     and every position in 0..here.size() {
       if here.is_in(position, 0, count) and id_at(here, done, position) is some(id) {
-        hits.has((u32.wrap(position), u32.wrap(id)))
+        hits.has(Hit { position: u32.wrap(position), id: u32.wrap(id) })
       }
     }
 }
@@ -176,7 +176,7 @@ proof fn hits_are_right(here: Layout, done: [Bin], worth: [u32], count: Int) {
 
   claim are_hits_of(here, done, hits, count)
     and hits.size <= here.picked(0, count, here.size()).size
-  claim every hit in hits { hit.1 < worth.size }
+  claim every hit in hits { hit.id < worth.size }
 
   if count > 0 {
     hits_are_right(here, done, worth, count - 1)
@@ -189,12 +189,14 @@ proof fn hits_are_right(here: Layout, done: [Bin], worth: [u32], count: Int) {
     added = with_ids(own, bin.first_id)
     prove hits == hits_until(here, done[..count - 1]) + added
     prove every at, hit in added {
-      id_at(here, done, hit.0) == Int(hit.1) and hit.1 < worth.size
+      id_at(here, done, hit.position) == Int(hit.id) and hit.id < worth.size
     } by {
-      prove hit == (own[at].0, own[at].1 +% bin.first_id)
+      prove hit == Hit { position: own[at].position, id: own[at].id +% bin.first_id }
     }
 
-    prove every hit in own { added.has((hit.0, hit.1 +% bin.first_id)) }
+    prove every hit in own {
+      added.has(Hit { position: hit.position, id: hit.id +% bin.first_id })
+    }
   }
 }
 
@@ -314,7 +316,7 @@ spec fn has_live(here: Layout, covered: [u64], live: Bits) -> Bool {
   }
 }
 
-spec fn has_occurrences(here: Layout, all: [Bin], rare: Bits, occurrences: [(u32, u32)]) -> Bool {
+spec fn has_occurrences(here: Layout, all: [Bin], rare: Bits, occurrences: [Occurrence]) -> Bool {
   opaque
 
   claim if result { rare.count_below(rare.size()) <= occurrences.size < 1 << 32 }
@@ -323,8 +325,8 @@ spec fn has_occurrences(here: Layout, all: [Bin], rare: Bits, occurrences: [(u32
     rare.holds(position) == (id_at(here, all, position) is not none)
       and if here.spot(position) is some(entry) and id_in(here.plan, all, entry.key) is some(id) {
         occurrences.get(rare.count_below(position)) is some(found)
-          and found.0 == id
-          and found.1 == here.plan.sharers(entry.key)
+          and found.id == id
+          and found.worth == here.plan.sharers(entry.key)
       }
   }
 }
@@ -344,15 +346,17 @@ proof fn occurrences_are_right(
   worth: [u32],
   hits: [Hit],
   rare: Bits,
-  occurrences: [(u32, u32)],
+  occurrences: [Occurrence],
 ) {
   require are_bins_of(here.plan, all, worth),
     are_hits_of(here, all, hits, all.size),
     here.size() <= rare.size()
   require rare.count_below(rare.size()) <= occurrences.size < 1 << 32
-  require every at in 0..rare.size() { rare.holds(at) == hits.any(hit => hit.0 == at) }
+  require every at in 0..rare.size() { rare.holds(at) == hits.any(hit => hit.position == at) }
   require every hit in hits {
-    hit.1 < worth.size and occurrences.get(rare.count_below(hit.0)) == (hit.1, worth[hit.1])
+    hit.id < worth.size
+      and occurrences.get(rare.count_below(hit.position))
+        == Occurrence { id: hit.id, worth: worth[hit.id] }
   }
 
   claim has_occurrences(here, all, rare, occurrences)
