@@ -1,6 +1,5 @@
 // Trains and uses plain dictionaries, as a user of the package would.
 
-import random
 import smalldict { Dictionary, Options, Percent, Savings, TooFewSamples, TooLarge, train }
 import ./samples { byte_values, text_readings, views }
 

@@ -38,7 +38,7 @@ pub fn learn(samples: [[u8]], stretches: Dictionary, room: Size) -> Learned {
   var learned = List<Length>()
   for _ in 0..rounds {
     // Each round ends with codes that load and fit.
-    invariant are_codes(learned) and (learned.size == 0 or header.write(learned).size <= room)
+    invariant are_codes_within(learned, room)
 
     book = Codebook.new(learned) else panic("the learned lengths aren't those of a code")
     var counts = Counts.new(stretches.bytes)
@@ -46,19 +46,24 @@ pub fn learn(samples: [[u8]], stretches: Dictionary, room: Size) -> Learned {
       counts.add_message(stretches.bytes, sample, matcher.find_matches(book, stretches, sample))
     }
 
-    learned = counts.lengths_within(room)
+    learned = counts.with_defaults(counts.lengths_within(room), room)
   }
 
   Learned { saved: header.write(learned), has_codes: not learned.is_empty() }
 }
 
+// Whether these are the lengths of the first few codes, and a header of `room` bytes holds them.
+spec fn are_codes_within(learned: [Length], room: Size) -> Bool {
+  are_codes(learned) and (learned.size == 0 or header.write(learned).size <= room)
+}
+
 // How often each field has each symbol.
-type Counts { weights: List<F64> } where weights.size == field_count * symbol_count
+type Counts { weights: [[F64; symbol_count]; field_count] }
 
 // Samples that the stretches quote whole have no leftovers, though new messages will. So the counts
 // start with a few leftovers' worth of the stretches' own bytes.
 fn Counts.new(stretches: [u8]) -> Counts {
-  var counts = Counts { weights: List.filled(field_count * symbol_count, 0.0) }
+  var counts = Counts { weights: [[0.0; symbol_count]; field_count] }
   for byte in stretches {
     counts.add_symbol(:leftover, byte, assumed_leftovers / F64(stretches.size))
   }
@@ -104,39 +109,43 @@ fn Counts.add_number(edit self, field: Field, number: Number) {
 }
 
 fn Counts.add_symbol(edit self, field: Field, symbol: u8, weight: F64 = 1.0) {
-  @weights[Int(field) * symbol_count + symbol] += weight
+  @weights[Int(field)][symbol] += weight
 }
 
-inline fn Counts.weights_of(self, index: Size) -> [F64] {
-  @weights[index * symbol_count..(index + 1) * symbol_count]
-}
+fn Counts.is_used(self, field: Field) -> Bool { @weights[Int(field)].any(weight => weight > 0.0) }
 
-fn Counts.is_used(self, index: Size) -> Bool { @weights_of(index).any(weight => weight > 0.0) }
-
-// Returns the lengths of as many of the first codes as a header of `room` bytes can hold.
-//
-// A header can't skip a field, so one that no sample used needs a code if a later field has one.
-// With no weights, that code takes the fewest bytes to save, which leaves the room to the others.
+// Returns the lengths of as many of the first codes as a header of `room` bytes can hold. A header
+// can't skip a field, so an unused one before a used one gets the code that's smallest to save.
 fn Counts.lengths_within(self, room: Size) -> List<Length> {
   claim never panics
-  claim are_codes(result) and (result.size == 0 or header.write(result).size <= room)
+  claim are_codes_within(result, room)
 
   var learned = List<Length>(), tried = List<Length>()
-  for index in 0..field_count {
-    invariant tried.size == index * symbol_count and are_codes(tried)
-    invariant are_codes(learned) and (learned.size == 0 or header.write(learned).size <= room)
+  for done, field in Field.all {
+    invariant tried.size == done * symbol_count and are_codes(tried)
+    invariant are_codes_within(learned, room)
 
-    tried = tried + code.lengths_for(@weights_of(index))
+    tried = tried + code.lengths_for(@weights[Int(field)])
     if header.write(tried).size > room { break }
-    if @is_used(index) { learned = tried }
+    if @is_used(field) { learned = tried }
   }
 
-  // The default is a better guess for such a field, if there's room left to spell it out.
-  for index in 0..learned.size / symbol_count {
-    invariant are_codes(learned) and (learned.size == 0 or header.write(learned).size <= room)
+  learned
+}
 
-    if @is_used(index) { continue }
-    restored = codebook.with_default(learned, index)
+// Gives each unused field its default code, which is a better guess, if there's room to save that.
+fn Counts.with_defaults(self, fitted: [Length], room: Size) -> List<Length> {
+  proved require are_codes_within(fitted, room)
+
+  claim never panics
+  claim are_codes_within(result, room)
+
+  var learned = copy fitted
+  for field in Field.all[..fitted.size / symbol_count] {
+    invariant learned.size == fitted.size and are_codes_within(learned, room)
+
+    if @is_used(field) { continue }
+    restored = codebook.with_default(learned, field)
     if header.write(restored).size <= room { learned = restored }
   }
 

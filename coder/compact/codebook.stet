@@ -8,9 +8,14 @@ pub type Field = leftover | copy_size | leftover_count | source | message_size |
 
 pub const field_count = 6
 
+// Returns one field's part of a list that has the lengths of each code in turn.
+inline fn lengths_of(lengths: [Length], field: Field) -> edit [Length] {
+  lengths.chunk(Int(field), symbol_count)
+}
+
 // The lengths of the words in each field's code, for a dictionary that hasn't learned that one.
-const default_lengths: List<Length> = List.filled_by(field_count * symbol_count, at => {
-  default_length(Field.all[at / symbol_count], at % symbol_count)
+const default_lengths: List<Length> = Field.all.flat_map(field => {
+  List.filled_by(symbol_count, symbol => default_length(field, symbol))
 })
 
 table default_length(field: Field, symbol: Int) -> Length {
@@ -31,13 +36,18 @@ pub type Codebook { pub readonly codes: List<Code> } where codes.size == field_c
 pub spec fn are_codes(learned: [Length]) -> Bool {
   learned.size % symbol_count == 0
     and learned.size <= field_count * symbol_count
-    and every index in 0..learned.size / symbol_count { is_code_at(learned, index) }
+    and every field: Field {
+      if reaches(learned, field) { has_code(learned, field) }
+    }
 }
 
-pub spec fn is_code_at(lengths: [Length], index: Int) -> Bool {
-  0 <= index
-    and (index + 1) * symbol_count <= lengths.size
-    and code.is_complete(lengths[index * symbol_count..(index + 1) * symbol_count])
+// Whether the lengths go as far as this field's.
+pub spec fn reaches(lengths: [Length], field: Field) -> Bool {
+  (Int(field) + 1) * symbol_count <= lengths.size
+}
+
+spec fn has_code(lengths: [Length], field: Field) -> Bool {
+  reaches(lengths, field) and code.is_complete(lengths[Int(field) * symbol_count..][..symbol_count])
 }
 
 // The build works this out, for the proof that the defaults are never refused.
@@ -49,11 +59,14 @@ fn has_every_code(lengths: [Length]) -> Bool {
   }
 
   if lengths.size != field_count * symbol_count { return false }
-  for index in 0..field_count {
-    invariant every earlier in 0..index { is_code_at(lengths, earlier) }
+  for done, field in Field.all {
+    invariant every earlier: Field {
+      if Int(earlier) < done { has_code(lengths, earlier) }
+    }
 
-    one = lengths[index * symbol_count..(index + 1) * symbol_count]
-    if one.sum(length => code.share(length)) != code.slot_count { return false }
+    if lengths_of(lengths, field).sum(length => code.share(length)) != code.slot_count {
+      return false
+    }
   }
 
   true
@@ -72,27 +85,30 @@ pub fn Codebook.new(learned: [Length]) -> Codebook? {
   prove are_codes(default_lengths)
   lengths = learned + default_lengths[learned.size..]
   var codes = List<Code>()
-  for index in 0..field_count {
+  for field in Field.all {
     prove if are_codes(learned) {
-      is_code_at(if index < learned.size / symbol_count { learned } else { default_lengths }, index)
+      has_code(if reaches(learned, field) { learned } else { default_lengths }, field)
     }
 
-    codes.push(try Code.new(lengths[index * symbol_count..(index + 1) * symbol_count]))
+    codes.push(try Code.new(lengths_of(lengths, field)))
   }
 
   Codebook { codes }
 }
 
-// Returns the same lengths, but with the default ones for the code at this index.
-pub fn with_default(learned: [Length], index: Size) -> List<Length> {
-  proved require are_codes(learned) and index < learned.size / symbol_count
+// Returns the same lengths, but with the default ones for this field.
+pub fn with_default(learned: [Length], field: Field) -> List<Length> {
+  proved require are_codes(learned) and reaches(learned, field)
 
   claim never panics
   claim result.size == learned.size and are_codes(result)
 
-  prove is_code_at(default_lengths, index)
-  (from, to) = (index * symbol_count, (index + 1) * symbol_count)
-  learned[..from] + default_lengths[from..to] + learned[to..]
+  prove defaults_are_codes
+  prove are_codes(default_lengths)
+  prove has_code(default_lengths, field)
+  var lengths = copy learned
+  lengths_of(edit lengths, field).copy_from(lengths_of(default_lengths, field))
+  lengths
 }
 
 pub inline fn Codebook.code(self, field: Field) -> read Code { @codes[Int(field)] }

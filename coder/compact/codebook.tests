@@ -10,6 +10,6 @@ test "with nothing learned, a leftover is written as itself" {
 
 test "one bad code spoils the book" {
   var learned = List<Length>.filled(field_count * symbol_count, 8)
-  learned[each(0..field_count) * symbol_count] = 9
+  lengths_of(edit learned, each(Field.all))[0] = 9
   expect Codebook.new(learned) is none
 }
