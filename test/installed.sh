@@ -1,5 +1,6 @@
 #!/bin/sh
 # Adds the package to a new program, where an import from the project's root would no longer work.
+# Then runs README.md's examples there.
 set -e
 package=$PWD
 folder=$(mktemp -d)
@@ -19,3 +20,16 @@ fn main() {
 }
 END
 test "$(stet run src/main.stet)" = battery=low
+
+# Prints README.md's nth block of a language.
+block() {
+  awk -v fence='```'"$1" -v n="$2" '/^```/ { on = $0 == fence && ++seen == n; next } on' \
+    "$package/README.md"
+}
+
+examples=$(grep -c '^```stet' "$package/README.md")
+for n in $(seq "$examples"); do
+  block stet "$n" > src/main.stet
+  stet run src/main.stet > "$folder/printed"
+  block text "$n" | diff - "$folder/printed"
+done
