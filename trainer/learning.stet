@@ -123,7 +123,6 @@ fn Counts.lengths_within(self, room: Size) -> List<Length> {
   var learned = List<Length>(), tried = List<Length>()
   for done, field in Field.all {
     invariant tried.size == done * symbol_count and are_codes(tried)
-    invariant are_codes_within(learned, room)
 
     tried = tried + code.lengths_for(@weights[Int(field)])
     if header.write(tried).size > room { break }

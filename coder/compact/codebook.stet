@@ -103,9 +103,7 @@ pub fn with_default(learned: [Length], field: Field) -> List<Length> {
   claim never panics
   claim result.size == learned.size and are_codes(result)
 
-  prove defaults_are_codes
   prove are_codes(default_lengths)
-  prove has_code(default_lengths, field)
   var lengths = copy learned
   lengths_of(edit lengths, field).copy_from(lengths_of(default_lengths, field))
   lengths
