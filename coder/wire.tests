@@ -1,4 +1,5 @@
 import random
+import /tests/samples { byte_values }
 
 const letters = "abcdefghijklmnopqrstuvwxyzABCDEFGHIJKLMNOPQRSTUVWXYZ"
 
@@ -42,7 +43,7 @@ test "pending steps come out as the same bytes" (
   last: List<u8>,
 ) {
   if size == 0 { return }
-  (addressing, source) = (Addressing.new(size), List.filled_by(256, i => u8(i)))
+  (addressing, source) = (Addressing.new(size), byte_values())
   var pending = Pending.new(addressing), output = List<u8>(), expected = List<u8>()
   for (count, extra, position) in steps {
     span = Span { start: position % size, size: min_copy + Int(extra) }
